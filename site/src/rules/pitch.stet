@@ -1,0 +1,98 @@
+// The pitch glide of each tone. The sound and the curves are both made from these numbers.
+import json { Json }
+import ./tones { Tone }
+import ./voices { Voice }
+
+const lowest_voice_hertz = 110.0
+const points_between_knots = 8
+
+// How far a tone's movement is exaggerated, from not at all to the most.
+pub table Width | label: Str      | percent: Int | syllable_ms: Int {
+  natural       | "Natural"       | 100          | 400
+  slight        | "A little wide" | 120          | 470
+  wide          | "Wide"          | 140          | 540
+  widest        | "Widest"        | 160          | 620
+}
+
+pub Width is Json
+
+pub fn Width.narrower(self) -> Width {
+  claim Int(result) == max(Int(self) - 1, 0)
+
+  match self {
+    :widest => :wide
+    :wide => :slight
+    :slight | :natural => :natural
+  }
+}
+
+// A tone's average pitch, in cents from the middle of a voice's range.
+table average(tone: Tone) -> Int {
+  :level   => 400
+  :rising  => 100
+  :dipping => -320
+  :falling => 50
+}
+
+// How far a tone is from its average at five evenly spaced moments, in cents.
+table movement(tone: Tone) -> [Int; 5] {
+  :level   => [0, 0, 0, 0, 0]
+  :rising  => [-200, -210, -80, 140, 350]
+  :dipping => [80, -130, -200, -50, 300]
+  :falling => [450, 350, 50, -290, -560]
+}
+
+// A tone's pitch at one of those moments, in cents from the middle of a voice's range.
+fn knot(tone: Tone, width: Width, moment: Int) -> Int {
+  average(tone) + movement(tone)[moment] * width.percent / 100
+}
+
+// However much it's exaggerated, each tone keeps the shape that it's named for.
+claim every width: Width {
+  (every moment in 1..5 { knot(:level, width, moment) == knot(:level, width, 0) })
+    and (every moment in 2..5 {
+      knot(:rising, width, moment) > knot(:rising, width, moment - 1)
+    })
+    and knot(:rising, width, 4) > knot(:rising, width, 0) + 500
+    and knot(:dipping, width, 2) < min(knot(:dipping, width, 0), knot(:dipping, width, 4)) - 250
+    and (every moment in 1..5 {
+      knot(:falling, width, moment) < knot(:falling, width, moment - 1)
+    })
+}
+
+// Exaggeration never moves a tone up or down on average, which would reward going by height.
+claim every tone: Tone {
+  every width: Width {
+    knot(tone, width, 0)
+        + knot(tone, width, 1)
+        + knot(tone, width, 2)
+        + knot(tone, width, 3)
+        + knot(tone, width, 4)
+      == 5 * average(tone)
+  }
+}
+
+// A smooth curve through a tone's knots, in cents from the middle of a voice's range.
+pub fn contour(tone: Tone, width: Width) -> List<F64> {
+  knots = List.filled_by(5, moment => F64(knot(tone, width, moment)))
+  var points = List<F64>()
+  for span in 0..4 {
+    around = [knots[max(span - 1, 0)], knots[span], knots[span + 1], knots[min(span + 2, 4)]]
+    for step in 0..points_between_knots {
+      points.push(catmull_rom(around, F64(step) / F64(points_between_knots)))
+    }
+  }
+
+  points.push(knots[4])
+  points
+}
+
+// The point that's `t` of the way from the second of four knots to the third.
+fn catmull_rom(knots: [F64; 4], t: F64) -> F64 {
+  [a, b, c, d] = knots
+  b + 0.5 * t * (c - a + t * (2.0 * a - 5.0 * b + 4.0 * c - d + t * (3.0 * (b - c) + d - a)))
+}
+
+pub fn hertz(voice: Voice, cents: F64) -> F64 {
+  lowest_voice_hertz * 2.0.pow((F64(voice.cents) + cents) / 1200.0)
+}

@@ -1,0 +1,30 @@
+// How unlike two tones' shapes are, once their heights have been taken away.
+fn shape_distance(a: Tone, b: Tone, width: Width) -> F64 {
+  (first, second) = (contour(a, width), contour(b, width))
+  offset = F64(average(a) - average(b))
+  List.filled_by(first.size, i => (first[i] - second[i] - offset).abs()).sum()
+}
+
+test "each step of narrowing brings any two shapes closer" (a: Tone, b: Tone, width: Width) {
+  if a == b or width == :natural { return }
+  expect shape_distance(a, b, width.narrower()) < shape_distance(a, b, width)
+}
+
+test "a contour passes through its knots, with no jumps" (tone: Tone, width: Width) {
+  points = contour(tone, width)
+  expect points.size == 33
+  for moment in 0..5 { expect points[moment * 8] == F64(knot(tone, width, moment)) }
+  for i in 1..points.size { expect (points[i] - points[i - 1]).abs() < 90.0 }
+}
+
+test "all that a low voice naturally hums is below all that a high voice does" (a: Tone, b: Tone) {
+  for low in contour(a, :natural) {
+    expect contour(b, :natural).all(high => hertz(:ox, low) < hertz(:rabbit, high))
+  }
+}
+
+test "twelve hundred cents are an octave" {
+  expect hertz(:bear, 0.0) == 110.0
+  expect hertz(:bear, 1200.0) == 220.0
+  expect hertz(:ox, -1500.0) == 55.0
+}
