@@ -1,0 +1,57 @@
+// One answered word, and its two marked syllables, which are what the drill learns from.
+import json { Json }
+import ./marking
+import ./tones { Pair, Position, Tone }
+import ./voices { Voice }
+
+pub data Attempt { written: Pair, voice: Voice, answer: Pair }
+pub Attempt is Json
+
+// `heard` and `neighbor` are tones as they were played, so a 3–3 word counts as 2–3.
+pub data Syllable {
+  position: Position,
+  heard: Tone,
+  neighbor: Tone,
+  voice: Voice,
+  pick: Tone,
+  is_right: Bool,
+  has_two_readings: Bool,
+}
+
+pub fn Attempt.syllable(self, position: Position) -> Syllable {
+  claim result.is_right == marking.accepts(@written, position, @answer.at(position))
+
+  spoken = @written.spoken()
+  pick = @answer.at(position)
+  Syllable {
+    position,
+    heard: spoken.at(position),
+    neighbor: spoken.at(position.other()),
+    voice: @voice,
+    pick,
+    is_right: marking.accepts(@written, position, pick),
+    has_two_readings: position == :first and marking.has_two_readings(@written),
+  }
+}
+
+pub fn Attempt.syllables(self) -> List<Syllable> { [@syllable(:first), @syllable(:second)] }
+
+pub fn syllables_of(attempts: [Attempt]) -> List<Syllable> {
+  attempts.flat_map(attempt => attempt.syllables())
+}
+
+// Changing the pick for one syllable never changes the other's mark.
+pub proof fn marks_are_separate(attempt: Attempt, position: Position, other_pick: Tone) {
+  spec changed = Attempt {
+    ..attempt,
+    answer: attempt.answer.with_tone(position.other(), other_pick),
+  }
+
+  claim changed.syllable(position) == attempt.syllable(position)
+}
+
+// Two words that sound the same are marked the same, and teach the drill the same.
+pub proof fn marks_follow_the_sound(attempt: Attempt, other_word: Pair, position: Position) {
+  require other_word.spoken() == attempt.written.spoken()
+  claim Attempt { ..attempt, written: other_word }.syllable(position) == attempt.syllable(position)
+}
