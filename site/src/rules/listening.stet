@@ -1,0 +1,72 @@
+// Works out whether a student follows the pitch's shape or merely its height.
+//
+// Someone who goes by height takes a high voice for a high tone, and a low voice for a low one. So
+// their slips lean toward the voice, where a guesser's lean both ways about equally.
+import ./attempts { Attempt, Syllable, syllables_of }
+
+pub const words_considered = 20
+
+// Nothing is said until this many syllables have come in low voices, and as many in high ones.
+const fewest_syllables = 6
+const fewest_leaning_slips = 5
+
+pub type Verdict = unknown | shape | height | mixed
+
+pub data Score { right: Int, total: Int }
+
+pub fn score(syllables: [Syllable]) -> Score {
+  Score { right: syllables.count(syllable => syllable.is_right), total: syllables.size }
+}
+
+pub fn Score.percent(self) -> Int? {
+  if @total == 0 { none } else { (@right * 100 + @total / 2) / @total }
+}
+
+// What the latest words in the low and high voices show. The middle voices pull neither way.
+pub data Evidence { low: Score, high: Score, toward_voice: Int, away_from_voice: Int }
+
+pub fn evidence(history: [Attempt]) -> Evidence {
+  syllables = syllables_of(history[max(0, history.size - words_considered)..])
+  Evidence {
+    low: score(syllables.filter(syllable => syllable.voice.height == :low)),
+    high: score(syllables.filter(syllable => syllable.voice.height == :high)),
+    toward_voice: syllables.count(syllable => lean(syllable) == :toward_voice),
+    away_from_voice: syllables.count(syllable => lean(syllable) == :away_from_voice),
+  }
+}
+
+pub type Lean = toward_voice | away_from_voice | neither
+
+pub fn lean(syllable: Syllable) -> Lean {
+  // A right answer is never held against a student.
+  claim if syllable.is_right { result == :neither }
+
+  (heard, picked) = (Int(syllable.heard.height), Int(syllable.pick.height))
+  if syllable.is_right or picked == heard or syllable.voice.height == :middle { return :neither }
+  if (picked > heard) == (syllable.voice.height == :high) {
+    :toward_voice
+  } else {
+    :away_from_voice
+  }
+}
+
+pub fn Evidence.verdict(self) -> Verdict {
+  // Nobody is judged until they've heard both ends of the choir.
+  claim if @low.total == 0 or @high.total == 0 { result == :unknown }
+
+  // Slips that lean both ways alike aren't put down to height.
+  claim if result == :height { @toward_voice > @away_from_voice }
+
+  if min(@low.total, @high.total) < fewest_syllables { return :unknown }
+  if @leans_toward_voice() { return :height }
+  if is_strong(@low) and is_strong(@high) { :shape } else { :mixed }
+}
+
+// At least a fifth of all syllables slip toward the voice, and that's four times the other way.
+fn Evidence.leans_toward_voice(self) -> Bool {
+  @toward_voice >= fewest_leaning_slips
+    and @toward_voice * 5 >= @low.total + @high.total
+    and @toward_voice >= @away_from_voice * 4
+}
+
+fn is_strong(score: Score) -> Bool { score.right * 4 >= score.total * 3 }

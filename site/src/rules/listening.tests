@@ -1,0 +1,53 @@
+import ./helpers { attempt }
+import ./voices { Voice }
+
+fn first_lean(written: Int, voice: Voice, answer: Int) -> Lean {
+  lean(attempt(written, voice, answer).syllable(:first))
+}
+
+test "a slip leans toward the voice if it's higher in a high voice, or lower in a low one" {
+  expect first_lean(31, :chick, 11) == :toward_voice
+  expect first_lean(41, :bear, 31) == :toward_voice
+  expect first_lean(31, :bear, 21) == :away_from_voice
+  expect first_lean(11, :rabbit, 41) == :away_from_voice
+  expect first_lean(31, :fox, 11) == :neither
+  expect first_lean(21, :chick, 41) == :neither
+  expect first_lean(33, :bear, 33) == :neither
+}
+
+// The word is always 2–4, in a low voice and then a high one.
+fn rounds(count: Int, low_answer: Int, high_answer: Int) -> List<Attempt> {
+  List.filled_by(count * 2, i => {
+    if i % 2 == 0 { attempt(24, :bear, low_answer) } else { attempt(24, :chick, high_answer) }
+  })
+}
+
+test "three words at each end are enough for a verdict" {
+  expect evidence([]).verdict() == :unknown
+  expect evidence(rounds(2, 33, 11)).verdict() == :unknown
+  expect evidence(rounds(3, 33, 11)).verdict() == :height
+  expect evidence(rounds(3, 24, 24)).verdict() == :shape
+}
+
+test "going by height at just one end is noticed" {
+  expect evidence(rounds(5, 24, 11)).verdict() == :height
+  expect evidence(rounds(5, 34, 24)).verdict() == :height
+}
+
+test "slips that don't follow the voice aren't put down to height" {
+  expect evidence(rounds(5, 11, 11)).verdict() == :mixed
+  expect evidence(rounds(5, 42, 42)).verdict() == :mixed
+  expect evidence(rounds(5, 24, 33)).verdict() == :mixed
+}
+
+test "only the latest twenty words count" {
+  expect evidence(rounds(30, 33, 11) + rounds(9, 24, 24)) == Evidence {
+    low: Score { right: 18, total: 20 },
+    high: Score { right: 18, total: 20 },
+    toward_voice: 4,
+    away_from_voice: 0,
+  }
+}
+
+expect Score { right: 2, total: 3 }.percent() == 67
+expect Score { right: 0, total: 0 }.percent() is none

@@ -1,0 +1,100 @@
+// All that the drill has learned about a student. This is what's saved.
+import arrays
+import json { Json }
+import ./attempts { Attempt }
+import ./contrasts { Contrast, Training }
+import ./listening { Verdict }
+import ./pitch { Width }
+import ./tones { Tone }
+
+pub const words_remembered = 300
+
+pub type Student {
+  // The latest words, oldest first.
+  pub readonly history: List<Attempt> = [],
+  pub readonly words_answered: Size = 0,
+  pub readonly trainings: [Training; 6],
+  // Whether low and high voices take turns.
+  pub readonly is_alternating: Bool = false,
+}
+
+pub Student is Json
+
+pub fn Student.new() -> Student {
+  Student { trainings: arrays.map(Contrast.all, contrast => Training(contrast)) }
+}
+
+pub fn Student.verdict(self) -> Verdict { listening.evidence(@history).verdict() }
+
+// Learns from a word that was hummed at the widths `played`.
+pub fn Student.record(edit self, attempt: Attempt, played: Widths) {
+  claim @history.last() == some(attempt)
+
+  // Going by height starts the voices alternating, and only following the shape stops them.
+  claim @is_alternating == match @verdict() {
+    :height => true
+    :shape => false
+    else => old @is_alternating
+  }
+
+  // A contrast narrows only on a right answer, and only if it has a credit in some other voice.
+  claim every i in 0..6 { narrows_fairly(old @trainings[i], @trainings[i], attempt) }
+
+  for edit training in @trainings { train(edit training, attempt, played) }
+  if @history.size >= words_remembered { _ = @history.remove(0) }
+  @history.push(attempt)
+  @words_answered += 1
+
+  verdict = @verdict()
+  if verdict is :height | :shape { @is_alternating = verdict == :height }
+}
+
+fn train(edit training: Training, attempt: Attempt, played: Widths) {
+  claim narrows_fairly(old training, training, attempt)
+
+  (first, second) = (attempt.syllable(:first), attempt.syllable(:second))
+  training.record(first, played.of(first.heard))
+  training.record(second, played.of(second.heard))
+}
+
+spec fn narrows_fairly(was: Training, now: Training, attempt: Attempt) -> Bool {
+  if Int(now.width) < Int(was.width) {
+    Int(now.width) == Int(was.width) - 1
+      and (attempt.syllable(:first).is_right or attempt.syllable(:second).is_right)
+      and any credit in was.credits { credit.voice != attempt.voice }
+  }
+}
+
+// How wide each of the four tones is played.
+pub data Widths { by_tone: [Width; 4] }
+
+pub fn Widths.same(width: Width) -> Widths { Widths { by_tone: [width; 4] } }
+
+pub fn Widths.of(self, tone: Tone) -> Width { @by_tone[Int(tone)] }
+
+// Every syllable lasts as long as the widest tone needs, so that its length gives nothing away.
+pub fn Widths.syllable_ms(self) -> Int {
+  @by_tone.map(width => width.syllable_ms).max() else Width.natural.syllable_ms
+}
+
+// A tone belongs to three contrasts, and is played as wide as the widest of them.
+pub fn Student.widths(self) -> Widths {
+  claim every training in @trainings {
+    every tone: Tone {
+      if training.contrast.has(tone) { Int(result.of(tone)) >= Int(training.width) }
+    }
+  }
+
+  Widths {
+    by_tone: [@width_of(:level), @width_of(:rising), @width_of(:dipping), @width_of(:falling)],
+  }
+}
+
+fn Student.width_of(self, tone: Tone) -> Width {
+  var widest = Width.natural
+  for training in @trainings {
+    if training.contrast.has(tone) and Int(training.width) > Int(widest) { widest = training.width }
+  }
+
+  widest
+}

@@ -1,0 +1,72 @@
+import ./helpers { attempt }
+import ./voices { Voice }
+
+fn Student.answer(edit self, written: Int, voice: Voice, answer: Int) {
+  @record(attempt(written, voice, answer), @widths())
+}
+
+test "a tone is as wide as its widest contrast, and all syllables last as long" {
+  var student = Student()
+  expect student.widths().by_tone == [:natural, :widest, :widest, :natural]
+  student.answer(32, :bear, 32)
+  student.answer(32, :fox, 32)
+  expect student.widths().by_tone == [:natural, :wide, :wide, :natural]
+  expect student.widths().syllable_ms() == 540
+  student.answer(24, :ox, 42)
+  expect student.widths().by_tone == [:natural, :widest, :wide, :widest]
+  expect student.widths().syllable_ms() == 620
+}
+
+test "the voices go on alternating until the student follows the shape" {
+  var student = Student()
+  for _ in 0..3 {
+    expect not student.is_alternating
+    student.answer(24, :bear, 33)
+    student.answer(24, :chick, 11)
+  }
+
+  expect student.verdict() == :height and student.is_alternating
+  for i in 0..20 {
+    student.answer(24, if i % 2 == 0 { :bear } else { :chick }, 42)
+  }
+
+  expect student.verdict() == :mixed and student.is_alternating
+  for i in 0..20 {
+    student.answer(24, if i % 2 == 0 { :bear } else { :chick }, 24)
+  }
+
+  expect student.verdict() == :shape and not student.is_alternating
+}
+
+test "the oldest words are forgotten, but still counted" {
+  var student = Student()
+  student.answer(11, :bear, 11)
+  for _ in 0..300 { student.answer(44, :fox, 44) }
+  expect student.history == List.filled(300, attempt(44, :fox, 44))
+  expect student.words_answered == 301
+}
+
+test "a student reads back as they were saved" (attempts: List<Attempt>) {
+  var student = Student()
+  for answered in attempts { student.record(answered, student.widths()) }
+  expect json.try_decode<Student>(json.encode(student)) == student
+}
+
+// This goes by the answers alone, and knows nothing about credits.
+test "between two narrowings, both tones were named in two voices" (words: List<(Voice, Int)>) {
+  var student = Student(), since = List<Attempt>()
+  for (voice, choice) in words {
+    (written, answer) = [(32, 32), (22, 22), (31, 31), (33, 33), (21, 31)][choice.floor_mod(5)]
+    was = student.trainings[Int(Contrast.rising_dipping)].width
+    student.answer(written, voice, answer)
+    since.push(attempt(written, voice, answer))
+    if Int(student.trainings[Int(Contrast.rising_dipping)].width) >= Int(was) { continue }
+
+    for tone in [Tone.rising, Tone.dipping] {
+      named = attempts.syllables_of(since).filter(it => it.heard == tone and it.pick == tone)
+      expect Set.of(named.map(it => it.voice)).size >= 2
+    }
+
+    since.clear()
+  }
+}
