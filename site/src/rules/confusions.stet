@@ -1,0 +1,50 @@
+// Counts a student's confusions by position and by neighboring tone.
+import ./attempts { Syllable }
+import ./listening { Score, score }
+import ./tones { Position, Tone }
+
+// Where a tone was heard: in which syllable, and beside which other tone.
+pub data Setting { position: Position, heard: Tone, neighbor: Tone }
+
+pub fn setting_of(syllable: Syllable) -> Setting {
+  Setting { position: syllable.position, heard: syllable.heard, neighbor: syllable.neighbor }
+}
+
+pub fn Setting.label(self) -> Text {
+  "{if @position == :first { "before" } else { "after" }} tone {@neighbor.number}"
+}
+
+pub fn score_in(syllables: [Syllable], setting: Setting) -> Score {
+  score(syllables.filter(syllable => setting_of(syllable) == setting))
+}
+
+// The tone that a syllable is counted as. An accepted reading is no confusion.
+fn taken_for(syllable: Syllable) -> Tone {
+  if syllable.is_right { syllable.heard } else { syllable.pick }
+}
+
+// How often `heard` was taken for each of the four tones, in one position.
+pub fn times_taken_for(syllables: [Syllable], position: Position, heard: Tone) -> List<Int> {
+  here = syllables.filter(syllable => syllable.position == position and syllable.heard == heard)
+  Tone.all.map(tone => here.count(syllable => taken_for(syllable) == tone))
+}
+
+// The tone in `setting` came up `chances` times, and was taken for `pick` on `times` of them.
+pub data MixUp { setting: Setting, pick: Tone, times: Int, chances: Int }
+
+// Every kind of slip that was made, with the most frequent first.
+pub fn mix_ups(syllables: [Syllable]) -> List<MixUp> {
+  var counts = Map<(Setting, Tone), Int>()
+  for syllable in syllables {
+    if not syllable.is_right {
+      counts.get_or_insert((setting_of(syllable), syllable.pick), 0) += 1
+    }
+  }
+
+  var found = List<MixUp>()
+  for (setting, pick), times in counts {
+    found.push(MixUp { setting, pick, times, chances: score_in(syllables, setting).total })
+  }
+
+  found.sorted_by(mix_up => (-mix_up.times, mix_up.chances))
+}
