@@ -36,6 +36,11 @@ pub fn Attempt.syllable(self, position: Position) -> Syllable {
 
 pub fn Attempt.syllables(self) -> List<Syllable> { [@syllable(:first), @syllable(:second)] }
 
+// The last `count` words of a history, or all of them if there are fewer.
+pub fn latest(history: [Attempt], count: Size) -> [Attempt] {
+  history[max(0, history.size - count)..]
+}
+
 pub fn syllables_of(attempts: [Attempt]) -> List<Syllable> {
   attempts.flat_map(attempt => attempt.syllables())
 }

@@ -26,7 +26,7 @@ pub fn Score.percent(self) -> Int? {
 pub data Evidence { low: Score, high: Score, toward_voice: Int, away_from_voice: Int }
 
 pub fn evidence(history: [Attempt]) -> Evidence {
-  syllables = syllables_of(history[max(0, history.size - words_considered)..])
+  syllables = syllables_of(attempts.latest(history, words_considered))
   Evidence {
     low: score(syllables.filter(syllable => syllable.voice.height == :low)),
     high: score(syllables.filter(syllable => syllable.voice.height == :high)),

@@ -1,0 +1,58 @@
+// Chooses the next word, its voice, and how wide its tones are played.
+import random { Rng }
+import ./attempts { Attempt, Syllable }
+import ./confusions { Setting }
+import ./marking
+import ./student { Student, Widths }
+import ./tones { Pair, Position }
+import ./voices { Voice }
+import ./words { Word }
+
+const words_considered = 100
+
+// Every pair has some weight, so that a student can't tell a word by what the drill is working on.
+const base_weight = 3.0
+const weight_per_width = 0.75
+const weight_of_slips = 6.0
+
+pub data Question { word: Word, voice: Voice, widths: Widths }
+
+pub fn Question.attempt(self, answer: Pair) -> Attempt {
+  Attempt { written: @word.written, voice: @voice, answer }
+}
+
+pub fn next_question(student: Student, edit rng: Rng) -> Question {
+  claim result.widths == student.widths()
+  claim if student.history.last() is some(last) { result.voice != last.voice }
+  claim if student.is_alternating {
+    result.voice.height != :middle
+      and student.history.last()?.voice.height != some(result.voice.height)
+  }
+
+  written = next_pair(student, edit rng)
+  word = rng.choice(words.words_with(written)) else panic("every pair has words")
+  earlier = student.history.map(attempt => attempt.voice)
+  voice = voices.next_voice(earlier, student.is_alternating, edit rng)
+  Question { word, voice, widths: student.widths() }
+}
+
+fn next_pair(student: Student, edit rng: Rng) -> Pair {
+  syllables = attempts.syllables_of(attempts.latest(student.history, words_considered))
+  widths = student.widths()
+  weights = tones.all_pairs.map(written => weight(written, syllables, widths))
+  tones.all_pairs[rng.weighted(weights) else panic("every pair has some weight")]
+}
+
+// A pair comes up more if its tones are exaggerated, or have been missed beside each other.
+fn weight(written: Pair, syllables: [Syllable], widths: Widths) -> F64 {
+  spoken = written.spoken()
+  total = base_weight + Position.all.sum(position => {
+    (heard, neighbor) = (spoken.at(position), spoken.at(position.other()))
+    score = confusions.score_in(syllables, Setting { position, heard, neighbor })
+    slips = F64(score.total - score.right) / F64(score.total + 1)
+    weight_per_width * F64(Int(widths.of(heard))) + weight_of_slips * slips
+  })
+
+  // The pairs 2–3 and 3–3 are one sound, so they share its weight.
+  if marking.has_two_readings(written) { total / 2.0 } else { total }
+}

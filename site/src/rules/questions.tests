@@ -1,0 +1,93 @@
+import ./helpers { attempt, pair }
+import ./pitch
+import ./tones { Tone }
+
+// A made-up student. All but the guesser go by the pitches that they hear.
+type Ear = by_shape | by_height | by_starting_height | guessing
+
+fn Ear.hear(self, question: Question, position: Position, edit rng: Rng) -> Tone {
+  tone = question.word.written.spoken().at(position)
+  glide = pitch.contour(tone, question.widths.of(tone)).map(it => pitch.hertz(question.voice, it))
+  match self {
+    :by_shape => tone
+    :by_height => tone_at(glide.sum() / F64(glide.size))
+    :by_starting_height => tone_at(glide[0])
+    :guessing => Tone.all[rng.below(4)]
+  }
+}
+
+// This would be a fair guide to one voice in the middle of the choir.
+fn tone_at(hertz: F64) -> Tone {
+  if hertz > 215.0 {
+    :level
+  } else if hertz > 185.0 {
+    :falling
+  } else if hertz > 160.0 {
+    :rising
+  } else {
+    :dipping
+  }
+}
+
+fn Student.practice(edit self, ear: Ear, count: Int, edit rng: Rng) {
+  for _ in 0..count {
+    question = next_question(self, edit rng)
+    first = ear.hear(question, :first, edit rng)
+    second = ear.hear(question, :second, edit rng)
+    @record(question.attempt(Pair { first, second }), question.widths)
+  }
+}
+
+// How many of fifty students with this ear pass `is_counted` after so many words.
+fn of_fifty(ear: Ear, count: Int, is_counted: fn(Student) -> Bool) -> Int {
+  var total = 0
+  for seed in 0..50 {
+    var rng = random.new(seed), learner = Student()
+    learner.practice(ear, count, edit rng)
+    if is_counted(learner) { total += 1 }
+  }
+
+  total
+}
+
+test "going by height is found out within two rounds" {
+  expect of_fifty(each(:by_height, :by_starting_height), 20, it => it.is_alternating) == 50
+}
+
+test "a guesser is seldom said to go by height, or by shape" {
+  expect of_fifty(:guessing, 30, it => it.verdict() != :mixed) <= 2
+}
+
+test "following the shape is recognized, and narrows every contrast to natural" {
+  expect of_fifty(:by_shape, 60, it => {
+    it.verdict() == :shape and not it.is_alternating and it.widths() == Widths.same(:natural)
+  }) == 50
+}
+
+test "a student who learns to follow the shape gets the whole choir back" {
+  var rng = random.new(each(0..5)), learner = Student()
+  learner.practice(:by_height, 30, edit rng)
+  heights = learner.history[20..].map(it => it.voice.height)
+  for i in 1..10 {
+    expect heights[i] != :middle and heights[i] != heights[i - 1]
+  }
+
+  learner.practice(:by_shape, 150, edit rng)
+  expect not learner.is_alternating
+  expect learner.widths() == Widths.same(:natural)
+}
+
+test "a pair that's been missed weighs more than the same tones the other way round" {
+  syllables = attempts.syllables_of([attempt(14, :bear, 12), attempt(14, :fox, 12)])
+  natural = Widths.same(:natural)
+  expect weight(pair(14), syllables, natural) == 7.0
+  expect weight(pair(41), syllables, natural) == 3.0
+  expect weight(pair(24), syllables, natural) == 3.0
+}
+
+test "exaggerated tones come up more, and every pair comes up" {
+  var rng = random.new(1), drawn = List<Pair>()
+  for _ in 0..800 { drawn.push(next_pair(Student(), edit rng)) }
+  expect Set.of(drawn).size == 16
+  expect drawn.count(it => it == pair(32)) > 2 * drawn.count(it => it == pair(14))
+}
