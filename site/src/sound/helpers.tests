@@ -1,0 +1,26 @@
+import ../rules/hum { Glide, Sound }
+import ./speaker { Speaker }
+
+pub data FakeSpeaker {}
+
+pub FakeSpeaker is Speaker {
+  fn play(self, _sound: Sound) -> Speaker.play { :playing }
+  fn hush(self) {}
+}
+
+pub fn last_sound() -> Sound {
+  (Speaker.play.calls.last() else panic("nothing was played")).args.sound
+}
+
+// Names the last word's tones from its pitches alone, as in 23 for a second tone and a third.
+pub fn tones_heard() -> Int {
+  glides = last_sound().glides
+  tone_of(glides[0]) * 10 + tone_of(glides[1])
+}
+
+fn tone_of(glide: Glide) -> Int {
+  (start, end) = (glide.hertz[0], glide.hertz[glide.hertz.size - 1])
+  if end == start { return 1 }
+  if end < start { return 4 }
+  if glide.hertz[glide.hertz.size / 2] < start { 3 } else { 2 }
+}
