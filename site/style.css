@@ -6,6 +6,8 @@
   --radius: 12px;
   --font-size: 16px;
   --font-heading: "Iowan Old Style", Charter, Cambria, "Times New Roman", serif;
+  /* These have every vowel with a tone mark, which many serif fonts lack. */
+  --font-pinyin: Cambria, "Times New Roman", "Noto Serif", serif;
   --paper: light-dark(#f6f0e4, #191614);
   --sheet: light-dark(#fffdf9, #24201d);
   --sunken: light-dark(#f3ecdf, #2f2a26);
@@ -28,4 +30,24 @@ body { background: var(--paper); }
   border-radius: 20px;
   background: var(--sheet);
   box-shadow: 0 12px 30px -22px #4a321866;
+}
+
+/* A stage has the choir, a column for each syllable, a remark and a row of buttons. */
+.stage { display: flex; flex-direction: column; gap: 16px; }
+.syllables { display: grid; grid-template-columns: 1fr 1fr; gap: clamp(10px, 2vw, 20px); }
+.syllable { display: grid; grid-template-rows: auto auto minmax(76px, 1fr); gap: 8px; min-width: 0; }
+.remark { flex: 1; min-height: 3rem; color: var(--muted-foreground); text-align: center; }
+.actions { display: flex; flex-wrap: wrap; gap: 8px; }
+.actions button { min-height: 46px; padding-inline: 16px; }
+.actions .primary { min-width: 150px; margin-inline-start: auto; }
+
+.syllable h3, .eyebrow {
+  color: var(--muted-foreground);
+  font: 600 0.74rem / 1.3 var(--font-sans);
+  letter-spacing: 0.07em;
+  text-transform: uppercase;
+}
+
+@media (max-width: 680px) {
+  .actions button { flex: 1 1 auto; padding-inline: 10px; }
 }

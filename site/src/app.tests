@@ -1,18 +1,84 @@
-import test_tabs { open_tab, role, wait }
-import ./sound/helpers { FakeSpeaker, tones_heard }
+import test_tabs { css, open_tab, role, wait }
+import ./helpers { answer, go_on, pick, saved_student, skip_to, start }
+import ./sound/helpers as sound { FakeSpeaker, last_sound, tones_heard }
 
-test "two third tones are hummed as a second and a third" with test_tabs, Speaker = FakeSpeaker {} {
-  tab = open_tab("/")
-  tab.click("3–3")
-  expect tones_heard() == 23
-  tab.click("1–4")
-  expect tones_heard() == 14
+with test_tabs, Speaker = FakeSpeaker {}
+
+test "the curves and the word stay hidden until both tones are picked and checked" {
+  tab = start()
+  expect tab.is_disabled("Check")
+  pick(tab, :second, :level)
+  expect tab.is_disabled("Check")
+  pick(tab, :first, :level)
+  expect tab.count(css(".curve, .trace, .pinyin")) == 0
+  tab.click("Check")
+  expect tab.count(css(".curve")) == 2 and tab.count(css(".pinyin")) == 2
+  go_on(tab)
+  expect tab.count(css(".curve, .trace, .pinyin, .picker [aria-pressed=true]")) == 0
 }
 
-test "the voice that's humming steps forward" with test_tabs, Speaker = FakeSpeaker {} {
-  tab = open_tab("/")
-  tab.click("1–4")
-  expect tab.name_of(role(:img)) == "Fox, a middle voice"
-  wait(2s)
-  expect tab.name_of(role(:img)) == "Six voices, from low to high"
+test "each syllable gets its own mark, for the last tone that was picked" {
+  tab = start()
+  skip_to(tab, 42)
+  pick(tab, :first, :level)
+  answer(tab, 43)
+  expect tab.texts(css(".result"))
+    == ["Right Hummed as 4, falling", "Missed Hummed as 2, rising You picked 3, dipping"]
+  expect ["wèn tí", "dà xué", "lǜ chá", "tài yáng"].has(tab.texts(css(".pinyin")).join(" "))
+}
+
+test "the curves show what was hummed, and the mistaken pick" {
+  tab = start()
+  skip_to(tab, 41)
+  answer(tab, 11)
+  falling = tab.attribute(css(".syllable:first-child .curve"), "d") else ""
+  expect falling.starts_with("M 45.0 -50.0 L") and falling.ends_with("L 255.0 51.0")
+  level = tab.attribute(css(".syllable:last-child .curve"), "d") else ""
+  expect level.starts_with("M 45.0 -40.0 L") and level.ends_with("L 255.0 -40.0")
+  expect tab.attribute(css(".mistaken"), "d") == level
+  expect tab.count(css(".syllable:first-child .mistaken")) == 1
+}
+
+test "the voice that's shown is the one that hums, and it changes with each word" {
+  tab = start()
+  for _ in 0..8 {
+    (voice, heard) = (last_sound().voice, last_sound())
+    expect tab.texts(css(".featured")) == [voice.label]
+    tab.click("Hear it again")
+    expect last_sound() == heard
+    answer(tab, 11)
+    go_on(tab)
+    expect last_sound().voice != voice
+  }
+}
+
+test "a double click on Check counts once, and doesn't skip the marks" {
+  tab = start()
+  pick(tab, :first, :level)
+  pick(tab, :second, :level)
+  tab.double_click("Check")
+  expect tab.count(css(".result")) == 2
+  expect saved_student(tab).words_answered == 1
+}
+
+test "a word that couldn't be played can't be answered until it has been" {
+  Speaker.play.answer_next(each(:unavailable, :timed_out))
+  tab = start()
+  pick(tab, :first, :level)
+  pick(tab, :second, :level)
+  expect tab.is_disabled("Check")
+  wait(3s)
+  expect tab.is_visible(role(:alert)) and tab.is_disabled("Check")
+  tab.click("Hear it again")
+  expect not tab.is_visible(role(:alert)) and tab.is_enabled("Check")
+}
+
+test "two tabs add to one record, and a word that's gone stale is put away" {
+  first = start()
+  second = start()
+  answer(second, 11)
+  expect not first.is_visible("Check")
+  first.click("Start listening")
+  answer(first, 22)
+  expect saved_student(second).history.map(it => it.answer.numbers()) == ["1–1", "2–2"]
 }

@@ -2,6 +2,7 @@
 import random { Rng }
 import ./attempts { Attempt, Syllable }
 import ./confusions { Setting }
+import ./hum { Hum }
 import ./marking
 import ./student { Student, Widths }
 import ./tones { Pair, Position }
@@ -16,6 +17,8 @@ const weight_per_width = 0.75
 const weight_of_slips = 6.0
 
 pub data Question { word: Word, voice: Voice, widths: Widths }
+
+pub fn Question.hum(self) -> Hum { Hum(@word.written, @voice, @widths) }
 
 pub fn Question.attempt(self, answer: Pair) -> Attempt {
   Attempt { written: @word.written, voice: @voice, answer }

@@ -1,6 +1,6 @@
 // Plays words, and keeps track of which syllable is sounding, for the views to follow.
 import ../rules/hum { Hum, gap_ms }
-import ../rules/tones { Position }
+import ../rules/tones { Pair, Position }
 import ./speaker { Speaker, lead_ms }
 
 pub var playing: Hum? = none
@@ -10,11 +10,21 @@ pub var has_failed = false
 pub action play(hum: Hum) {
   restart if running
 
-  (@playing, @syllable) = (none, none)
-  @has_failed = await Speaker.play(hum.sound()) is not :playing
-  if @has_failed { return }
+  _ = await begin(hum)
+}
 
-  @playing = hum
+// Waits until the word has begun to play, and returns false if it couldn't.
+pub fn begin(hum: Hum) -> Bool {
+  has_begun = await Speaker.play(hum.sound()) is :playing
+  @has_failed = not has_begun
+  if has_begun { follow(hum) }
+  has_begun
+}
+
+action follow(hum: Hum) {
+  restart if running
+
+  (@playing, @syllable) = (hum, none)
   await sleep(Duration.from_ms(lead_ms))
   for position in Position.all {
     @syllable = position
@@ -26,8 +36,15 @@ pub action play(hum: Hum) {
   @playing = none
 }
 
+// How long a syllable lasts, if it's sounding now in a word with these tones.
+pub fn sounding_ms(tones: Pair, position: Position) -> Int? {
+  hum = try @playing
+  if hum.tones == tones and @syllable == position { hum.syllable_ms() } else { none }
+}
+
 pub fn stop() {
   play.stop()
+  follow.stop()
   Speaker.hush()
   (@playing, @syllable) = (none, none)
 }

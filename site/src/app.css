@@ -1,0 +1,13 @@
+.page { max-width: 1140px; margin-inline: auto; padding: 0 clamp(10px, 2.5vw, 24px) 32px; }
+
+header {
+  display: flex;
+  flex-wrap: wrap;
+  align-items: center;
+  justify-content: space-between;
+  gap: 4px 24px;
+  padding-block: 14px;
+}
+
+h1 { display: flex; align-items: center; gap: 10px; font-size: 1.55rem; }
+main { display: grid; grid-template-columns: minmax(0, 1fr); gap: 12px; }

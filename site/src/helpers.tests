@@ -1,0 +1,36 @@
+// Steps that the page tests share. As in rules/helpers.tests, 23 is a second tone and then a third.
+import json
+import test_tabs { BrowserTab, open_tab }
+import ./rules/helpers { pair }
+import ./rules/student { Student }
+import ./rules/tones { Position, Tone }
+import ./sound/helpers as sound
+
+pub fn start() -> BrowserTab {
+  tab = open_tab("/")
+  tab.click("Start listening")
+  tab
+}
+
+pub fn pick(tab: BrowserTab, position: Position, tone: Tone) {
+  tab.click("{position.label}: {tone.number} {tone.label}")
+}
+
+pub fn answer(tab: BrowserTab, tones: Int) {
+  for position in Position.all { pick(tab, position, pair(tones).at(position)) }
+  tab.click("Check")
+}
+
+pub fn go_on(tab: BrowserTab) { tab.click("Next word") }
+
+// Answers correctly until a word with these tones is hummed, and leaves that one unanswered.
+pub fn skip_to(tab: BrowserTab, tones: Int) {
+  while sound.tones_heard() != tones {
+    answer(tab, sound.tones_heard())
+    go_on(tab)
+  }
+}
+
+pub fn saved_student(tab: BrowserTab) -> Student {
+  json.decode<Student>(tab.stored(:local, "student") else return Student())
+}

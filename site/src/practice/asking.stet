@@ -1,0 +1,42 @@
+// A word that's waiting for an answer. These views aren't given the word, so they can't show it.
+import icons { Icon }
+import ../parts/curves { Staff }
+import ../parts/tone_picker { TonePicker }
+import ../rules/picks { Picks }
+import ../rules/tones { Position }
+import ../sound/player
+import ./drill
+
+pub view Asking(picks: Picks) {
+  <div class="syllables">
+    for position in Position.all {
+      <div class="syllable">
+        <h3>{position.label}</h3>
+        <Staff label="Hidden until you answer">
+          <text class="hidden-tone" class.sounding={player.syllable == position} x="150" y="26">
+            "?"
+          </text>
+        </Staff>
+        <TonePicker
+          position={position}
+          chosen={picks.at(position)}
+          on.pick={drill.pick(position, value)}
+        />
+      </div>
+    }
+  </div>
+  <p class="remark">"Listen for how each syllable moves, and pick both tones."</p>
+  <div class="actions">
+    <button autofocus on.click={drill.replay()}>
+      <Icon name={icons.volume_2}/>"Hear it again"
+    </button>
+    <button
+      class="primary"
+      autofocus={drill.can_check}
+      disabled={not drill.can_check}
+      on.click={drill.check()}
+    >
+      "Check"
+    </button>
+  </div>
+}

@@ -1,0 +1,57 @@
+// The drill's state: the student's saved record, and the word that's in front of them.
+import random
+import storage
+import ../rules/picks { Picks }
+import ../rules/questions { Question }
+import ../rules/student { Student }
+import ../rules/tones { Pair, Position, Tone }
+import ../sound/player
+
+pub type Stage = resting | asking(Question, Picks) | marked(Question, answer: Pair)
+
+pub var stage = Stage.resting
+var was_heard = false
+
+pub live question: Question? = match @stage {
+  :asking(asked, _) | :marked(asked, _) => asked
+  else => none
+}
+
+// If another tab has moved on, this one's word was chosen for a student who's no longer there.
+live saved = storage.slot("student", Student(), on.outside_change: rest())
+pub live learner = @saved.value
+
+pub fn ask() {
+  var rng = random.new(Random.bytes(8).load_le64(0))
+  @stage = :asking(questions.next_question(@learner, edit rng), Picks {})
+  @was_heard = false
+  replay()
+}
+
+pub action replay() {
+  restart if running
+
+  asked = @question else return
+  if await player.begin(asked.hum()) { @was_heard = true }
+}
+
+pub fn pick(position: Position, tone: Tone) {
+  if edit @stage is :asking(_, picks) { picks.set(position, tone) }
+}
+
+// An answer to a word that couldn't be played would be a guess, and mislead the drill.
+pub live can_check = @stage is :asking(_, picks) and picks.answer() is not none and @was_heard
+
+pub fn check() {
+  if not @can_check { return }
+  :asking(asked, picks) = copy @stage else return
+  answer = picks.answer() else return
+  @saved.change(it => it.record(asked.attempt(answer), asked.widths))
+  @stage = :marked(asked, answer)
+  replay()
+}
+
+fn rest() {
+  player.stop()
+  @stage = :resting
+}

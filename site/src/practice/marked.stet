@@ -1,0 +1,66 @@
+// A word that's been answered, with its curves and a mark for each syllable.
+import icons { Icon }
+import ../parts/curves { Curve, MistakenCurve, Staff }
+import ../rules/attempts { Syllable }
+import ../rules/pitch
+import ../rules/questions { Question }
+import ../rules/tones { Pair, Position }
+import ../sound/player
+import ./drill
+
+pub view Marked(question: Question, answer: Pair) {
+  <div class="syllables">
+    for position in Position.all {
+      syllable = question.attempt(answer).syllable(position)
+      <div class="syllable">
+        <h3>{position.label}</h3>
+        <Curves question={question} syllable={syllable}/>
+        <Mark question={question} syllable={syllable}/>
+      </div>
+    }
+  </div>
+  <p class="remark">{question.word.meaning}</p>
+  <div class="actions">
+    <button on.click={drill.replay()}><Icon name={icons.volume_2}/>"Hear it again"</button>
+    <button class="primary" autofocus on.click={drill.ask()}>"Next word"</button>
+  </div>
+}
+
+view Curves(question: Question, syllable: Syllable) {
+  live hum = question.hum()
+
+  <Staff label="The curve of a {syllable.heard.name} tone">
+    if not syllable.is_right {
+      <MistakenCurve
+        tone={syllable.pick}
+        contour={pitch.contour(syllable.pick, question.widths.of(syllable.pick))}
+      />
+    }
+    <Curve
+      tone={syllable.heard}
+      contour={@hum.contour(syllable.position)}
+      sounding_ms={player.sounding_ms(@hum.tones, syllable.position)}
+    />
+  </Staff>
+}
+
+view Mark(question: Question, syllable: Syllable) {
+  <div class="mark" class.wrong={not syllable.is_right}>
+    <span
+      class="pinyin tone-{question.word.written.at(syllable.position).name}"
+      lang="zh-Latn-pinyin"
+    >
+      {question.word.pinyin(syllable.position)}
+    </span>
+    <div class="result">
+      <strong>
+        <Icon name={if syllable.is_right { icons.check } else { icons.x }}/>
+        if syllable.is_right { "Right" } else { "Missed" }
+      </strong>
+      <div>"Hummed as {syllable.heard.number}, {syllable.heard.name}"</div>
+      if syllable.pick != syllable.heard {
+        <div>"You picked {syllable.pick.number}, {syllable.pick.name}"</div>
+      }
+    </div>
+  </div>
+}
