@@ -36,7 +36,7 @@ body { background: var(--paper); }
 .stage { display: flex; flex-direction: column; gap: 16px; }
 .syllables { display: grid; grid-template-columns: 1fr 1fr; gap: clamp(10px, 2vw, 20px); }
 .syllable { display: grid; grid-template-rows: auto auto minmax(76px, 1fr); gap: 8px; min-width: 0; }
-.remark { flex: 1; min-height: 3rem; color: var(--muted-foreground); text-align: center; }
+.remark { flex: 1; min-height: 4.6rem; color: var(--muted-foreground); font-size: 0.92rem; text-align: center; align-content: center; }
 .actions { display: flex; flex-wrap: wrap; gap: 8px; }
 .actions button { min-height: 46px; padding-inline: 16px; }
 .actions .primary { min-width: 150px; margin-inline-start: auto; }

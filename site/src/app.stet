@@ -1,8 +1,9 @@
+import ./parts/fonts { DeviceFonts, Fonts }
 import ./practice/practice { Practice }
 import ./sound/player
 import ./sound/speaker { Speaker, WebSpeaker }
 
-with Speaker = WebSpeaker {}
+with Speaker = WebSpeaker {}, Fonts = DeviceFonts {}
 
 view Page() {
   <div class="page">

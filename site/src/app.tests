@@ -1,8 +1,8 @@
 import test_tabs { css, open_tab, role, wait }
-import ./helpers { answer, go_on, pick, saved_student, skip_to, start }
+import ./helpers { FakeFonts, answer, go_on, pick, saved_student, skip_to, start }
 import ./sound/helpers as sound { FakeSpeaker, last_sound, tones_heard }
 
-with test_tabs, Speaker = FakeSpeaker {}
+with test_tabs, Speaker = FakeSpeaker {}, Fonts = FakeFonts {}
 
 test "the curves and the word stay hidden until both tones are picked and checked" {
   tab = start()
@@ -50,6 +50,52 @@ test "the voice that's shown is the one that hums, and it changes with each word
     go_on(tab)
     expect last_sound().voice != voice
   }
+}
+
+test "a 3–3 word is hummed as 2–3, and either reading is marked right" {
+  reading = each(23, 33)
+  tab = start()
+  var meanings = List<Text>()
+  while not meanings.any(it => ["“hello”", "“fruit”", "“umbrella”", "“tiger”"].has(it)) {
+    if not meanings.is_empty() { go_on(tab) }
+    skip_to(tab, 23)
+    answer(tab, reading)
+    expect tab.texts(css(".result strong")) == ["Right", "Right"]
+    meanings = tab.texts(css(".meaning"))
+  }
+
+  expect tab.has_text(css(".remark"), "Two third tones in a row are said as a second and a third")
+  expect not tab.is_visible("Hear your answer")
+}
+
+test "the word is shown in characters too, if the device can draw them" {
+  has_font = each(true, false)
+  Fonts.has_chinese.answer_next(has_font)
+  tab = start()
+  skip_to(tab, 22)
+  answer(tab, 22)
+  words = [
+    ("学习", "xuéxí “to study”"),
+    ("银行", "yínháng “bank”"),
+    ("足球", "zúqiú “soccer”"),
+    ("红茶", "hóngchá “black tea”"),
+  ]
+  shown = tab.texts(css(".word span")).join(" ")
+  expect words.any(
+    ((characters, rest)) => shown == if has_font { "{characters} {rest}" } else { rest }
+  )
+}
+
+test "a missed word can be compared with the answer, and heard in a distant voice" {
+  tab = start()
+  skip_to(tab, 24)
+  voice = last_sound().voice
+  answer(tab, 31)
+  tab.click("Hear your answer")
+  expect tones_heard() == 31 and last_sound().voice == voice
+  tab.click("Hear {voice.distant().label} hum it")
+  expect tones_heard() == 24 and last_sound().voice == voice.distant()
+  expect tab.texts(css(".featured")) == [voice.distant().label]
 }
 
 test "a double click on Check counts once, and doesn't skip the marks" {

@@ -1,10 +1,17 @@
 // Steps that the page tests share. As in rules/helpers.tests, 23 is a second tone and then a third.
 import json
 import test_tabs { BrowserTab, open_tab }
+import ./parts/fonts { Fonts }
 import ./rules/helpers { pair }
 import ./rules/student { Student }
 import ./rules/tones { Position, Tone }
 import ./sound/helpers as sound
+
+pub data FakeFonts {}
+
+pub FakeFonts is Fonts {
+  fn has_chinese(self) -> Bool { true }
+}
 
 pub fn start() -> BrowserTab {
   tab = open_tab("/")

@@ -1,6 +1,7 @@
 // The drill's state: the student's saved record, and the word that's in front of them.
 import random
 import storage
+import ../rules/hum { Hum }
 import ../rules/picks { Picks }
 import ../rules/questions { Question }
 import ../rules/student { Student }
@@ -49,6 +50,16 @@ pub fn check() {
   @saved.change(it => it.record(asked.attempt(answer), asked.widths))
   @stage = :marked(asked, answer)
   replay()
+}
+
+pub fn play_answer() {
+  if @stage is :marked(asked, answer) { player.play(Hum(answer, asked.voice, asked.widths)) }
+}
+
+pub fn play_in_distant_voice() {
+  if @stage is :marked(asked, _) {
+    player.play(Hum(asked.word.written, asked.voice.distant(), asked.widths))
+  }
 }
 
 fn rest() {

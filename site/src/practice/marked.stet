@@ -1,17 +1,21 @@
 // A word that's been answered, with its curves and a mark for each syllable.
 import icons { Icon }
 import ../parts/curves { Curve, MistakenCurve, Staff }
+import ../parts/word_line { WordLine }
 import ../rules/attempts { Syllable }
 import ../rules/pitch
 import ../rules/questions { Question }
+import ../rules/remarks { remarks }
 import ../rules/tones { Pair, Position }
 import ../sound/player
 import ./drill
 
 pub view Marked(question: Question, answer: Pair) {
+  live attempt = question.attempt(answer)
+
   <div class="syllables">
     for position in Position.all {
-      syllable = question.attempt(answer).syllable(position)
+      syllable = @attempt.syllable(position)
       <div class="syllable">
         <h3>{position.label}</h3>
         <Curves question={question} syllable={syllable}/>
@@ -19,9 +23,18 @@ pub view Marked(question: Question, answer: Pair) {
       </div>
     }
   </div>
-  <p class="remark">{question.word.meaning}</p>
+  <div class="remark">
+    <WordLine word={question.word}/>
+    for remark in remarks(@attempt) { <p>{remark}</p> }
+  </div>
   <div class="actions">
     <button on.click={drill.replay()}><Icon name={icons.volume_2}/>"Hear it again"</button>
+    if @attempt.syllables().any(syllable => not syllable.is_right) {
+      <button on.click={drill.play_answer()}>"Hear your answer"</button>
+    }
+    <button on.click={drill.play_in_distant_voice()}>
+      "Hear {question.voice.distant().label} hum it"
+    </button>
     <button class="primary" autofocus on.click={drill.ask()}>"Next word"</button>
   </div>
 }

@@ -8,6 +8,8 @@ pub fn Word.pinyin(self, position: Position) -> Str {
   if position == :first { @first } else { @second }
 }
 
+pub fn Word.spelling(self) -> Text { @first + @second }
+
 pub fn words_with(written: Pair) -> List<Word> { words.filter(it => it.written == written) }
 
 table marked_vowels(tone: Tone) -> Str {
