@@ -1,6 +1,6 @@
 // Steps that the page tests share. As in rules/helpers.tests, 23 is a second tone and then a third.
 import json
-import test_tabs { BrowserTab, open_tab }
+import test_tabs { BrowserTab, css, open_tab }
 import ./parts/fonts { Fonts }
 import ./rules/helpers { pair }
 import ./rules/student { Student }
@@ -28,7 +28,11 @@ pub fn answer(tab: BrowserTab, tones: Int) {
   tab.click("Check")
 }
 
-pub fn go_on(tab: BrowserTab) { tab.click("Next word") }
+pub fn go_on(tab: BrowserTab) {
+  if tab.is_visible("Next word") { return tab.click("Next word") }
+  tab.click("Finish the round")
+  tab.click(css(".actions .primary"))
+}
 
 // Answers correctly until a word with these tones is hummed, and leaves that one unanswered.
 pub fn skip_to(tab: BrowserTab, tones: Int) {

@@ -4,11 +4,12 @@ import storage
 import ../rules/hum { Hum }
 import ../rules/picks { Picks }
 import ../rules/questions { Question }
+import ../rules/rounds
 import ../rules/student { Student }
 import ../rules/tones { Pair, Position, Tone }
 import ../sound/player
 
-pub type Stage = resting | asking(Question, Picks) | marked(Question, answer: Pair)
+pub type Stage = resting | asking(Question, Picks) | marked(Question, answer: Pair) | round_over
 
 pub var stage = Stage.resting
 var was_heard = false
@@ -50,6 +51,14 @@ pub fn check() {
   @saved.change(it => it.record(asked.attempt(answer), asked.widths))
   @stage = :marked(asked, answer)
   replay()
+}
+
+pub live is_round_over = rounds.latest_round(@learner).is_over()
+
+pub fn go_on() {
+  if not @is_round_over { return ask() }
+  player.stop()
+  @stage = :round_over
 }
 
 pub fn play_answer() {

@@ -1,16 +1,25 @@
 // The screen on which a student practices.
 import ../parts/choir { Choir }
+import ../rules/rounds
 import ./asking { Asking }
 import ./drill
 import ./marked { Marked }
+import ./round_bar { RoundBar }
+import ./summary { Summary }
 
 pub view Practice() {
   <section class="sheet stage" aria-label="Drill">
+    match drill.stage {
+      :asking(_, _) => <RoundBar round={rounds.coming_round(drill.learner)} is_asking={true}/>
+      :marked(_, _) => <RoundBar round={rounds.latest_round(drill.learner)} is_asking={false}/>
+      else => {}
+    }
     <Choir lead={drill.question?.voice}/>
     match drill.stage {
       :resting => <button class="primary" on.click={drill.ask()}>"Start listening"</button>
       :asking(_, picks) => <Asking picks={picks}/>
       :marked(question, answer) => <Marked question={question} answer={answer}/>
+      :round_over => <Summary round={rounds.latest_round(drill.learner)}/>
     }
   </section>
 }

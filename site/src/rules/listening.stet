@@ -18,6 +18,8 @@ pub fn score(syllables: [Syllable]) -> Score {
   Score { right: syllables.count(syllable => syllable.is_right), total: syllables.size }
 }
 
+pub fn Score.text(self) -> Text { "{@right} of {@total}" }
+
 pub fn Score.percent(self) -> Int? {
   if @total == 0 { none } else { (@right * 100 + @total / 2) / @total }
 }
