@@ -16,7 +16,9 @@
   --wrong: light-dark(#b3261e, #ff9a8f);
 }
 
-body { background: var(--paper); }
+html, body { background: var(--paper); }
+:where(.page) :where(h1, h2, h3, p) { margin: 0; }
+:where(.page) h2 { font-family: var(--font-heading); }
 
 /* Each tone has one color wherever it appears. None is the red or the green of a mark. */
 .tone-level { --tone: light-dark(#a8620a, #f0b152); }
@@ -51,3 +53,6 @@ body { background: var(--paper); }
 @media (max-width: 680px) {
   .actions button { flex: 1 1 auto; padding-inline: 10px; }
 }
+
+/* News goes at the top, where it never covers the buttons that a student is about to press. */
+.toasts { --toasts-inset: 8px 16px auto auto; }

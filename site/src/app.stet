@@ -1,3 +1,4 @@
+import widgets/toasts
 import ./parts/fonts { DeviceFonts, Fonts }
 import ./practice/practice { Practice }
 import ./sound/player
@@ -18,5 +19,6 @@ view Page() {
       }
       <Practice/>
     </main>
+    <toasts.ToastList/>
   </div>
 }

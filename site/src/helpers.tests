@@ -1,7 +1,8 @@
 // Steps that the page tests share. As in rules/helpers.tests, 23 is a second tone and then a third.
 import json
-import test_tabs { BrowserTab, css, open_tab }
+import test_tabs { BrowserTab, css, open_blank_tab, open_tab }
 import ./parts/fonts { Fonts }
+import ./rules/attempts { Attempt }
 import ./rules/helpers { pair }
 import ./rules/student { Student }
 import ./rules/tones { Position, Tone }
@@ -16,6 +17,16 @@ pub FakeFonts is Fonts {
 pub fn start() -> BrowserTab {
   tab = open_tab("/")
   tab.click("Start listening")
+  tab
+}
+
+// Opens the page for a student who has already given these answers.
+pub fn open_after(history: [Attempt]) -> BrowserTab {
+  var learner = Student()
+  for attempt in history { learner.record(attempt, learner.widths()) }
+  tab = open_blank_tab()
+  tab.store(:local, "student", json.encode(learner))
+  tab.visit("/")
   tab
 }
 

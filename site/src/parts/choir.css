@@ -8,7 +8,7 @@
   transition: scale 0.25s, opacity 0.25s, filter 0.25s;
 }
 
-.resting .head { scale: 0.78; opacity: 0.45; filter: saturate(0.5); }
+.resting .head { scale: 0.78; opacity: 0.55; filter: saturate(0.6); }
 .featured .head { scale: 1.25; }
 
 .step {
@@ -32,7 +32,7 @@
     top: 0;
     width: min(64px, 88%);
     aspect-ratio: 1;
-    border: 3px solid var(--primary);
+    border: 3px solid var(--primary-text);
     border-radius: 50%;
     animation: ripple 0.6s ease-out forwards;
   }

@@ -1,7 +1,9 @@
 // The drill's state: the student's saved record, and the word that's in front of them.
 import random
 import storage
+import widgets/toasts
 import ../rules/hum { Hum }
+import ../rules/news { news }
 import ../rules/picks { Picks }
 import ../rules/questions { Question }
 import ../rules/rounds
@@ -48,7 +50,13 @@ pub fn check() {
   if not @can_check { return }
   :asking(asked, picks) = copy @stage else return
   answer = picks.answer() else return
-  @saved.change(it => it.record(asked.attempt(answer), asked.widths))
+  changes = @saved.change(it => {
+    was = copy it
+    it.record(asked.attempt(answer), asked.widths)
+    news(was, it)
+  })
+
+  for change in changes { toasts.show(change) }
   @stage = :marked(asked, answer)
   replay()
 }

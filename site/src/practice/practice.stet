@@ -1,4 +1,6 @@
 // The screen on which a student practices.
+import ../coach/contrast_list { ContrastList }
+import ../coach/verdict { VerdictCard }
 import ../parts/choir { Choir }
 import ../rules/rounds
 import ./asking { Asking }
@@ -8,6 +10,16 @@ import ./round_bar { RoundBar }
 import ./summary { Summary }
 
 pub view Practice() {
+  <div class="practice">
+    <Stage/>
+    <aside aria-label="What the drill has learned">
+      <VerdictCard learner={drill.learner}/>
+      <ContrastList learner={drill.learner}/>
+    </aside>
+  </div>
+}
+
+view Stage() {
   <section class="sheet stage" aria-label="Drill">
     match drill.stage {
       :asking(_, _) => <RoundBar round={rounds.coming_round(drill.learner)} is_asking={true}/>

@@ -10,7 +10,12 @@ pub const words_considered = 20
 const fewest_syllables = 6
 const fewest_leaning_slips = 5
 
-pub type Verdict = unknown | shape | height | mixed
+pub table Verdict | label: Str {
+  unknown         | "Too early to tell"
+  shape           | "Following the shape"
+  height          | "Going by height"
+  mixed           | "Still finding the shapes"
+}
 
 pub data Score { right: Int, total: Int }
 

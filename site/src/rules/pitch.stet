@@ -7,11 +7,11 @@ const lowest_voice_hertz = 110.0
 const points_between_knots = 8
 
 // How far a tone's movement is exaggerated, from not at all to the most.
-pub table Width | label: Str      | percent: Int | syllable_ms: Int {
-  natural       | "Natural"       | 100          | 400
-  slight        | "A little wide" | 120          | 470
-  wide          | "Wide"          | 140          | 540
-  widest        | "Widest"        | 160          | 620
+pub table Width | label: Str     | percent: Int | syllable_ms: Int {
+  natural       | "Natural"      | 100          | 400
+  slight        | "Near natural" | 120          | 470
+  wide          | "Wide"         | 140          | 540
+  widest        | "Widest"       | 160          | 620
 }
 
 pub Width is Json

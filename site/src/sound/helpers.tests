@@ -24,3 +24,9 @@ fn tone_of(glide: Glide) -> Int {
   if end < start { return 4 }
   if glide.hertz[glide.hertz.size / 2] < start { 3 } else { 2 }
 }
+
+// How many semitones a syllable of the last word covered, from its lowest pitch to its highest.
+pub fn semitones_covered(syllable: Int) -> F64 {
+  hertz = last_sound().glides[syllable].hertz
+  12.0 * ((hertz.max() else 1.0) / (hertz.min() else 1.0)).log2()
+}

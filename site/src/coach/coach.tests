@@ -1,0 +1,86 @@
+import test_tabs { BrowserTab, css }
+import ../helpers { FakeFonts, answer, go_on, open_after, skip_to, start }
+import ../parts/fonts { Fonts }
+import ../rules/helpers as rules { attempt }
+import ../sound/helpers as sound { FakeSpeaker, last_sound, semitones_covered, tones_heard }
+import ../sound/speaker { Speaker }
+
+with test_tabs, Speaker = FakeSpeaker {}, Fonts = FakeFonts {}
+
+// This goes by the average, since a low voice's exaggerated fall starts as high as a high voice.
+fn sounds_high() -> Bool {
+  hertz = last_sound().glides[0].hertz
+  hertz.sum() / F64(hertz.size) > 185.0
+}
+
+test "a student who goes by height is told so, and gets low and high voices in turn" {
+  tab = start()
+  while not tab.is_visible("Going by height") {
+    expect not tab.is_visible("Low and high voices are taking turns")
+    answer(tab, if sounds_high() { 11 } else { 33 })
+    go_on(tab)
+  }
+
+  expect tab.is_visible("Low and high voices are taking turns")
+  expect tab.has_text(css(".toasts"), "low and high voices will take turns")
+  for _ in 0..12 {
+    was_high = sounds_high()
+    answer(tab, if was_high { 11 } else { 33 })
+    go_on(tab)
+    expect sounds_high() != was_high
+    expect last_sound().voice.height != :middle
+  }
+}
+
+test "the verdict shows its evidence" {
+  tab = open_after([
+    attempt(14, :bear, 34), attempt(24, :ox, 33), attempt(31, :bear, 21),
+    attempt(11, :fox, 33),
+    attempt(41, :chick, 41), attempt(31, :rabbit, 11), attempt(33, :chick, 33),
+    attempt(44, :rabbit, 44),
+  ])
+  expect tab.texts(css(".finding")) == ["Still finding the shapes"]
+  expect tab.texts(css(".score-bar .figure")) == ["2 of 6", "7 of 8"]
+  expect tab.texts(css(".leanings"))
+    == ["In your last 8 words, 4 slips leaned toward the voice’s height, and 1 away."]
+}
+
+test "each contrast shows its width, and the voices that it has been right in" {
+  tab = open_after([attempt(14, :bear, 41), attempt(32, :fox, 32), attempt(21, :ox, 21)])
+  expect tab.texts(css(".contrast"))[2..4] == ["Level and falling", "Rising and dipping"]
+  expect tab.texts(css(".width"))
+    == ["Natural", "Natural", "Widest", "Widest", "Natural", "Natural"]
+  for label in [
+    "1 right in: Ox",
+    "4 right in: no voice yet",
+    "2 right in: Fox, Ox",
+    "3 right in: Fox",
+  ] {
+    expect tab.count(css("[aria-label='Tone {label}']")) == 1
+  }
+
+  expect tab.count(css(".seated")) == 4
+}
+
+test "a contrast says when another one is keeping its tone wide" {
+  tab = open_after([attempt(24, :bear, 42), attempt(32, :fox, 32), attempt(32, :ox, 32)])
+  expect tab.texts(css(".width"))[3..5] == ["Wide", "Widest"]
+  expect tab.texts(css(".waiting")) == ["2 is still played wider"]
+}
+
+test "the rising tone that's played narrows just as the page says" {
+  tab = start()
+  var heard = Map<Text, Text>()
+  while not heard.has("Natural") {
+    if tones_heard() / 10 == 2 {
+      heard[tab.texts(css(".width"))[3]] = semitones_covered(0).to_fixed(0)
+    }
+
+    answer(tab, tones_heard())
+    go_on(tab)
+  }
+
+  expect heard.map((width, span) => "{width} {span}")
+    == ["Widest 9", "Wide 8", "Near natural 7", "Natural 6"]
+  expect tab.is_visible("Following the shape")
+}

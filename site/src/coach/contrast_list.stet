@@ -1,0 +1,73 @@
+// Shows how wide each contrast is, and what it still needs before it narrows.
+import ../parts/curves { Glyph }
+import ../parts/faces { Face }
+import ../rules/contrasts { Training }
+import ../rules/pitch { Width }
+import ../rules/student { Student }
+import ../rules/tones { Tone }
+
+pub view ContrastList(learner: Student) {
+  <section class="sheet contrasts">
+    <h2 class="eyebrow">"Contrasts"</h2>
+    <p class="muted">
+      "Tones that get mixed up are exaggerated. Get each right in two voices, and they narrow a step."
+    </p>
+    <ul>
+      for training in learner.trainings key training.contrast {
+        <li class.exaggerated={training.width != :natural}>
+          <span class="glyphs">
+            <Glyph tone={training.contrast.one}/>
+            <Glyph tone={training.contrast.other}/>
+          </span>
+          <span class="contrast">{training.contrast.label()}</span>
+          <span class="width">{training.width.label}</span>
+          if training.width != :natural {
+            <Funnel width={training.width}/>
+            <span class="credits">
+              for tone in [training.contrast.one, training.contrast.other] {
+                if learner.widths().of(tone) == training.width {
+                  <Credits training={training} tone={tone}/>
+                } else {
+                  <span class="seats waiting">"{tone.number} is still played wider"</span>
+                }
+              }
+            </span>
+          }
+        </li>
+      }
+    </ul>
+  </section>
+}
+
+// The four widths as bars that shrink toward natural.
+view Funnel(width: Width) {
+  <span class="funnel" aria-hidden="true">
+    for step in Width.all.reversed() {
+      <i class.reached={step == width} style.height="{6 + 5 * Int(step)}px"></i>
+    }
+  </span>
+}
+
+view Credits(training: Training, tone: Tone) {
+  live voices = training.voices_for(tone)
+  live names = if @voices.is_empty() {
+    "no voice yet"
+  } else {
+    @voices.map(it => it.label).join(", ")
+  }
+
+  <span
+    class="seats tone-{tone.name}"
+    role="img"
+    aria-label="Tone {tone.number} right in: {@names}"
+  >
+    <b>"{tone.number}"</b>
+    for seat in 0..2 {
+      if @voices.get(seat) is some(voice) {
+        <Face class="seated" voice={voice}/>
+      } else {
+        <span class="seat"></span>
+      }
+    }
+  </span>
+}

@@ -1,0 +1,46 @@
+// Says whether the student follows shape or height, and shows the evidence.
+import icons { Icon }
+import ../rules/listening { Score, Verdict }
+import ../rules/student { Student }
+
+table explanation(verdict: Verdict) -> Str {
+  :unknown => "It takes a few words in low voices and a few in high ones to tell."
+  :shape   => "You know the tones whether the voice is low or high."
+  :height  => "You tend to take high voices for high tones, or low voices for low ones."
+  :mixed   => "Some tones get past you, but the voice’s height isn’t clearly why."
+}
+
+pub view VerdictCard(learner: Student) {
+  live evidence = listening.evidence(learner.history)
+  live verdict = @evidence.verdict()
+
+  <section class="sheet verdict">
+    <h2 class="eyebrow">"Shape or height?"</h2>
+    <p class="finding">{@verdict.label}</p>
+    <p class="muted">{explanation(@verdict)}</p>
+    if learner.is_alternating {
+      <p class="alternating">
+        <Icon name={icons.arrow_up_down}/>"Low and high voices are taking turns"
+      </p>
+    }
+    <ScoreBar label="Low voices" score={@evidence.low}/>
+    <ScoreBar label="High voices" score={@evidence.high}/>
+    if not learner.history.is_empty() {
+      <p class="leanings muted">
+        "In your last {min(learner.history.size, listening.words_considered).with_noun("word", "words")}, "
+        "{@evidence.toward_voice.with_noun("slip", "slips")} leaned toward the voice’s height, "
+        "and {@evidence.away_from_voice} away."
+      </p>
+    }
+  </section>
+}
+
+view ScoreBar(label: Str, score: Score) {
+  <div class="score-bar">
+    <span>{label}</span>
+    <span class="track"><span class="fill" style.width="{score.percent() else 0}%"></span></span>
+    <span class="figure">
+      if score.total == 0 { "None yet" } else { {score.text()} }
+    </span>
+  </div>
+}
