@@ -7,7 +7,7 @@
   --font-size: 16px;
   --font-heading: "Iowan Old Style", Charter, Cambria, "Times New Roman", serif;
   /* These have every vowel with a tone mark, which many serif fonts lack. */
-  --font-pinyin: Cambria, "Times New Roman", "Noto Serif", serif;
+  --font-pinyin: Cambria, "Noto Serif", "DejaVu Serif", "Times New Roman", serif;
   --paper: light-dark(#f6f0e4, #191614);
   --sheet: light-dark(#fffdf9, #24201d);
   --sunken: light-dark(#f3ecdf, #2f2a26);

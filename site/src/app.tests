@@ -124,7 +124,7 @@ test "two tabs add to one record, and a word that's gone stale is put away" {
   second = start()
   answer(second, 11)
   expect not first.is_visible("Check")
-  first.click("Start listening")
+  first.click("Go on with round 1")
   answer(first, 22)
   expect saved_student(second).history.map(it => it.answer.numbers()) == ["1–1", "2–2"]
 }

@@ -54,7 +54,7 @@ view Curves(question: Question, syllable: Syllable) {
     <Curve
       tone={syllable.heard}
       contour={@hum.contour(syllable.position)}
-      sounding_ms={player.sounding_ms(@hum.tones, syllable.position)}
+      sounding_ms={player.sounding_ms(@hum, syllable.position)}
     />
   </Staff>
 }

@@ -8,6 +8,7 @@ import ./drill
 import ./marked { Marked }
 import ./round_bar { RoundBar }
 import ./summary { Summary }
+import ./welcome { Welcome }
 
 pub view Practice() {
   <div class="practice">
@@ -28,7 +29,7 @@ view Stage() {
     }
     <Choir lead={drill.question?.voice}/>
     match drill.stage {
-      :resting => <button class="primary" on.click={drill.ask()}>"Start listening"</button>
+      :resting => <Welcome/>
       :asking(_, picks) => <Asking picks={picks}/>
       :marked(question, answer) => <Marked question={question} answer={answer}/>
       :round_over => <Summary round={rounds.latest_round(drill.learner)}/>

@@ -1,4 +1,4 @@
-import test_tabs { css }
+import test_tabs { css, open_tab, wait }
 import ../helpers { FakeFonts, answer, go_on, start }
 import ../parts/fonts { Fonts }
 import ../sound/helpers as sound { FakeSpeaker, last_sound, tones_heard }
@@ -9,6 +9,20 @@ with test_tabs, Speaker = FakeSpeaker {}, Fonts = FakeFonts {}
 // A tone that's wrong for this one in any word.
 fn wrong(tone: Int) -> Int {
   if tone == 1 { 4 } else { 1 }
+}
+
+test "the first screen hums a tone by itself, in another voice each time" {
+  tone = each(1..=4)
+  tab = open_tab("/")
+  tab.click("Hear tone {tone}")
+  voice = last_sound().voice
+  wait(200ms)
+  expect tones_heard() == tone
+  expect tab.count(css(".sample:nth-child({tone}) .trace")) == 1 and tab.count(css(".trace")) == 1
+  tab.click("Hear tone {tone}")
+  expect tones_heard() == tone and last_sound().voice != voice
+  wait(1s)
+  expect tab.count(css(".trace")) == 0
 }
 
 test "a round is ten words, and its summary counts each syllable" {
@@ -51,7 +65,7 @@ test "a reload keeps the round, and doesn't count the word that was left unanswe
   voice = last_sound().voice
   go_on(tab)
   tab.reload()
-  tab.click("Start listening")
+  tab.click("Go on with round 1")
   expect tab.texts(css(".round-bar h2")) == ["Round 1 · Word 2 of 10"]
   expect tab.count(css(".pill .hit")) == 2
   expect last_sound().voice != voice

@@ -1,25 +1,38 @@
-// A word as it's hummed: two pitch glides in one voice.
+// A word as it's hummed: a pitch glide for each syllable, in one voice.
 import ./pitch
 import ./student { Widths }
-import ./tones { Pair, Position }
+import ./tones { Pair, Position, Tone }
 import ./voices { Voice }
 
 pub const gap_ms = 110
 
-// The fields are read-only, so nothing can be played that hasn't been through `Pair.spoken`.
-pub type Hum { pub readonly tones: Pair, pub readonly voice: Voice, pub readonly widths: Widths }
+// The fields are read-only, so no word can be played that hasn't been through `Pair.spoken`.
+pub type Hum {
+  pub readonly tones: List<Tone>,
+  pub readonly voice: Voice,
+  pub readonly widths: Widths,
+}
   // Two third tones are never hummed in a row.
-  claim @tones.first != :dipping or @tones.second != :dipping
+  claim @tones.size == 1 or (@tones.size == 2 and (@tones[0] != :dipping or @tones[1] != :dipping))
 
 pub fn Hum.new(written: Pair, voice: Voice, widths: Widths) -> Hum {
-  claim result.tones == written.spoken() and result.voice == voice and result.widths == widths
+  claim result.tones == [written.spoken().first, written.spoken().second]
+  claim result.voice == voice and result.widths == widths
 
-  Hum { tones: written.spoken(), voice, widths }
+  spoken = written.spoken()
+  Hum { tones: [spoken.first, spoken.second], voice, widths }
 }
+
+// One tone by itself, as a tutor would first show it.
+pub fn Hum.single(tone: Tone, voice: Voice) -> Hum {
+  Hum { tones: [tone], voice, widths: Widths.same(:slight) }
+}
+
+pub fn Hum.positions(self) -> List<Position> { Position.all.filter(it => Int(it) < @tones.size) }
 
 // One syllable's pitch at evenly spaced moments, in cents from the middle of the voice's range.
 pub fn Hum.contour(self, position: Position) -> List<F64> {
-  tone = @tones.at(position)
+  tone = @tones[Int(position)]
   pitch.contour(tone, @widths.of(tone))
 }
 
@@ -30,7 +43,7 @@ pub data Sound { voice: Voice, glides: List<Glide> }
 pub data Glide { start_ms: Int, length_ms: Int, hertz: List<F64> }
 
 pub fn Hum.sound(self) -> Sound {
-  glides = Position.all.map(position => Glide {
+  glides = @positions().map(position => Glide {
     start_ms: Int(position) * (@syllable_ms() + gap_ms),
     length_ms: @syllable_ms(),
     hertz: @contour(position).map(cents => pitch.hertz(@voice, cents)),

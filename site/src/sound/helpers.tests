@@ -14,8 +14,9 @@ pub fn last_sound() -> Sound {
 
 // Names the last word's tones from its pitches alone, as in 23 for a second tone and a third.
 pub fn tones_heard() -> Int {
-  glides = last_sound().glides
-  tone_of(glides[0]) * 10 + tone_of(glides[1])
+  var digits = 0
+  for glide in last_sound().glides { digits = digits * 10 + tone_of(glide) }
+  digits
 }
 
 fn tone_of(glide: Glide) -> Int {

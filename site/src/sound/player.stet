@@ -1,6 +1,6 @@
 // Plays words, and keeps track of which syllable is sounding, for the views to follow.
 import ../rules/hum { Hum, gap_ms }
-import ../rules/tones { Pair, Position }
+import ../rules/tones { Position }
 import ./speaker { Speaker, lead_ms }
 
 pub var playing: Hum? = none
@@ -26,7 +26,7 @@ action follow(hum: Hum) {
 
   (@playing, @syllable) = (hum, none)
   await sleep(Duration.from_ms(lead_ms))
-  for position in Position.all {
+  for position in hum.positions() {
     @syllable = position
     await sleep(Duration.from_ms(hum.syllable_ms()))
     @syllable = none
@@ -36,10 +36,10 @@ action follow(hum: Hum) {
   @playing = none
 }
 
-// How long a syllable lasts, if it's sounding now in a word with these tones.
-pub fn sounding_ms(tones: Pair, position: Position) -> Int? {
+// How long a syllable lasts, if it's sounding now in any voice.
+pub fn sounding_ms(shown: Hum, position: Position) -> Int? {
   hum = try @playing
-  if hum.tones == tones and @syllable == position { hum.syllable_ms() } else { none }
+  if hum.tones == shown.tones and @syllable == position { hum.syllable_ms() } else { none }
 }
 
 pub fn stop() {
