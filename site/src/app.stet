@@ -1,5 +1,6 @@
 import widgets/toasts
 import ./parts/fonts { DeviceFonts, Fonts }
+import ./practice/keys
 import ./practice/practice { Practice }
 import ./sound/player
 import ./sound/speaker { Speaker, WebSpeaker }
@@ -7,7 +8,7 @@ import ./sound/speaker { Speaker, WebSpeaker }
 with Speaker = WebSpeaker {}, Fonts = DeviceFonts {}
 
 view Page() {
-  <div class="page">
+  <div class="page" on.keydown={keys.press(event)}>
     <header>
       <h1>"Mandarin Tone Ear"</h1>
     </header>

@@ -6,6 +6,7 @@ import ../rules/picks { Picks }
 import ../rules/tones { Position }
 import ../sound/player
 import ./drill
+import ./keys { KeyHints }
 
 pub view Asking(picks: Picks) {
   <div class="syllables">
@@ -25,17 +26,15 @@ pub view Asking(picks: Picks) {
       </div>
     }
   </div>
-  <p class="remark">"Listen for how each syllable moves, and pick both tones."</p>
+  <div class="remark">
+    <p>"Listen for how each syllable moves, and pick both tones."</p>
+    <KeyHints/>
+  </div>
   <div class="actions">
-    <button autofocus on.click={drill.replay()}>
+    <button id="replay" on.click={drill.replay()}>
       <Icon name={icons.volume_2}/>"Hear it again"
     </button>
-    <button
-      class="primary"
-      autofocus={drill.can_check}
-      disabled={not drill.can_check}
-      on.click={drill.check()}
-    >
+    <button class="primary" id="go-on" disabled={not drill.can_check} on.click={drill.check()}>
       "Check"
     </button>
   </div>

@@ -29,6 +29,7 @@ pub fn ask() {
   var rng = random.new(Random.bytes(8).load_le64(0))
   @stage = :asking(questions.next_question(@learner, edit rng), Picks {})
   @was_heard = false
+  Window.focus("replay")
   replay()
 }
 
@@ -39,8 +40,15 @@ pub action replay() {
   if await player.begin(asked.hum()) { @was_heard = true }
 }
 
-pub fn pick(position: Position, tone: Tone) {
-  if edit @stage is :asking(_, picks) { picks.set(position, tone) }
+pub fn pick(position: Position, tone: Tone) { change_picks(picks => picks.set(position, tone)) }
+
+pub fn pick_next(tone: Tone) { change_picks(picks => picks.add(tone)) }
+
+pub fn take_back() { change_picks(picks => picks.take_back()) }
+
+fn change_picks(change: fn(edit Picks)) {
+  if edit @stage is :asking(_, picks) { change(edit picks) }
+  if @can_check { Window.focus("go-on") }
 }
 
 // An answer to a word that couldn't be played would be a guess, and mislead the drill.
@@ -58,6 +66,7 @@ pub fn check() {
 
   for change in changes { toasts.show(change) }
   @stage = :marked(asked, answer)
+  Window.focus("go-on")
   replay()
 }
 
@@ -67,6 +76,7 @@ pub fn go_on() {
   if not @is_round_over { return ask() }
   player.stop()
   @stage = :round_over
+  Window.focus("go-on")
 }
 
 pub fn play_answer() {

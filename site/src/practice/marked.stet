@@ -35,7 +35,7 @@ pub view Marked(question: Question, answer: Pair) {
     <button on.click={drill.play_in_distant_voice()}>
       "Hear {question.voice.distant().label} hum it"
     </button>
-    <button class="primary" autofocus on.click={drill.go_on()}>
+    <button class="primary" id="go-on" on.click={drill.go_on()}>
       if drill.is_round_over { "Finish the round" } else { "Next word" }
     </button>
   </div>

@@ -1,5 +1,5 @@
-import test_tabs { css, open_tab, wait }
-import ../helpers { FakeFonts, answer, go_on, start }
+import test_tabs { BrowserTab, css, open_tab, wait }
+import ../helpers { FakeFonts, answer, go_on, saved_student, start }
 import ../parts/fonts { Fonts }
 import ../sound/helpers as sound { FakeSpeaker, last_sound, tones_heard }
 import ../sound/speaker { Speaker }
@@ -69,4 +69,42 @@ test "a reload keeps the round, and doesn't count the word that was left unanswe
   expect tab.texts(css(".round-bar h2")) == ["Round 1 · Word 2 of 10"]
   expect tab.count(css(".pill .hit")) == 2
   expect last_sound().voice != voice
+}
+
+fn picked(tab: BrowserTab) -> List<Text> { tab.texts(css(".picker [aria-pressed=true] b")) }
+
+test "a whole round can be done from the keyboard" {
+  tab = start()
+  for _ in 0..10 {
+    for key in ["{tones_heard() / 10}", "{tones_heard() % 10}", "enter", "enter"] { tab.press(key) }
+  }
+
+  expect tab.texts(css(".total")) == ["Round 1: 20 of 20 syllables right"]
+  tab.press("enter")
+  expect tab.is_visible("Round 2 · Word 1 of 10")
+}
+
+test "typed tones can be taken back or begun again, but not once they're marked" {
+  tab = start()
+  for key in ["1", "2", "backspace", "4"] { tab.press(key) }
+  expect picked(tab) == ["1", "4"]
+  tab.press("3")
+  expect picked(tab) == ["3"] and tab.is_disabled("Check")
+  for key in ["2", "enter", "backspace", "1", "1"] { tab.press(key) }
+  expect saved_student(tab).history.map(it => it.answer.numbers()) == ["3–2"]
+  plays = Speaker.play.calls.size
+  tab.press("r")
+  expect Speaker.play.calls.size == plays + 1
+}
+
+test "a key that's held down counts once" {
+  tab = start()
+  tab.key_down("2")
+  tab.key_repeat("2")
+  tab.key_up("2")
+  expect picked(tab) == ["2"]
+  tab.press("1")
+  tab.key_down("enter")
+  tab.key_repeat("enter")
+  expect tab.is_visible("Next word")
 }

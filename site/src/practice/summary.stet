@@ -30,7 +30,7 @@ pub view Summary(round: Round) {
   </div>
   <p class="remark">"Choose any word to hear it again."</p>
   <div class="actions">
-    <button class="primary" autofocus on.click={drill.ask()}>
+    <button class="primary" id="go-on" on.click={drill.ask()}>
       "Start round {round.number + 1}"
     </button>
   </div>

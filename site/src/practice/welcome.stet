@@ -38,7 +38,7 @@ pub view Welcome() {
   </div>
   <p class="remark">"Choose a tone to hear it. Choose it again for another voice."</p>
   <div class="actions">
-    <button class="primary" autofocus on.click={drill.ask()}>
+    <button class="primary" on.click={drill.ask()}>
       <Icon name={icons.play}/>
       if drill.learner.words_answered == 0 {
         "Start listening"

@@ -11,6 +11,21 @@ pub fn Picks.set(edit self, position: Position, tone: Tone) {
   if position == :first { @first = tone } else { @second = tone }
 }
 
+// Typed tones fill the first empty place, and a third one begins the answer again.
+pub fn Picks.add(edit self, tone: Tone) {
+  if @first is none {
+    @first = tone
+  } else if @second is none {
+    @second = tone
+  } else {
+    self = Picks { first: tone }
+  }
+}
+
+pub fn Picks.take_back(edit self) {
+  if @second is none { @first = none } else { @second = none }
+}
+
 pub fn Picks.answer(self) -> Pair? {
   // There's nothing to mark until both tones have been picked.
   claim (result is none) == (@first is none or @second is none)
