@@ -34,6 +34,12 @@ html, body { background: var(--paper); }
   box-shadow: 0 12px 30px -22px #4a321866;
 }
 
+.two-columns { display: grid; grid-template-columns: minmax(0, 1fr) 340px; align-items: start; gap: 16px; }
+
+@media (max-width: 1040px) {
+  .two-columns { grid-template-columns: minmax(0, 1fr); }
+}
+
 /* A stage has the choir, a column for each syllable, a remark and a row of buttons. */
 .stage { display: flex; flex-direction: column; gap: 16px; }
 .syllables { display: grid; grid-template-columns: 1fr 1fr; gap: clamp(10px, 2vw, 20px); }

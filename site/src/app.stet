@@ -1,4 +1,6 @@
+import widgets/tabs
 import widgets/toasts
+import ./compare/compare { Compare }
 import ./parts/fonts { DeviceFonts, Fonts }
 import ./practice/keys
 import ./practice/practice { Practice }
@@ -7,18 +9,44 @@ import ./sound/speaker { Speaker, WebSpeaker }
 
 with Speaker = WebSpeaker {}, Fonts = DeviceFonts {}
 
+table Screen | label: Str {
+  practice   | "Practice"
+  compare    | "Compare voices"
+}
+
+var screen = Screen.practice
+
+fn show(next: Screen) {
+  player.stop()
+  @screen = next
+}
+
 view Page() {
-  <div class="page" on.keydown={keys.press(event)}>
+  <div class="page" on.keydown={if @screen == :practice { keys.press(event) }}>
     <header>
-      <h1>"Mandarin Tone Ear"</h1>
+      <h1><img src="/icon.svg" alt="" width="32" height="32"/>"Mandarin Tone Ear"</h1>
+      <tabs.Tabs
+        id="screens"
+        aria-label="Screens"
+        items={Screen.all}
+        selected={@screen}
+        on.select={show(value)}
+      >
+        view label(tab) { {tab.label} }
+      </tabs.Tabs>
     </header>
     <main>
       if player.has_failed {
         <p class="alert danger" role="alert">
-          "This browser wouldn't play the sound. Check that it allows sound here, and try again."
+          "This browser wouldn’t play the sound. Check that it allows sound here, and try again."
         </p>
       }
-      <Practice/>
+      <tabs.Panel id="screens">
+        match @screen {
+          :practice => <Practice/>
+          :compare => <Compare/>
+        }
+      </tabs.Panel>
     </main>
     <toasts.ToastList/>
   </div>

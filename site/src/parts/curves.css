@@ -2,7 +2,7 @@
 line { stroke: var(--rule); stroke-width: 1.2; }
 path { fill: none; stroke: var(--tone); stroke-linecap: round; stroke-linejoin: round; }
 
-.curve, .trace { stroke-width: 10; }
+.curve, .trace { stroke-width: var(--curve-width, 10); }
 .mistaken { stroke-width: 4; stroke-dasharray: 1 9; }
 .trace { stroke-dasharray: 1 2; }
 .faint { opacity: 0.22; }

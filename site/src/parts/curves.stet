@@ -8,8 +8,11 @@ const cents_per_unit = 10.0
 // The five levels of pitch that textbooks use, in cents.
 const levels = [-500.0, -250.0, 0.0, 250.0, 500.0]
 
-// An SVG path through a contour, which runs from x = `left` to x = `right`.
-pub fn path(contour: [F64], left: F64, right: F64) -> Text {
+const staff_span = (45.0, 255.0)
+
+// An SVG path through a contour, which runs between the two values of x in `span`.
+fn path(contour: [F64], span: (F64, F64)) -> Text {
+  (left, right) = span
   var points = List<Text>()
   for i, cents in contour {
     x = left + (right - left) * F64(i) / F64(contour.size - 1)
@@ -19,7 +22,7 @@ pub fn path(contour: [F64], left: F64, right: F64) -> Text {
   "M " + points.join(" L ")
 }
 
-fn y_of(cents: F64) -> F64 { 0.0 - cents / cents_per_unit }
+pub fn y_of(cents: F64) -> F64 { 0.0 - cents / cents_per_unit }
 
 // A voice's own range as five lines, with room above and below for an exaggerated tone.
 pub view Staff(label: Str, children: view()) {
@@ -31,9 +34,14 @@ pub view Staff(label: Str, children: view()) {
   </svg>
 }
 
-// A tone on a Staff. While it's sounding, it's traced in time with the voice.
-pub view Curve(tone: Tone, contour: [F64], sounding_ms: Int? = none) {
-  live shape = path(contour, 45.0, 255.0)
+// One tone's curve. While it's sounding, it's traced in time with the voice.
+pub view Curve(
+  tone: Tone,
+  contour: [F64],
+  span: (F64, F64) = staff_span,
+  sounding_ms: Int? = none,
+) {
+  live shape = path(contour, span)
 
   <g class="tone-{tone.name}">
     <path class="curve" class.faint={sounding_ms is not none} d={@shape}/>
@@ -45,12 +53,12 @@ pub view Curve(tone: Tone, contour: [F64], sounding_ms: Int? = none) {
 
 // The tone that a student picked by mistake, on a Staff.
 pub view MistakenCurve(tone: Tone, contour: [F64]) {
-  <path class="mistaken tone-{tone.name}" d={path(contour, 45.0, 255.0)}/>
+  <path class="mistaken tone-{tone.name}" d={path(contour, staff_span)}/>
 }
 
 // A tone's shape, at the size of an icon.
 pub view Glyph(tone: Tone, ...svg) {
   <svg class="glyph tone-{tone.name}" viewBox="-12 -66 174 132" aria-hidden="true" ...>
-    <path d={path(pitch.contour(tone, :natural), 0.0, 150.0)}/>
+    <path d={path(pitch.contour(tone, :natural), (0.0, 150.0))}/>
   </svg>
 }

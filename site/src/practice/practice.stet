@@ -11,7 +11,7 @@ import ./summary { Summary }
 import ./welcome { Welcome }
 
 pub view Practice() {
-  <div class="practice">
+  <div class="two-columns">
     <Stage/>
     <aside aria-label="What the drill has learned">
       <VerdictCard learner={drill.learner}/>

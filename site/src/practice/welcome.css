@@ -4,6 +4,7 @@ h2 { font-size: clamp(1.8rem, 5vw, 2.8rem); line-height: 1.1; }
 .samples { display: grid; grid-template-columns: repeat(4, 1fr); gap: 10px; }
 
 .sample {
+  --curve-width: 15;
   display: grid;
   justify-items: center;
   padding: 6px 6px 8px;

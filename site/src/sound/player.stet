@@ -7,10 +7,15 @@ pub var playing: Hum? = none
 pub var syllable: Position? = none
 pub var has_failed = false
 
-pub action play(hum: Hum) {
+pub fn play(hum: Hum) { play_in_turn([hum]) }
+
+pub action play_in_turn(hums: List<Hum>) {
   restart if running
 
-  _ = await begin(hum)
+  for hum in hums {
+    if not await begin(hum) { return }
+    await until @playing is none
+  }
 }
 
 // Waits until the word has begun to play, and returns false if it couldn't.
@@ -43,7 +48,7 @@ pub fn sounding_ms(shown: Hum, position: Position) -> Int? {
 }
 
 pub fn stop() {
-  play.stop()
+  play_in_turn.stop()
   follow.stop()
   Speaker.hush()
   (@playing, @syllable) = (none, none)
