@@ -4,6 +4,7 @@ import ./compare/compare { Compare }
 import ./parts/fonts { DeviceFonts, Fonts }
 import ./practice/keys
 import ./practice/practice { Practice }
+import ./progress/progress { Progress }
 import ./sound/player
 import ./sound/speaker { Speaker, WebSpeaker }
 
@@ -12,6 +13,7 @@ with Speaker = WebSpeaker {}, Fonts = DeviceFonts {}
 table Screen | label: Str {
   practice   | "Practice"
   compare    | "Compare voices"
+  progress   | "Your ear"
 }
 
 var screen = Screen.practice
@@ -45,6 +47,7 @@ view Page() {
         match @screen {
           :practice => <Practice/>
           :compare => <Compare/>
+          :progress => <Progress on.practice={show(:practice)}/>
         }
       </tabs.Panel>
     </main>

@@ -3,6 +3,7 @@ import icons { Icon }
 import ../parts/curves { Glyph }
 import ../parts/faces { Face }
 import ../rules/attempts { Attempt }
+import ../rules/confusions
 import ../rules/hum { Hum }
 import ../rules/listening { Score, score }
 import ../rules/rounds { Round }
@@ -19,9 +20,7 @@ pub view Summary(round: Round) {
     <p class="total">"Round {round.number}: {@total.text()} syllables right"</p>
     <p class="by-position muted">
       for position in Position.all {
-        <span>
-          "{position.label}: {score(@syllables.filter(it => it.position == position)).text()}"
-        </span>
+        <span>"{position.label}: {confusions.score_at(@syllables, position).text()}"</span>
       }
     </p>
   </div>

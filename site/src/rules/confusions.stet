@@ -10,8 +10,10 @@ pub fn setting_of(syllable: Syllable) -> Setting {
   Setting { position: syllable.position, heard: syllable.heard, neighbor: syllable.neighbor }
 }
 
-pub fn Setting.label(self) -> Text {
-  "{if @position == :first { "before" } else { "after" }} tone {@neighbor.number}"
+pub fn Setting.label(self) -> Text { "{@position.preposition} tone {@neighbor.number}" }
+
+pub fn score_at(syllables: [Syllable], position: Position) -> Score {
+  score(syllables.filter(syllable => syllable.position == position))
 }
 
 pub fn score_in(syllables: [Syllable], setting: Setting) -> Score {

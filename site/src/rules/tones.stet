@@ -13,9 +13,10 @@ pub Tone is Json
 
 pub type Height = low | middle | high
 
-pub table Position | label: Str {
-  first            | "First syllable"
-  second           | "Second syllable"
+// `preposition` says where a syllable stands beside its neighbor.
+pub table Position | label: Str        | preposition: Str {
+  first            | "First syllable"  | "before"
+  second           | "Second syllable" | "after"
 }
 
 pub fn Position.other(self) -> Position {
