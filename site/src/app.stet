@@ -1,7 +1,9 @@
+import widgets/dialog
 import widgets/tabs
 import widgets/toasts
 import ./compare/compare { Compare }
 import ./parts/fonts { DeviceFonts, Fonts }
+import ./practice/drill
 import ./practice/keys
 import ./practice/practice { Practice }
 import ./progress/progress { Progress }
@@ -9,6 +11,9 @@ import ./sound/player
 import ./sound/speaker { Speaker, WebSpeaker }
 
 with Speaker = WebSpeaker {}, Fonts = DeviceFonts {}
+
+// A student's record is erased only when they've just agreed to that.
+claim before drill.forget_everything() { dialog.confirm returned true }
 
 table Screen | label: Str {
   practice   | "Practice"
@@ -52,5 +57,6 @@ view Page() {
       </tabs.Panel>
     </main>
     <toasts.ToastList/>
+    <dialog.ConfirmDialog/>
   </div>
 }

@@ -89,6 +89,11 @@ pub fn play_in_distant_voice() {
   }
 }
 
+pub fn forget_everything() {
+  @saved.set(Student())
+  rest()
+}
+
 fn rest() {
   player.stop()
   @stage = :resting

@@ -1,11 +1,35 @@
 // The screen that shows a student, or their tutor, where the confusions are.
+import icons { Icon }
+import widgets/dialog
+import widgets/toasts
 import ../parts/faces { Face }
 import ../practice/drill
 import ../rules/attempts
 import ../rules/confusions
 import ../rules/listening
+import ../rules/report { report }
 import ../rules/tones { Position }
+import ./mix_ups { MixUps }
 import ./tone_grid { NeighborGrid, PickGrid }
+
+action copy_report() {
+  skip if running
+
+  if await Clipboard.write(report(drill.learner)) {
+    toasts.show("Copied. Paste it into a message to your tutor.", kind: :success)
+  } else {
+    toasts.show("This browser wouldn’t copy the note.", kind: :error)
+  }
+}
+
+action start_over() {
+  skip if running
+
+  detail = "This erases your answers, and all that the drill has learned from them."
+  if await dialog.confirm("Start over?", detail: detail, accept: "Erase", is_destructive: true) {
+    drill.forget_everything()
+  }
+}
 
 pub view Progress(on.practice) {
   if drill.learner.history.is_empty() {
@@ -33,6 +57,14 @@ view Findings() {
           "{listening.score(@syllables).text()} syllables right, in your last {drill.learner.history.size.with_noun("word", "words")}."
         </p>
       </div>
+      <div class="row">
+        <button class="ghost" on.click={start_over()}>"Start over"</button>
+        <button class="primary" on.click={copy_report()}>
+          <Icon name={icons.clipboard_copy}/>
+          "Copy a note for your tutor"
+        </button>
+      </div>
+      <MixUps syllables={@syllables}/>
     </section>
     for position in Position.all {
       score = confusions.score_at(@syllables, position)

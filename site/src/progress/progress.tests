@@ -1,8 +1,8 @@
 import test_tabs { BrowserTab, css, open_tab }
-import ../helpers { FakeFonts, open_after }
+import ../helpers { FakeFonts, open_after, saved_student }
 import ../parts/fonts { Fonts }
 import ../rules/helpers as rules { attempt }
-import ../sound/helpers as sound { FakeSpeaker }
+import ../sound/helpers as sound { FakeSpeaker, tones_heard }
 import ../sound/speaker { Speaker }
 
 with test_tabs, Speaker = FakeSpeaker {}, Fonts = FakeFonts {}
@@ -54,4 +54,42 @@ test "confusions are shown beside each neighbor" {
     "3 · 1 of 1 as 2–3 ·",
     "4 · 1 of 1 · ·",
   ]
+}
+
+test "the most frequent mix-ups are listed, and can be heard both ways" {
+  tab = open_sample()
+  expect tab.texts(css(".mix-ups strong, .mix-ups .muted")) == [
+    "Tone 2 taken for tone 3", "2 times in 3, before tone 1",
+    "Tone 2 taken for tone 3", "1 time in 1, after tone 4",
+  ]
+  tab.click("Hummed 2–1")
+  expect tones_heard() == 21
+  tab.click("Picked 4–3")
+  expect tones_heard() == 43
+}
+
+test "the note for a tutor has the same figures" {
+  tab = open_sample()
+  tab.click("Copy a note for your tutor")
+  expect tab.copied() == """
+    Mandarin Tone Ear: my last 6 words
+    Shape or height: Too early to tell
+    First syllable: 4 of 6 right
+    Second syllable: 5 of 6 right
+    Tone 2 taken for tone 3, before tone 1: 2 times in 3
+    Tone 2 taken for tone 3, after tone 4: 1 time in 1
+    Still exaggerated: Rising and dipping (Widest)
+    """
+}
+
+test "starting over asks first, and puts away the word that was waiting" {
+  tab = open_sample()
+  for label in ["Practice", "Go on with round 1", "Your ear", "Start over", "Cancel"] {
+    tab.click(label)
+  }
+
+  expect saved_student(tab).words_answered == 6
+  for label in ["Start over", "Erase", "Go to the drill"] { tab.click(label) }
+  expect saved_student(tab).words_answered == 0
+  expect tab.is_visible("Start listening")
 }

@@ -1,7 +1,7 @@
 // Counts a student's confusions by position and by neighboring tone.
 import ./attempts { Syllable }
 import ./listening { Score, score }
-import ./tones { Position, Tone }
+import ./tones { Pair, Position, Tone }
 
 // Where a tone was heard: in which syllable, and beside which other tone.
 pub data Setting { position: Position, heard: Tone, neighbor: Tone }
@@ -11,6 +11,11 @@ pub fn setting_of(syllable: Syllable) -> Setting {
 }
 
 pub fn Setting.label(self) -> Text { "{@position.preposition} tone {@neighbor.number}" }
+
+// The word that has `tone` in this place, beside the same neighbor.
+pub fn Setting.pair_with(self, tone: Tone) -> Pair {
+  Pair { first: @neighbor, second: @neighbor }.with_tone(@position, tone)
+}
 
 pub fn score_at(syllables: [Syllable], position: Position) -> Score {
   score(syllables.filter(syllable => syllable.position == position))
@@ -34,8 +39,18 @@ pub fn times_taken_for(syllables: [Syllable], position: Position, heard: Tone) -
 // The tone in `setting` came up `chances` times, and was taken for `pick` on `times` of them.
 pub data MixUp { setting: Setting, pick: Tone, times: Int, chances: Int }
 
+pub fn MixUp.label(self) -> Text { "Tone {@setting.heard.number} taken for tone {@pick.number}" }
+
+pub fn MixUp.frequency(self) -> Text { "{@times.with_noun("time", "times")} in {@chances}" }
+
+pub fn most_frequent(syllables: [Syllable], count: Size) -> List<MixUp> {
+  var found = mix_ups(syllables)
+  found.truncate(count)
+  found
+}
+
 // Every kind of slip that was made, with the most frequent first.
-pub fn mix_ups(syllables: [Syllable]) -> List<MixUp> {
+fn mix_ups(syllables: [Syllable]) -> List<MixUp> {
   var counts = Map<(Setting, Tone), Int>()
   for syllable in syllables {
     if not syllable.is_right {

@@ -1,0 +1,40 @@
+// The slips that a student makes most, each with both versions to hear.
+import icons { Icon }
+import ../parts/curves { Glyph }
+import ../practice/drill
+import ../rules/attempts { Syllable }
+import ../rules/confusions
+import ../rules/hum { Hum }
+import ../rules/tones { Pair }
+import ../sound/player
+
+const cards_shown = 3
+
+pub view MixUps(syllables: List<Syllable>) {
+  live found = confusions.most_frequent(syllables, cards_shown)
+
+  <div class="mix-ups">
+    <h3 class="eyebrow">"Most frequent mix-ups"</h3>
+    if @found.is_empty() { <p class="muted">"There are none so far."</p> }
+    <ul>
+      for i, mix_up in @found key i {
+        <li>
+          <strong>{mix_up.label()}</strong>
+          <span class="muted">"{mix_up.frequency()}, {mix_up.setting.label()}"</span>
+          <div class="versions">
+            <Version name="Hummed" tones={mix_up.setting.pair_with(mix_up.setting.heard)}/>
+            <Version name="Picked" tones={mix_up.setting.pair_with(mix_up.pick)}/>
+          </div>
+        </li>
+      }
+    </ul>
+  </div>
+}
+
+view Version(name: Str, tones: Pair) {
+  <button aria-label="{name} {tones.numbers()}" on.click={player.play(Hum(tones, :fox, drill.learner.widths()))}>
+    <Icon name={icons.volume_2}/>
+    {name}
+    <span class="glyphs"><Glyph tone={tones.first}/><Glyph tone={tones.second}/></span>
+  </button>
+}

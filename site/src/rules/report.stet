@@ -1,0 +1,30 @@
+// A note that a student can paste into a message to their tutor.
+import ./attempts
+import ./confusions
+import ./listening
+import ./student { Student }
+import ./tones { Position }
+
+const mix_ups_listed = 6
+
+pub fn report(learner: Student) -> Text {
+  syllables = attempts.syllables_of(learner.history)
+  var lines: List<Text> = [
+    "Mandarin Tone Ear: my last {learner.history.size.with_noun("word", "words")}",
+    "Shape or height: {learner.verdict().label}",
+  ]
+  for position in Position.all {
+    lines.push("{position.label}: {confusions.score_at(syllables, position).text()} right")
+  }
+
+  for mix_up in confusions.most_frequent(syllables, mix_ups_listed) {
+    lines.push("{mix_up.label()}, {mix_up.setting.label()}: {mix_up.frequency()}")
+  }
+
+  for training in learner.trainings {
+    if training.width == :natural { continue }
+    lines.push("Still exaggerated: {training.contrast.label()} ({training.width.label})")
+  }
+
+  lines.join("\n")
+}
