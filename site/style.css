@@ -42,7 +42,7 @@ html, body { background: var(--paper); }
 
 /* A stage has the choir, a column for each syllable, a remark and a row of buttons. */
 .stage { display: flex; flex-direction: column; gap: 16px; }
-.syllables { display: grid; grid-template-columns: 1fr 1fr; gap: clamp(10px, 2vw, 20px); }
+.syllables { display: grid; grid-template-columns: 1fr 1fr; gap: 20px; }
 .syllable { display: grid; grid-template-rows: auto auto minmax(76px, 1fr); gap: 8px; min-width: 0; }
 .remark { flex: 1; min-height: 4.6rem; color: var(--muted-foreground); font-size: 0.92rem; text-align: center; align-content: center; }
 .actions { display: flex; flex-wrap: wrap; gap: 8px; }
@@ -60,5 +60,7 @@ html, body { background: var(--paper); }
   .actions button { flex: 1 1 auto; padding-inline: 10px; }
 }
 
-/* News goes at the top, where it never covers the buttons that a student is about to press. */
-.toasts { --toasts-inset: 8px 16px auto auto; }
+/* In one column, news goes at the top, so that it doesn't cover the button to press next. */
+@media (max-width: 1040px) {
+  .toasts { --toasts-inset: 8px 16px auto auto; }
+}

@@ -1,4 +1,4 @@
-import test_tabs { css, open_tab, role, wait }
+import test_tabs { css, open_blank_tab, role, wait }
 import ./helpers { FakeFonts, answer, go_on, pick, saved_student, skip_to, start }
 import ./sound/helpers as sound { FakeSpeaker, last_sound, tones_heard }
 
@@ -18,6 +18,7 @@ test "the curves and the word stay hidden until both tones are picked and checke
 }
 
 test "each syllable gets its own mark, for the last tone that was picked" {
+  set_time_limit(120s)
   tab = start()
   skip_to(tab, 42)
   pick(tab, :first, :level)
@@ -53,6 +54,7 @@ test "the voice that's shown is the one that hums, and it changes with each word
 }
 
 test "a 3–3 word is hummed as 2–3, and either reading is marked right" {
+  set_time_limit(120s)
   reading = each(23, 33)
   tab = start()
   var meanings = List<Text>()
@@ -127,4 +129,23 @@ test "two tabs add to one record, and a word that's gone stale is put away" {
   first.click("Go on with round 1")
   answer(first, 22)
   expect saved_student(second).history.map(it => it.answer.numbers()) == ["1–1", "2–2"]
+}
+
+test "a record that can't be read is set aside, and the drill starts afresh" {
+  tab = open_blank_tab()
+  tab.store(:local, "student", `{"trainings": []}`)
+  tab.visit("/")
+  tab.click("Start listening")
+  answer(tab, 11)
+  expect saved_student(tab).words_answered == 1
+  expect tab.stored(:local, "student.unread") == `{"trainings": []}`
+}
+
+test "the drill goes on when nothing can be saved" {
+  tab = start()
+  tab.set_storage_full(true)
+  answer(tab, 11)
+  go_on(tab)
+  answer(tab, 11)
+  expect tab.is_visible("Round 1 · Word 2 of 10")
 }

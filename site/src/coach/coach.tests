@@ -65,7 +65,7 @@ test "each contrast shows its width, and the voices that it has been right in" {
 test "a contrast says when another one is keeping its tone wide" {
   tab = open_after([attempt(24, :bear, 42), attempt(32, :fox, 32), attempt(32, :ox, 32)])
   expect tab.texts(css(".width"))[3..5] == ["Wide", "Widest"]
-  expect tab.texts(css(".waiting")) == ["2 is still played wider"]
+  expect tab.texts(css(".waiting")) == ["2 is still wider"]
 }
 
 test "the rising tone that's played narrows just as the page says" {

@@ -28,7 +28,7 @@ pub view ContrastList(learner: Student) {
                 if learner.widths().of(tone) == training.width {
                   <Credits training={training} tone={tone}/>
                 } else {
-                  <span class="seats waiting">"{tone.number} is still played wider"</span>
+                  <span class="seats waiting">"{tone.number} is still wider"</span>
                 }
               }
             </span>

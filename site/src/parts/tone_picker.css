@@ -25,6 +25,6 @@ button[aria-pressed="true"] {
 }
 
 @media (max-width: 680px) {
-  .picker { grid-template-columns: 1fr 1fr; }
+  .picker { grid-template-columns: repeat(var(--phone-columns, 2), 1fr); }
   button { padding: 8px 0 5px; }
 }

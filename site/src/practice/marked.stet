@@ -23,7 +23,7 @@ pub view Marked(question: Question, answer: Pair) {
       </div>
     }
   </div>
-  <div class="remark">
+  <div class="remark" id="remark">
     <WordLine word={question.word}/>
     for remark in remarks(@attempt) { <p>{remark}</p> }
   </div>
@@ -35,7 +35,13 @@ pub view Marked(question: Question, answer: Pair) {
     <button on.click={drill.play_in_distant_voice()}>
       "Hear {question.voice.distant().label} hum it"
     </button>
-    <button class="primary" id="go-on" on.click={drill.go_on()}>
+    // The focus comes here, so this is where a screen reader learns the marks.
+    <button
+      class="primary"
+      id="go-on"
+      aria-describedby="mark-first mark-second remark"
+      on.click={drill.go_on()}
+    >
       if drill.is_round_over { "Finish the round" } else { "Next word" }
     </button>
   </div>
@@ -60,7 +66,7 @@ view Curves(question: Question, syllable: Syllable) {
 }
 
 view Mark(question: Question, syllable: Syllable) {
-  <div class="mark" class.wrong={not syllable.is_right}>
+  <div class="mark" id="mark-{syllable.position.name}" class.wrong={not syllable.is_right}>
     <span
       class="pinyin tone-{question.word.written.at(syllable.position).name}"
       lang="zh-Latn-pinyin"

@@ -39,7 +39,7 @@ fn headline(total: Score) -> Str {
   match total.percent() else 0 {
     100 => "Every tone right."
     80..=99 => "A sharp ear."
-    50..=79 => "It's coming."
+    50..=79 => "You’re getting there."
     else => "Tones take time."
   }
 }

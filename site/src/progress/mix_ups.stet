@@ -32,7 +32,10 @@ pub view MixUps(syllables: List<Syllable>) {
 }
 
 view Version(name: Str, tones: Pair) {
-  <button aria-label="{name} {tones.numbers()}" on.click={player.play(Hum(tones, :fox, drill.learner.widths()))}>
+  <button
+    aria-label="{name} {tones.numbers()}"
+    on.click={player.play(Hum(tones, :fox, drill.learner.widths()))}
+  >
     <Icon name={icons.volume_2}/>
     {name}
     <span class="glyphs"><Glyph tone={tones.first}/><Glyph tone={tones.second}/></span>
