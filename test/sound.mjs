@@ -1,0 +1,158 @@
+#!/usr/bin/env node
+// Records what the built page really plays in Chromium, and measures its pitch. The page tests
+// stop at the loudspeaker's port, so only this shows that the synthesizer follows the glides.
+import assert from "node:assert/strict";
+import { spawn } from "node:child_process";
+import { mkdtempSync, readFileSync, rmSync } from "node:fs";
+import { createServer } from "node:http";
+import { tmpdir } from "node:os";
+import { extname, join } from "node:path";
+
+const rate = 44100;
+const syllableStarts = [0.08, 0.59];
+const syllableSeconds = 0.4;
+
+// Each natural tone's pitch at a quarter, a half and three quarters of the way through, in cents.
+const tones = {
+  "1 Level": [400, 400, 400],
+  "2 Rising": [-110, 20, 240],
+  "3 Dipping": [-450, -520, -370],
+  "4 Falling": [400, 100, -240],
+};
+
+// Each case has a voice, the middle of its range in hertz, the tones to pick, and those to hear.
+const cases = [
+  ["Bear", 110.0, ["3 Dipping", "4 Falling"]],
+  ["Ox", 130.8, ["1 Level", "2 Rising"]],
+  ["Panda", 164.8, ["3 Dipping", "3 Dipping"], ["2 Rising", "3 Dipping"]],
+  ["Fox", 201.7, ["4 Falling", "1 Level"]],
+  ["Rabbit", 254.2, ["2 Rising", "4 Falling"]],
+  ["Chick", 302.3, ["1 Level", "3 Dipping"]],
+];
+
+// This runs in the page. Every click plays a word, and each should silence the one before it.
+async function record(labels, rate) {
+  let recorder;
+  window.AudioContext = class extends OfflineAudioContext {
+    constructor() {
+      super(1, rate * 1.2, rate);
+      recorder = this;
+    }
+    get state() {
+      return "running";
+    }
+  };
+
+  const pause = () => new Promise((resolve) => setTimeout(resolve, 50));
+  const find = (label) =>
+    [...document.querySelectorAll("button")].find(
+      (button) => (button.ariaLabel ?? button.textContent.trim()) === label,
+    );
+  for (const label of labels) {
+    while (!find(label)) await pause();
+    find(label).click();
+    await pause();
+  }
+
+  return [...(await recorder.startRendering()).getChannelData(0)];
+}
+
+// Finds the period at which the sound best repeats itself, within a fifth or so of the voice.
+function hertzAt(samples, seconds, middle) {
+  let best = { lag: 0, difference: Infinity };
+  for (let lag = Math.floor(rate / middle / 1.4); lag < (rate / middle) * 1.45; lag++) {
+    const start = Math.round(seconds * rate) - lag;
+    let difference = 0;
+    for (let i = start; i < start + lag; i++) difference += (samples[i] - samples[i + lag]) ** 2;
+    if (difference / lag < best.difference) best = { lag, difference: difference / lag };
+  }
+
+  return rate / best.lag;
+}
+
+function peak(samples, from, to) {
+  return Math.max(...samples.slice(from * rate, to * rate).map(Math.abs));
+}
+
+function check(samples, voice, middle, heard) {
+  heard.forEach((tone, syllable) => {
+    const start = syllableStarts[syllable];
+    tones[tone].forEach((wanted, i) => {
+      const hertz = hertzAt(samples, start + (syllableSeconds * (i + 1)) / 4, middle);
+      const cents = 1200 * Math.log2(hertz / middle);
+      assert(Math.abs(cents - wanted) < 25, `${voice}'s ${tone} is at ${cents}, not ${wanted}`);
+    });
+
+    const loudest = peak(samples, start, start + syllableSeconds);
+    assert(0.2 < loudest && loudest < 0.9, `${voice}'s ${tone} peaks at ${loudest}`);
+  });
+
+  assert(peak(samples, 0.5, 0.58) < 0.001, `${voice} leaves no gap between the syllables`);
+}
+
+function serve(folder) {
+  const types = { ".html": "text/html", ".js": "text/javascript", ".svg": "image/svg+xml" };
+  return createServer((request, response) => {
+    const file = join(folder, request.url === "/" ? "index.html" : request.url);
+    try {
+      const body = readFileSync(file);
+      response.writeHead(200, { "content-type": types[extname(file)] ?? "text/plain" }).end(body);
+    } catch {
+      response.writeHead(404).end();
+    }
+  }).listen(process.env.PORT, "127.0.0.1");
+}
+
+// Starts Chromium, and returns it with a function that calls its DevTools protocol.
+function launch(profile) {
+  const program = process.env.CHROME_PATH || process.env.CHROME || "chromium";
+  const flags = ["--headless", "--no-sandbox", "--remote-debugging-pipe"];
+  const browser = spawn(program, [...flags, `--user-data-dir=${profile}`], {
+    stdio: ["ignore", "ignore", "ignore", "pipe", "pipe"],
+    timeout: 120_000,
+  });
+
+  const waiting = [];
+  let unread = "";
+  browser.stdio[4].on("data", (chunk) => {
+    const messages = (unread + chunk).split("\0");
+    unread = messages.pop();
+    for (const message of messages.map((text) => JSON.parse(text))) waiting[message.id]?.(message);
+  });
+  browser.on("exit", () => waiting.forEach((answer) => answer({ error: "Chromium has gone" })));
+
+  const call = (method, params, sessionId) =>
+    new Promise((resolve, reject) => {
+      const id = waiting.push(({ error, result }) => (error ? reject(error) : resolve(result))) - 1;
+      browser.stdio[3].write(JSON.stringify({ id, method, params, sessionId }) + "\0");
+    });
+  return { browser, call };
+}
+
+async function recordInNewTab(call, labels) {
+  const { targetId } = await call("Target.createTarget", { url: "about:blank" });
+  const { sessionId } = await call("Target.attachToTarget", { targetId, flatten: true });
+  await call("Page.navigate", { url: `http://127.0.0.1:${process.env.PORT}/` }, sessionId);
+  const expression = `(${record})(${JSON.stringify(labels)}, ${rate})`;
+  const options = { expression, awaitPromise: true, returnByValue: true };
+  const { result, exceptionDetails } = await call("Runtime.evaluate", options, sessionId);
+  assert(!exceptionDetails, result.description);
+  return result.value;
+}
+
+const server = serve(process.env.SITE);
+const profile = mkdtempSync(join(tmpdir(), "tone-ear-"));
+const { browser, call } = launch(profile);
+const exited = new Promise((resolve) => browser.on("exit", resolve));
+try {
+  for (const [voice, middle, [first, second], heard = [first, second]] of cases) {
+    const picks = [`First syllable: ${first}`, `Second syllable: ${second}`];
+    const samples = await recordInNewTab(call, ["Compare voices", ...picks, `Hear ${voice}`]);
+    check(samples, voice, middle, heard);
+  }
+} finally {
+  browser.kill();
+  await exited;
+  server.close();
+  rmSync(profile, { recursive: true, force: true, maxRetries: 10 });
+}
