@@ -1,8 +1,7 @@
 // All that the drill has learned about a student. This is what's saved.
-import arrays
 import json { Json }
 import ./attempts { Attempt }
-import ./contrasts { Contrast, Training }
+import ./contrasts { Training }
 import ./listening { Verdict }
 import ./pitch { Width }
 import ./tones { Tone }
@@ -21,7 +20,16 @@ pub type Student {
 pub Student is Json
 
 pub fn Student.new() -> Student {
-  Student { trainings: arrays.map(Contrast.all, contrast => Training(contrast)) }
+  Student {
+    trainings: [
+      Training(:level_rising),
+      Training(:level_dipping),
+      Training(:level_falling),
+      Training(:rising_dipping),
+      Training(:rising_falling),
+      Training(:dipping_falling),
+    ],
+  }
 }
 
 pub fn Student.verdict(self) -> Verdict { listening.evidence(@history).verdict() }

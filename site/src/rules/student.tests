@@ -1,9 +1,12 @@
+import ./contrasts { Contrast }
 import ./helpers { attempt }
 import ./voices { Voice }
 
 fn Student.answer(edit self, written: Int, voice: Voice, answer: Int) {
   @record(attempt(written, voice, answer), @widths())
 }
+
+expect Student().trainings.map(training => training.contrast) == Contrast.all
 
 test "a tone is as wide as its widest contrast, and all syllables last as long" {
   var student = Student()
