@@ -1,4 +1,4 @@
-import test_tabs { css, open_blank_tab, role, wait }
+import test_tabs { css, open_blank_tab, open_tab, role, wait }
 import ./helpers { FakeFonts, answer, go_on, pick, saved_student, skip_to, start }
 import ./sound/helpers as sound { FakeSpeaker, last_sound, tones_heard }
 
@@ -38,6 +38,16 @@ test "the curves show what was hummed, and the mistaken pick" {
   expect level.starts_with("M 45.0 -40.0 L") and level.ends_with("L 255.0 -40.0")
   expect tab.attribute(css(".mistaken"), "d") == level
   expect tab.count(css(".syllable:first-child .mistaken")) == 1
+}
+
+test "a mistaken pick is drawn at its own tone's width" {
+  tab = start()
+
+  // For a new student, a dip is at its widest and a fall is natural.
+  is_exaggerated = tones_heard() / 10 is 2 | 3
+  answer(tab, if is_exaggerated { 41 } else { 31 })
+  path = tab.attribute(css(".syllable:first-child .mistaken"), "d") else ""
+  expect path.starts_with(if is_exaggerated { "M 45.0 -50.0 L" } else { "M 45.0 19.2 L" })
 }
 
 test "the voice that's shown is the one that hums, and it changes with each word" {
@@ -110,8 +120,15 @@ test "a double click on Check counts once, and doesn't skip the marks" {
 }
 
 test "a word that couldn't be played can't be answered until it has been" {
+  is_first_word = each(true, false)
+  tab = open_tab("/")
+  if not is_first_word {
+    tab.click("Start listening")
+    answer(tab, 11)
+  }
+
   Speaker.play.answer_next(each(:unavailable, :timed_out))
-  tab = start()
+  tab.click(if is_first_word { "Start listening" } else { "Next word" })
   pick(tab, :first, :level)
   pick(tab, :second, :level)
   expect tab.is_disabled("Check")

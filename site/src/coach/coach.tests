@@ -1,5 +1,5 @@
 import test_tabs { BrowserTab, css }
-import ../helpers { FakeFonts, answer, go_on, open_after, skip_to, start }
+import ../helpers { FakeFonts, answer, go_on, open_after, saved_student, start }
 import ../parts/fonts { Fonts }
 import ../rules/helpers as rules { attempt }
 import ../sound/helpers as sound { FakeSpeaker, last_sound, semitones_covered, tones_heard }
@@ -41,6 +41,7 @@ test "the verdict shows its evidence" {
   ])
   expect tab.texts(css(".finding")) == ["Still finding the shapes"]
   expect tab.texts(css(".score-bar .figure")) == ["2 of 6", "7 of 8"]
+  expect tab.count(css(".fill[style*='33%']")) == 1 and tab.count(css(".fill[style*='88%']")) == 1
   expect tab.texts(css(".leanings"))
     == ["In your last 8 words, 4 slips leaned toward the voice’s height, and 1 away."]
 }
@@ -66,6 +67,22 @@ test "a contrast says when another one is keeping its tone wide" {
   tab = open_after([attempt(24, :bear, 42), attempt(32, :fox, 32), attempt(32, :ox, 32)])
   expect tab.texts(css(".width"))[3..5] == ["Wide", "Widest"]
   expect tab.texts(css(".waiting")) == ["2 is still wider"]
+  expect tab.count(css("li:nth-child(4) .reached")) == 1
+  expect tab.count(css("li:nth-child(4) .reached:nth-child(2)")) == 1
+}
+
+test "a tone that's being kept wide earns nothing for the narrower contrast" {
+  tab = open_after([attempt(24, :bear, 42), attempt(32, :fox, 32), attempt(32, :ox, 32)])
+  tab.click("Go on with round 1")
+  while not [12, 21, 22, 24, 32, 42].has(tones_heard()) {
+    answer(tab, tones_heard())
+    go_on(tab)
+  }
+
+  answer(tab, tones_heard())
+  trainings = saved_student(tab).trainings
+  expect trainings[3].voices_for(:rising).is_empty()
+  expect trainings[4].voices_for(:rising) == [:fox, :ox, last_sound().voice]
 }
 
 test "the rising tone that's played narrows just as the page says" {

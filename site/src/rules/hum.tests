@@ -1,0 +1,10 @@
+import ./helpers { pair }
+
+test "each syllable is hummed at its own tone's width, and both last as long" {
+  widths = Widths { by_tone: [:natural, :widest, :widest, :natural] }
+  glides = Hum(pair(24), :bear, widths).sound().glides
+  expect glides.map(it => (it.start_ms, it.length_ms)) == [(0, 620), (730, 620)]
+
+  // The widest rise ends 660 cents above 110 Hz, and a natural fall ends 510 below.
+  expect glides.map(it => it.hertz[32].round()) == [161.0, 82.0]
+}
