@@ -34,7 +34,12 @@ html, body { background: var(--paper); }
   box-shadow: 0 12px 30px -22px #4a321866;
 }
 
-.two-columns { display: grid; grid-template-columns: minmax(0, 1fr) 340px; align-items: start; gap: 16px; }
+.two-columns {
+  display: grid;
+  grid-template-columns: minmax(0, 1fr) 340px;
+  align-items: start;
+  gap: 16px;
+}
 
 @media (max-width: 1040px) {
   .two-columns { grid-template-columns: minmax(0, 1fr); }
@@ -43,8 +48,23 @@ html, body { background: var(--paper); }
 /* A stage has the choir, a column for each syllable, a remark and a row of buttons. */
 .stage { display: flex; flex-direction: column; gap: 16px; }
 .syllables { display: grid; grid-template-columns: 1fr 1fr; gap: 20px; }
-.syllable { display: grid; grid-template-rows: auto auto minmax(76px, 1fr); gap: 8px; min-width: 0; }
-.remark { flex: 1; min-height: 4.6rem; color: var(--muted-foreground); font-size: 0.92rem; text-align: center; align-content: center; }
+
+.syllable {
+  display: grid;
+  grid-template-rows: auto auto minmax(76px, 1fr);
+  gap: 8px;
+  min-width: 0;
+}
+
+.remark {
+  flex: 1;
+  min-height: 4.6rem;
+  color: var(--muted-foreground);
+  font-size: 0.92rem;
+  text-align: center;
+  align-content: center;
+}
+
 .actions { display: flex; flex-wrap: wrap; gap: 8px; }
 .actions button { min-height: 46px; padding-inline: 16px; }
 .actions .primary { min-width: 150px; margin-inline-start: auto; }

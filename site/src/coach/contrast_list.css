@@ -1,4 +1,12 @@
-.contrasts { display: grid; align-content: start; gap: 6px; padding: 18px 20px 12px; font-size: 0.88rem; line-height: 1.4; }
+.contrasts {
+  display: grid;
+  align-content: start;
+  gap: 6px;
+  padding: 18px 20px 12px;
+  font-size: 0.88rem;
+  line-height: 1.4;
+}
+
 ul { display: grid; gap: 2px; margin: 0 -8px; padding: 0; list-style: none; }
 
 li {
@@ -17,12 +25,28 @@ li {
 .exaggerated .width { color: var(--primary-text); font-weight: 600; }
 
 .funnel { display: flex; align-items: center; gap: 4px; }
-.funnel i { width: 7px; border-radius: 4px; background: var(--rule); transition: background-color 0.4s; }
+
+.funnel i {
+  width: 7px;
+  border-radius: 4px;
+  background: var(--rule);
+  transition: background-color 0.4s;
+}
+
 .funnel .reached { background: var(--primary-text); }
 
 .credits { display: flex; grid-column: 2 / -1; gap: 16px; }
 .seats { display: flex; align-items: center; gap: 4px; height: 26px; }
 b { color: var(--tone); }
-.seat { width: 18px; height: 18px; margin-inline: 3px; border: 1.5px dashed var(--tone); border-radius: 50%; opacity: 0.6; }
+
+.seat {
+  width: 18px;
+  height: 18px;
+  margin-inline: 3px;
+  border: 1.5px dashed var(--tone);
+  border-radius: 50%;
+  opacity: 0.6;
+}
+
 .seated { width: 24px; margin-top: -6px; }
 .waiting { color: var(--muted-foreground); font-size: 0.78rem; }

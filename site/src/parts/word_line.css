@@ -1,4 +1,11 @@
-.word { display: flex; flex-wrap: wrap; align-items: baseline; justify-content: center; gap: 0 10px; }
+.word {
+  display: flex;
+  flex-wrap: wrap;
+  align-items: baseline;
+  justify-content: center;
+  gap: 0 10px;
+}
+
 .characters, .spelling { color: var(--foreground); font-size: 1.4rem; line-height: 1.3; }
 .spelling { font-family: var(--font-pinyin); }
 .meaning { color: var(--muted-foreground); font-size: 1rem; }

@@ -1,4 +1,11 @@
-.round-bar { display: flex; flex-wrap: wrap; align-items: center; justify-content: space-between; gap: 6px 16px; }
+.round-bar {
+  display: flex;
+  flex-wrap: wrap;
+  align-items: center;
+  justify-content: space-between;
+  gap: 6px 16px;
+}
+
 .pills { display: flex; flex: 0 1 340px; gap: 5px; }
 
 .pill {

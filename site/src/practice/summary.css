@@ -1,7 +1,15 @@
 .summary { display: grid; gap: 4px; margin-top: 8px; text-align: center; }
 h2 { font-size: 2.3rem; }
 .total { font-size: 1.15rem; }
-.by-position { display: flex; flex-wrap: wrap; justify-content: center; gap: 0 20px; font-size: 0.92rem; }
+
+.by-position {
+  display: flex;
+  flex-wrap: wrap;
+  justify-content: center;
+  gap: 0 20px;
+  font-size: 0.92rem;
+}
+
 .words { display: grid; grid-template-columns: repeat(5, 1fr); gap: 8px; }
 .remark { min-height: 0; }
 
@@ -17,7 +25,16 @@ h2 { font-size: 2.3rem; }
 
 .word-tile:hover { border-color: var(--muted-foreground); }
 .portrait { grid-column: 1 / -1; width: 36px; }
-.half { display: grid; justify-items: center; width: 100%; padding-block: 4px; border-radius: 8px; color: var(--right); }
+
+.half {
+  display: grid;
+  justify-items: center;
+  width: 100%;
+  padding-block: 4px;
+  border-radius: 8px;
+  color: var(--right);
+}
+
 .half span { display: flex; align-items: center; gap: 2px; font-size: 0.85rem; font-weight: 600; }
 .missed { background: color-mix(in srgb, var(--wrong) 12%, var(--sheet)); color: var(--wrong); }
 

@@ -1,4 +1,11 @@
-.intro { display: grid; justify-items: center; gap: 8px; margin-block: 14px 6px; text-align: center; }
+.intro {
+  display: grid;
+  justify-items: center;
+  gap: 8px;
+  margin-block: 14px 6px;
+  text-align: center;
+}
+
 h2 { font-size: clamp(1.8rem, 5vw, 2.8rem); line-height: 1.1; }
 .intro p { max-width: 35rem; text-wrap: balance; }
 .samples { display: grid; grid-template-columns: repeat(4, 1fr); gap: 10px; }

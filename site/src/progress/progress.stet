@@ -54,7 +54,8 @@ view Findings() {
       <div>
         <h2>{drill.learner.verdict().label}</h2>
         <p class="muted covers">
-          "{listening.score(@syllables).text()} syllables right, in your last {drill.learner.history.size.with_noun("word", "words")}."
+          "{listening.score(@syllables).text()} syllables right, "
+          "in your last {drill.learner.history.size.with_noun("word", "words")}."
         </p>
       </div>
       <div class="row">

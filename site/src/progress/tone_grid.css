@@ -1,9 +1,25 @@
 .grid { display: grid; gap: 6px; min-width: 0; }
 h3 { color: var(--muted-foreground); font-size: 0.88rem; font-weight: 400; }
 .grid :global(table) { width: 100%; min-width: 0; table-layout: fixed; }
-.grid :global(th), .grid :global(td) { height: auto; padding: 2px; border: 0; background: var(--sheet); text-align: center; }
+
+.grid :global(th), .grid :global(td) {
+  height: auto;
+  padding: 2px;
+  border: 0;
+  background: var(--sheet);
+  text-align: center;
+}
+
 .grid :global(th) { font-size: 0.78rem; }
-.row-name { display: flex; align-items: center; justify-content: center; gap: 8px; font-size: 0.85rem; font-weight: 600; }
+
+.row-name {
+  display: flex;
+  align-items: center;
+  justify-content: center;
+  gap: 8px;
+  font-size: 0.85rem;
+  font-weight: 600;
+}
 
 .cell {
   position: relative;

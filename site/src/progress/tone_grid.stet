@@ -7,6 +7,9 @@ import ../rules/attempts { Syllable }
 import ../rules/confusions { Setting }
 import ../rules/tones { Position, Tone }
 
+// A cell with no slips is shaded only lightly, so that the slips stand out.
+const clean_share = 25
+
 // `share` is how strongly the cell is shaded, from 0 to 100.
 data Cell { text: Text = "·", share: Int = 0, is_slip: Bool = false }
 
@@ -42,7 +45,7 @@ fn neighbor_cell(syllables: [Syllable], setting: Setting) -> Cell {
   score = confusions.score_in(syllables, setting)
   if score.total == 0 { return Cell {} }
   missed = score.total - score.right
-  share = if missed == 0 { 25 } else { missed * 100 / score.total }
+  share = if missed == 0 { clean_share } else { missed * 100 / score.total }
   Cell { text: score.text(), share, is_slip: missed > 0 }
 }
 
