@@ -3,6 +3,7 @@
 // stop at the loudspeaker's port, so only this shows that the synthesizer follows the glides.
 import assert from "node:assert/strict";
 import { spawn } from "node:child_process";
+import { once } from "node:events";
 import { mkdtempSync, readFileSync, rmSync } from "node:fs";
 import { createServer } from "node:http";
 import { tmpdir } from "node:os";
@@ -100,7 +101,7 @@ function serve(folder) {
     } catch {
       response.writeHead(404).end();
     }
-  }).listen(process.env.PORT, "127.0.0.1");
+  }).listen(0, "127.0.0.1");
 }
 
 // Starts Chromium, and returns it with a function that calls its DevTools protocol.
@@ -129,10 +130,10 @@ function launch(profile) {
   return { browser, call };
 }
 
-async function recordInNewTab(call, labels) {
+async function recordInNewTab(call, url, labels) {
   const { targetId } = await call("Target.createTarget", { url: "about:blank" });
   const { sessionId } = await call("Target.attachToTarget", { targetId, flatten: true });
-  await call("Page.navigate", { url: `http://127.0.0.1:${process.env.PORT}/` }, sessionId);
+  await call("Page.navigate", { url }, sessionId);
   const expression = `(${record})(${JSON.stringify(labels)}, ${rate})`;
   const options = { expression, awaitPromise: true, returnByValue: true };
   const { result, exceptionDetails } = await call("Runtime.evaluate", options, sessionId);
@@ -141,13 +142,15 @@ async function recordInNewTab(call, labels) {
 }
 
 const server = serve(process.env.SITE);
+await once(server, "listening");
+const url = `http://127.0.0.1:${server.address().port}/`;
 const profile = mkdtempSync(join(tmpdir(), "tone-ear-"));
 const { browser, call } = launch(profile);
-const exited = new Promise((resolve) => browser.on("exit", resolve));
+const exited = once(browser, "exit");
 try {
   for (const [voice, middle, [first, second], heard = [first, second]] of cases) {
     const picks = [`First syllable: ${first}`, `Second syllable: ${second}`];
-    const samples = await recordInNewTab(call, ["Compare voices", ...picks, `Hear ${voice}`]);
+    const samples = await recordInNewTab(call, url, ["Compare voices", ...picks, `Hear ${voice}`]);
     check(samples, voice, middle, heard);
   }
 } finally {
