@@ -110,6 +110,8 @@ function launch(profile) {
   const flags = ["--headless", "--no-sandbox", "--remote-debugging-pipe"];
   const browser = spawn(program, [...flags, `--user-data-dir=${profile}`], {
     stdio: ["ignore", "ignore", "ignore", "pipe", "pipe"],
+    env: { ...process.env, TMPDIR: profile },
+    detached: true,
     timeout: 120_000,
   });
 
@@ -154,7 +156,8 @@ try {
     check(samples, voice, middle, heard);
   }
 } finally {
-  browser.kill();
+  // Its helper processes have to end too, or they go on writing to the profile as it's removed.
+  process.kill(-browser.pid, "SIGKILL");
   await exited;
   server.close();
   rmSync(profile, { recursive: true, force: true, maxRetries: 10 });
