@@ -46,6 +46,25 @@ test "the verdict shows its evidence" {
     == ["In your last 8 words, 4 slips leaned toward the voice’s height, and 1 away."]
 }
 
+test "taking every third tone for a second, in any voice, isn't called going by height" {
+  tab = open_after([
+    attempt(14, :bear, 14), attempt(32, :chick, 22), attempt(31, :ox, 21),
+    attempt(34, :rabbit, 24), attempt(42, :bear, 42), attempt(13, :chick, 12),
+    attempt(21, :ox, 21), attempt(43, :rabbit, 42), attempt(11, :bear, 11),
+    attempt(31, :chick, 21),
+  ])
+  expect tab.texts(css(".score-bar .figure")) == ["9 of 10", "5 of 10"]
+  expect tab.texts(css(".leanings"))
+    == ["In your last 10 words, 5 slips leaned toward the voice’s height, and 1 away."]
+  expect tab.texts(css(".finding")) == ["Still finding the shapes"]
+  expect not tab.is_visible("Low and high voices are taking turns")
+  expect not saved_student(tab).is_alternating
+  tab.click("Your ear")
+  expect tab.texts(css(".overview h2")) == ["Still finding the shapes"]
+  tab.click("Copy a note for your tutor")
+  expect tab.copied()?.lines().get(1) == "Shape or height: Still finding the shapes"
+}
+
 test "each contrast shows its width, and the voices that it has been right in" {
   tab = open_after([attempt(14, :bear, 41), attempt(32, :fox, 32), attempt(21, :ox, 21)])
   expect tab.texts(css(".contrast"))[2..4] == ["Level and falling", "Rising and dipping"]
