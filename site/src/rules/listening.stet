@@ -3,6 +3,7 @@
 // Someone who goes by height takes a high voice for a high tone, and a low voice for a low one. So
 // their slips lean toward the voice, where a guesser's lean both ways about equally.
 import ./attempts { Attempt, Syllable, syllables_of }
+import ./contrasts { Contrast }
 
 pub const words_considered = 20
 
@@ -77,3 +78,13 @@ fn Evidence.leans_toward_voice(self) -> Bool {
 }
 
 fn is_strong(score: Score) -> Bool { score.right * 4 >= score.total * 3 }
+
+// A student whose slips in the last 20 words all lie in one contrast is never told that they go by
+// height, whichever voices those slips came in.
+pub proof fn one_contrast_is_not_height(history: [Attempt], contrast: Contrast) {
+  require every syllable in syllables_of(attempts.latest(history, 20)) {
+    syllable.is_right or (contrast.has(syllable.heard) and contrast.has(syllable.pick))
+  }
+
+  claim evidence(history).verdict() != :height
+}

@@ -1,9 +1,11 @@
+import ./contrasts { Contrast }
 import ./helpers { attempt, pair }
 import ./pitch
 import ./tones { Tone }
 
-// A made-up student. All but the guesser go by the pitches that they hear.
-type Ear = by_shape | by_height | by_starting_height | guessing
+// A made-up student. One who's `swapping` takes either tone of a contrast for the other half the
+// time, whatever the voice, and makes no other slip.
+type Ear = by_shape | by_height | by_starting_height | guessing | swapping(Contrast)
 
 fn Ear.hear(self, question: Question, position: Position, edit rng: Rng) -> Tone {
   tone = question.word.written.spoken().at(position)
@@ -13,6 +15,8 @@ fn Ear.hear(self, question: Question, position: Position, edit rng: Rng) -> Tone
     :by_height => tone_at(glide.sum() / F64(glide.size))
     :by_starting_height => tone_at(glide[0])
     :guessing => Tone.all[rng.below(4)]
+    :swapping(contrast) if contrast.has(tone) => [contrast.one, contrast.other][rng.below(2)]
+    :swapping(_) => tone
   }
 }
 
@@ -52,6 +56,17 @@ fn of_fifty(ear: Ear, count: Int, is_counted: fn(Student) -> Bool) -> Int {
 
 test "going by height is found out within two rounds" {
   expect of_fifty(each(:by_height, :by_starting_height), 20, it => it.is_alternating) == 50
+}
+
+test "mixing up any one contrast is never taken for going by height" {
+  contrast = Contrast.all[each(0..6)]
+  for seed in 0..50 {
+    var rng = random.new(seed), learner = Student()
+    for _ in 0..100 {
+      learner.practice(:swapping(contrast), 1, edit rng)
+      expect learner.verdict() != :height and not learner.is_alternating
+    }
+  }
 }
 
 test "a guesser is seldom said to go by height, or by shape" {
