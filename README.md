@@ -41,9 +41,14 @@ The brief leaves these open. Each says what the page does today.
 5. A student goes by height if their slips lean toward the voice: a higher tone picked in a high
    voice, or a lower one in a low voice. Over the last 20 words, that takes at least five such slips,
    in a fifth of the low and high voices' syllables, and four times as many as lean the other way.
-   Nobody is judged before three words in low voices and three in high ones.
-6. Low and high voices then alternate, until the student no longer leans that way and gets three
-   quarters right at each end.
+   At least three of them must also be left once those of the contrast with the most are set aside
+   (just one contrast, in a tie). A contrast covers both directions and both positions. Otherwise a
+   student is following the shape if they get three quarters right at each end, and still finding
+   the shapes if they don't. Nobody is judged before three words in low voices and three in high ones.
+
+   Twenty words can't always settle this. Someone who uses height for one contrast only isn't
+   reported, and a guesser sometimes is.
+6. Low and high voices alternate once a student goes by height, until they follow the shape.
 7. A contrast is troublesome if it's mixed up twice with fewer than six right answers on its tones in
    between. It goes from natural to the widest of four widths, or back a step if it was narrowing.
 8. A contrast narrows one step when each of its two tones has been named correctly in two different
@@ -68,8 +73,10 @@ right values, and shows their answers, is only tested.
 - A new word's voice is never that of the last word answered. A verdict of "going by height" starts
   the alternating, and only "following the shape" stops it. While it lasts, each voice is low or high,
   and never the same kind as the last. Reaching the right verdict is only tested, apart from these:
-  a right answer never counts as a slip, nobody is judged before hearing both ends of the choir, and
-  slips that lean both ways alike aren't put down to height.
+  a right answer never counts as a slip, nobody is judged before hearing both ends of the choir,
+  slips that lean both ways alike aren't put down to height, and the verdict is never "going by
+  height" when the slips in the last 20 words all lie in one contrast. That someone who does go by
+  height is found out is only tested.
 - An exaggerated contrast narrows just when a right answer completes two voices for each of its
   tones, and by one step. Only right answers count toward that, and none is carried to another
   width. A right answer never widens a contrast. When mix-ups do widen one is only tested.
@@ -80,7 +87,8 @@ It's also proved that Start over erases the record only after the student has ag
 
 ## What's only tested
 
-- Made-up students who go by shape, go by height or guess are run through the drill, 50 of each. The
+- Made-up students who go by shape, go by height, guess or swap the two tones of one contrast are run
+  through the drill, 50 of each. Those who go by height are all found within two rounds. The
   thresholds in rules 5 to 7 are a judgment that suits them, and haven't been tried on real learners.
 - Page tests listen to the pitches that are sent to the loudspeaker, answer as a student would, and
   read back the marks, curves, scores, tables and the tutor's note. They also cover held keys, double

@@ -10,3 +10,8 @@ pub fn pair(digits: Int) -> Pair {
 pub fn attempt(written: Int, voice: Voice, answer: Int) -> Attempt {
   Attempt { written: pair(written), voice, answer: pair(answer) }
 }
+
+// The same words, so many times over.
+pub fn times(count: Int, words: [Attempt]) -> List<Attempt> {
+  List.filled_by(count * words.size, i => words[i % words.size])
+}

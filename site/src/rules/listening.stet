@@ -1,7 +1,8 @@
 // Works out whether a student follows the pitch's shape or merely its height.
 //
 // Someone who goes by height takes a high voice for a high tone, and a low voice for a low one. So
-// their slips lean toward the voice, where a guesser's lean both ways about equally.
+// their slips lean toward the voice, where a guesser's lean both ways about equally. Someone who
+// only mixes up two tones can lean that way by luck, so one contrast is never enough to go on.
 import ./attempts { Attempt, Syllable, syllables_of }
 import ./contrasts { Contrast }
 
@@ -10,6 +11,7 @@ pub const words_considered = 20
 // Nothing is said until this many syllables have come in low voices, and as many in high ones.
 const fewest_syllables = 6
 const fewest_leaning_slips = 5
+const fewest_beyond_one_contrast = 3
 
 pub table Verdict | label: Str {
   unknown         | "Too early to tell"
@@ -31,7 +33,14 @@ pub fn Score.percent(self) -> Int? {
 }
 
 // What the latest words in the low and high voices show. The middle voices pull neither way.
-pub data Evidence { low: Score, high: Score, toward_voice: Int, away_from_voice: Int }
+pub data Evidence {
+  low: Score,
+  high: Score,
+  toward_voice: Int,
+  away_from_voice: Int,
+  // The slips toward the voice that are left once the contrast with the most is set aside.
+  beyond_one_contrast: Int,
+}
 
 pub fn evidence(history: [Attempt]) -> Evidence {
   syllables = syllables_of(attempts.latest(history, words_considered))
@@ -40,7 +49,17 @@ pub fn evidence(history: [Attempt]) -> Evidence {
     high: score(syllables.filter(syllable => syllable.voice.height == :high)),
     toward_voice: syllables.count(syllable => lean(syllable) == :toward_voice),
     away_from_voice: syllables.count(syllable => lean(syllable) == :away_from_voice),
+    beyond_one_contrast: Contrast.all.map(contrast => leaning_outside(contrast, syllables)).min()
+      else panic("there are six contrasts"),
   }
+}
+
+// How many slips lean toward the voice without being a mix-up of this contrast's two tones.
+fn leaning_outside(contrast: Contrast, syllables: [Syllable]) -> Int {
+  syllables.count(syllable => {
+    lean(syllable) == :toward_voice
+      and not (contrast.has(syllable.heard) and contrast.has(syllable.pick))
+  })
 }
 
 pub type Lean = toward_voice | away_from_voice | neither
@@ -71,10 +90,12 @@ pub fn Evidence.verdict(self) -> Verdict {
 }
 
 // At least a fifth of all syllables slip toward the voice, and that's four times the other way.
+// A few of them lie outside any one contrast.
 fn Evidence.leans_toward_voice(self) -> Bool {
   @toward_voice >= fewest_leaning_slips
     and @toward_voice * 5 >= @low.total + @high.total
     and @toward_voice >= @away_from_voice * 4
+    and @beyond_one_contrast >= fewest_beyond_one_contrast
 }
 
 fn is_strong(score: Score) -> Bool { score.right * 4 >= score.total * 3 }
@@ -87,4 +108,6 @@ pub proof fn one_contrast_is_not_height(history: [Attempt], contrast: Contrast) 
   }
 
   claim evidence(history).verdict() != :height
+
+  prove leaning_outside(contrast, syllables_of(attempts.latest(history, 20))) == 0
 }

@@ -1,4 +1,4 @@
-import ./helpers { attempt }
+import ./helpers { attempt, times }
 import ./voices { Voice }
 
 fn first_lean(written: Int, voice: Voice, answer: Int) -> Lean {
@@ -17,9 +17,7 @@ test "a slip leans toward the voice if it's higher in a high voice, or lower in 
 
 // The word is always 2–4, in a low voice and then a high one.
 fn rounds(count: Int, low_answer: Int, high_answer: Int) -> List<Attempt> {
-  List.filled_by(count * 2, i => {
-    if i % 2 == 0 { attempt(24, :bear, low_answer) } else { attempt(24, :chick, high_answer) }
-  })
+  times(count, [attempt(24, :bear, low_answer), attempt(24, :chick, high_answer)])
 }
 
 test "three words at each end are enough for a verdict" {
@@ -31,7 +29,13 @@ test "three words at each end are enough for a verdict" {
 
 test "going by height at just one end is noticed" {
   expect evidence(rounds(5, 24, 11)).verdict() == :height
-  expect evidence(rounds(5, 34, 24)).verdict() == :height
+  expect evidence(rounds(5, 33, 24)).verdict() == :height
+}
+
+test "slips in one contrast aren't put down to height, in either direction or position" {
+  expect evidence(rounds(5, 34, 24)).verdict() == :mixed
+  expect evidence(times(3, [attempt(12, :bear, 42), attempt(42, :chick, 12)])).verdict() == :mixed
+  expect evidence(times(3, [attempt(12, :bear, 42), attempt(24, :chick, 21)])).verdict() == :mixed
 }
 
 test "slips that don't follow the voice aren't put down to height" {
@@ -46,6 +50,7 @@ test "only the latest twenty words count" {
     high: Score { right: 18, total: 20 },
     toward_voice: 4,
     away_from_voice: 0,
+    beyond_one_contrast: 3,
   }
 }
 

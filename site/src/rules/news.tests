@@ -15,7 +15,7 @@ fn news_of(history: [Attempt]) -> List<Text> {
 test "each narrowing and widening is announced once, and so is the end of the alternating" {
   rights = List.filled_by(20, i => attempt(32, if i % 2 == 0 { :bear } else { :chick }, 32))
   slips =
-    List.filled_by(6, i => if i % 2 == 0 { attempt(11, :ox, 44) } else { attempt(44, :rabbit, 11) })
+    List.filled_by(6, i => if i % 2 == 0 { attempt(22, :ox, 33) } else { attempt(44, :rabbit, 11) })
   expect news_of(slips + rights) == [
     "Level and falling are getting mixed up, so they’ll be more exaggerated.",
     "You seem to be going by height, so low and high voices will take turns.",
