@@ -1,7 +1,8 @@
+import json
 import test_tabs { BrowserTab, css }
 import ../helpers { FakeFonts, answer, go_on, open_after, saved_student, start }
 import ../parts/fonts { Fonts }
-import ../rules/helpers as rules { attempt }
+import ../rules/helpers as rules { attempt, times }
 import ../sound/helpers as sound { FakeSpeaker, last_sound, semitones_covered, tones_heard }
 import ../sound/speaker { Speaker }
 
@@ -63,6 +64,35 @@ test "taking every third tone for a second, in any voice, isn't called going by 
   expect tab.texts(css(".overview h2")) == ["Still finding the shapes"]
   tab.click("Copy a note for your tutor")
   expect tab.copied()?.lines().get(1) == "Shape or height: Still finding the shapes"
+}
+
+test "slips in four contrasts are put down to height at once, and a low voice comes next" {
+  tab = open_after(times(3, [attempt(24, :bear, 33), attempt(24, :chick, 11)]))
+  expect tab.texts(css(".finding")) == ["Going by height"]
+  tab.click("Go on with round 1")
+  expect last_sound().voice.height == :low
+}
+
+test "going by height takes three slips beyond the contrast that has the most" {
+  two_left = [
+    attempt(22, :bear, 33), attempt(44, :chick, 11), attempt(21, :ox, 31),
+    attempt(12, :rabbit, 12), attempt(14, :bear, 14), attempt(21, :chick, 21),
+  ]
+  before = open_after(two_left)
+  expect before.texts(css(".finding")) == ["Still finding the shapes"]
+  expect not before.is_visible("Low and high voices are taking turns")
+  after = open_after(two_left[..] + [attempt(14, :ox, 34)])
+  expect after.texts(css(".finding")) == ["Going by height"]
+  expect after.is_visible("Low and high voices are taking turns")
+}
+
+test "a record that was saved alternating over one contrast gets today's verdict, and alternates" {
+  tab = open_after(times(3, [attempt(12, :bear, 42), attempt(42, :chick, 12)]))
+  saved = json.encode(saved_student(tab))
+  tab.store(:local, "student", saved.replace(`"is_alternating":false`, `"is_alternating":true`))
+  tab.reload()
+  expect tab.texts(css(".finding")) == ["Still finding the shapes"]
+  expect tab.is_visible("Low and high voices are taking turns")
 }
 
 test "each contrast shows its width, and the voices that it has been right in" {

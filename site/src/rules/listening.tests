@@ -44,6 +44,37 @@ test "slips that don't follow the voice aren't put down to height" {
   expect evidence(rounds(5, 24, 33)).verdict() == :mixed
 }
 
+test "in a tie, just one contrast is set aside" {
+  history = [
+    attempt(22, :bear, 33), attempt(44, :chick, 11), attempt(21, :ox, 31),
+    attempt(12, :rabbit, 12), attempt(14, :bear, 14), attempt(41, :chick, 11),
+  ]
+  expect evidence(history).verdict() == :height
+}
+
+test "slips beyond one contrast must still be five, a fifth, and four times those that lean away" {
+  four = [attempt(24, :bear, 33), attempt(24, :chick, 11)]
+  six = four[..] + [attempt(24, :ox, 33)]
+  expect evidence(four[..] + rounds(2, 24, 24)).verdict() == :mixed
+  expect evidence(six + rounds(6, 24, 24)).verdict() == :height
+  expect evidence(six + rounds(7, 24, 24)).verdict() == :shape
+  expect evidence(six + rounds(2, 24, 24) + [attempt(24, :ox, 14)]).verdict() == :height
+  expect evidence(six + rounds(2, 24, 24) + [attempt(24, :ox, 11)]).verdict() == :mixed
+}
+
+// This tallies the slips by their two tones' numbers, and knows nothing of the table of contrasts.
+test "all but the largest tally of leaning slips is left" (history: List<Attempt>) {
+  var tallies = Map<(Int, Int), Int>()
+  for slip in syllables_of(history[max(0, history.size - 20)..]) {
+    if lean(slip) != :toward_voice { continue }
+    (heard, pick) = (slip.heard.number, slip.pick.number)
+    tallies.get_or_insert((min(heard, pick), max(heard, pick)), 0) += 1
+  }
+
+  counts = tallies.values()
+  expect evidence(history).beyond_one_contrast == counts.sum() - (counts.max() else 0)
+}
+
 test "only the latest twenty words count" {
   expect evidence(rounds(30, 33, 11) + rounds(9, 24, 24)) == Evidence {
     low: Score { right: 18, total: 20 },

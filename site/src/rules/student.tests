@@ -1,5 +1,6 @@
 import ./contrasts { Contrast }
-import ./helpers { attempt }
+import ./helpers { attempt, times }
+import ./listening { Score }
 import ./voices { Voice }
 
 fn Student.answer(edit self, written: Int, voice: Voice, answer: Int) {
@@ -39,6 +40,20 @@ test "the voices go on alternating until the student follows the shape" {
   }
 
   expect student.verdict() == :shape and not student.is_alternating
+}
+
+test "a student who gets over one contrast follows the shape, and never went by height" {
+  slips = times(4, [attempt(24, :bear, 34), attempt(31, :chick, 21)])
+  rights = times(6, [attempt(24, :bear, 24), attempt(31, :chick, 31)])
+  var student = Student()
+  for answered in slips + rights {
+    student.record(answered, student.widths())
+    expect student.verdict() != :height and not student.is_alternating
+  }
+
+  expect student.verdict() == :shape
+  evidence = listening.evidence(student.history)
+  expect evidence.low == Score { right: 16, total: 20 } and evidence.high == evidence.low
 }
 
 test "the oldest words are forgotten, but still counted" {
