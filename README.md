@@ -18,17 +18,17 @@ pages are experimental, and it has only been tried in Chromium. It needs Node 22
     stet test --thorough --scripts      # runs the tests, some of them in Chromium
     stet release                        # writes the site to site/dist
 
-## Open questions
+## Decisions
 
-The brief leaves these open. Each says what the page does today.
+The brief left these open, and the owner has settled them.
 
-- **Is 3–3 a right answer to a word that's written 2–3?** Yes. The two sound the same, and marks go
-  by ear. And since syllables are marked separately, a first pick of 3 is right there whatever the
+- **3–3 is a right answer to a word that's written 2–3.** The two sound the same, and marks go by
+  ear. And since syllables are marked separately, a first pick of 3 is right there whatever the
   second pick is.
-- **Is a contrast troublesome from the start, or once the student shows it?** Both. Rising against
-  dipping starts exaggerated for everyone, and the other five when they're mixed up.
-- **Should a third tone be cut short before another tone, as in speech?** It's always a full dip
-  here, because the short form differs from a fourth tone largely by height. There's no neutral tone.
+- **Rising against dipping starts exaggerated** for everyone. The other five contrasts are
+  exaggerated when they're mixed up.
+- **The drill's third tone is a full dip,** even before another tone, because the short form of
+  speech differs from a fourth tone largely by height. There's no neutral tone.
 
 ## The rules
 
