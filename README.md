@@ -75,8 +75,8 @@ right values, and shows their answers, is only tested.
   and never the same kind as the last. Reaching the right verdict is only tested, apart from these:
   a right answer never counts as a slip, nobody is judged before hearing both ends of the choir,
   slips that lean both ways alike aren't put down to height, and the verdict is never "going by
-  height" when the slips in the last 20 words all lie in one contrast. That someone who does go by
-  height is found out is only tested.
+  height" when the slips in the last 20 words all lie in one contrast. Picking out those words'
+  syllables is only tested, and so is finding out someone who does go by height.
 - An exaggerated contrast narrows just when a right answer completes two voices for each of its
   tones, and by one step. Only right answers count toward that, and none is carried to another
   width. A right answer never widens a contrast. When mix-ups do widen one is only tested.
