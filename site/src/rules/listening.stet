@@ -84,6 +84,18 @@ pub fn Evidence.verdict(self) -> Verdict {
   // Slips that lean both ways alike aren't put down to height.
   claim if result == :height { @toward_voice > @away_from_voice }
 
+  // The numbers are written out as README.md gives them, so that a changed constant is noticed.
+  spec is_judged = @low.total >= 6 and @high.total >= 6
+  spec goes_by_height = @toward_voice >= 5
+    and 5 * @toward_voice >= @low.total + @high.total
+    and @toward_voice >= 4 * @away_from_voice
+    and @beyond_one_contrast >= 3
+  spec is_mostly_right =
+    100 * @low.right >= 75 * @low.total and 100 * @high.right >= 75 * @high.total
+  claim (result == :unknown) == not is_judged
+  claim (result == :height) == (is_judged and goes_by_height)
+  claim (result == :shape) == (is_judged and not goes_by_height and is_mostly_right)
+
   if min(@low.total, @high.total) < fewest_syllables { return :unknown }
   if @leans_toward_voice() { return :height }
   if is_strong(@low) and is_strong(@high) { :shape } else { :mixed }

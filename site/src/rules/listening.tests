@@ -44,6 +44,37 @@ test "slips that don't follow the voice aren't put down to height" {
   expect evidence(rounds(5, 24, 33)).verdict() == :mixed
 }
 
+test "five leaning slips are enough, and four aren't" {
+  four = [attempt(24, :bear, 33), attempt(24, :chick, 11)][..] + rounds(2, 24, 24)
+  expect evidence(four).verdict() == :mixed
+  expect evidence(four + [attempt(24, :ox, 34)]).verdict() == :height
+}
+
+test "exactly a fifth of the syllables is enough, and the middle voices don't dilute it" {
+  eight = rounds(2, 33, 11)
+  expect evidence(eight + rounds(8, 24, 24)).verdict() == :height
+  seven = rounds(1, 33, 11) + rounds(1, 33, 14)
+  expect evidence(seven + rounds(7, 24, 24)).verdict() == :shape
+  expect evidence(seven + times(16, [attempt(24, :fox, 24)])).verdict() == :unknown
+  expect evidence(seven + rounds(1, 24, 24) + times(14, [attempt(24, :fox, 24)])).verdict()
+    == :height
+}
+
+// Swapping a rise and a fall leans neither way, so only the scores decide.
+test "three quarters right at each end is following the shape, and any less at either isn't" {
+  expect evidence(rounds(5, 44, 44) + rounds(5, 24, 24)).verdict() == :shape
+  (low, high) = each((44, 24), (24, 44))
+  expect evidence(rounds(3, low, high) + rounds(2, 24, 24)).verdict() == :mixed  // 7 of 10
+  expect evidence(rounds(5, low, high) + rounds(4, 24, 24)).verdict() == :mixed  // 13 of 18
+}
+
+test "plenty of words at one end don't make up for too few at the other" {
+  (plenty, few) = each((Voice.ox, Voice.rabbit), (Voice.rabbit, Voice.ox))
+  history = times(15, [attempt(24, plenty, 24)]) + times(2, [attempt(24, few, 24)])
+  expect evidence(history).verdict() == :unknown
+  expect evidence(history + [attempt(24, few, 24)]).verdict() == :shape
+}
+
 test "in a tie, just one contrast is set aside" {
   history = [
     attempt(22, :bear, 33), attempt(44, :chick, 11), attempt(21, :ox, 31),
