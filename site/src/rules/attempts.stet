@@ -19,7 +19,17 @@ pub data Syllable {
 }
 
 pub fn Attempt.syllable(self, position: Position) -> Syllable {
-  claim result.is_right == marking.accepts(@written, position, @answer.at(position))
+  spec played = @written.spoken()
+  claim result.position == position and result.voice == @voice
+  claim (result.heard, result.neighbor, result.pick) == match position {
+    :first => (played.first, played.second, @answer.first)
+    :second => (played.second, played.first, @answer.second)
+  }
+
+  claim result.is_right == marking.accepts(@written, position, result.pick)
+  claim result.has_two_readings == any other: Tone {
+    other != result.heard and marking.accepts(@written, position, other)
+  }
 
   spoken = @written.spoken()
   pick = @answer.at(position)

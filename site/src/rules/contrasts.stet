@@ -21,6 +21,12 @@ pub Contrast is Json
 
 pub fn Contrast.has(self, tone: Tone) -> Bool { tone == @one or tone == @other }
 
+// Whether a syllable was a slip that took either of the two tones for the other.
+pub spec fn Contrast.is_mixed_up_in(self, syllable: Syllable) -> Bool {
+  taken = (syllable.heard, syllable.pick)
+  not syllable.is_right and (taken == (@one, @other) or taken == (@other, @one))
+}
+
 pub fn Contrast.label(self) -> Text { "{@one.label} and {@other.label.lower_ascii()}" }
 
 // A tone that was named correctly, and the voice that hummed it.

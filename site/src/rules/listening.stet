@@ -43,7 +43,20 @@ pub data Evidence {
 }
 
 pub fn evidence(history: [Attempt]) -> Evidence {
+  spec recent = last_twenty(history)
+  claim result.low.total == recent.count(it => it.voice.height == :low)
+  claim result.low.right == recent.count(it => it.voice.height == :low and it.is_right)
+  claim result.high.total == recent.count(it => it.voice.height == :high)
+  claim result.high.right == recent.count(it => it.voice.height == :high and it.is_right)
+  claim result.toward_voice == recent.count(it => lean(it) == :toward_voice)
+  claim result.away_from_voice == recent.count(it => lean(it) == :away_from_voice)
+
+  // The contrast that's set aside is the one that leaves the fewest.
+  claim every contrast: Contrast { result.beyond_one_contrast <= left_without(contrast, recent) }
+  claim any contrast: Contrast { result.beyond_one_contrast == left_without(contrast, recent) }
+
   syllables = syllables_of(attempts.latest(history, words_considered))
+  prove identical(syllables, recent)
   Evidence {
     low: score(syllables.filter(syllable => syllable.voice.height == :low)),
     high: score(syllables.filter(syllable => syllable.voice.height == :high)),
@@ -54,8 +67,20 @@ pub fn evidence(history: [Attempt]) -> Evidence {
   }
 }
 
+// Both syllables of each of the last 20 words. The claims don't share the code that picks them out.
+spec fn last_twenty(history: [Attempt]) -> [Syllable] {
+  words = if history.size > 20 { history[history.size - 20..] } else { history }
+  words.flat_map(word => [word.syllable(:first), word.syllable(:second)])
+}
+
+spec fn left_without(contrast: Contrast, syllables: [Syllable]) -> Int {
+  syllables.count(it => lean(it) == :toward_voice and not contrast.is_mixed_up_in(it))
+}
+
 // How many slips lean toward the voice without being a mix-up of this contrast's two tones.
 fn leaning_outside(contrast: Contrast, syllables: [Syllable]) -> Int {
+  claim result == left_without(contrast, syllables)
+
   syllables.count(syllable => {
     lean(syllable) == :toward_voice
       and not (contrast.has(syllable.heard) and contrast.has(syllable.pick))
@@ -67,6 +92,16 @@ pub type Lean = toward_voice | away_from_voice | neither
 pub fn lean(syllable: Syllable) -> Lean {
   // A right answer is never held against a student.
   claim if syllable.is_right { result == :neither }
+
+  // Tone 1 is the highest and tone 3 the lowest. Neither of 2 and 4 is above the other.
+  spec hummed = syllable.heard.number
+  spec named = syllable.pick.number
+  spec is_higher = not syllable.is_right and named != hummed and (named == 1 or hummed == 3)
+  spec is_lower = not syllable.is_right and named != hummed and (named == 3 or hummed == 1)
+  spec is_low = syllable.voice is :bear | :ox
+  spec is_high = syllable.voice is :rabbit | :chick
+  claim (result == :toward_voice) == ((is_high and is_higher) or (is_low and is_lower))
+  claim (result == :away_from_voice) == ((is_high and is_lower) or (is_low and is_higher))
 
   (heard, picked) = (Int(syllable.heard.height), Int(syllable.pick.height))
   if syllable.is_right or picked == heard or syllable.voice.height == :middle { return :neither }
@@ -115,11 +150,8 @@ fn is_strong(score: Score) -> Bool { score.right * 4 >= score.total * 3 }
 // A student whose slips in the last 20 words all lie in one contrast is never told that they go by
 // height, whichever voices those slips came in.
 pub proof fn one_contrast_is_not_height(history: [Attempt], contrast: Contrast) {
-  require every syllable in syllables_of(attempts.latest(history, 20)) {
-    syllable.is_right or (contrast.has(syllable.heard) and contrast.has(syllable.pick))
-  }
-
+  require every it in last_twenty(history) { it.is_right or contrast.is_mixed_up_in(it) }
   claim evidence(history).verdict() != :height
 
-  prove leaning_outside(contrast, syllables_of(attempts.latest(history, 20))) == 0
+  prove left_without(contrast, last_twenty(history)) == 0
 }

@@ -36,10 +36,13 @@ pub fn Student.verdict(self) -> Verdict { listening.evidence(@history).verdict()
 
 // Learns from a word that was hummed at the widths `played`.
 pub fn Student.record(edit self, attempt: Attempt, played: Widths) {
-  claim @history.last() == some(attempt)
+  // The word joins the history, and only the oldest of 300 makes way for it.
+  spec earlier = old @history
+  claim @history == earlier[if earlier.size < 300 { 0 } else { 1 }..] + [attempt]
+  claim @words_answered == old @words_answered + 1
 
   // Going by height starts the voices alternating, and only following the shape stops them.
-  claim @is_alternating == match @verdict() {
+  claim @is_alternating == match listening.evidence(@history).verdict() {
     :height => true
     :shape => false
     else => old @is_alternating
