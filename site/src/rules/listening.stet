@@ -5,6 +5,7 @@
 // only mixes up two tones can lean that way by luck, so one contrast is never enough to go on.
 import ./attempts { Attempt, Syllable, syllables_of }
 import ./contrasts { Contrast }
+import ./tones { Height }
 
 pub const words_considered = 20
 
@@ -69,8 +70,18 @@ pub fn evidence(history: [Attempt]) -> Evidence {
 
 // Both syllables of each of the last 20 words. The claims don't share the code that picks them out.
 spec fn last_twenty(history: [Attempt]) -> [Syllable] {
+  claim result.size <= 40
+
   words = if history.size > 20 { history[history.size - 20..] } else { history }
+  proof two_syllables_each(words)
   words.flat_map(word => [word.syllable(:first), word.syllable(:second)])
+}
+
+proof fn two_syllables_each(words: [Attempt]) {
+  claim words.flat_map(word => [word.syllable(:first), word.syllable(:second)]).size
+    == 2 * words.size
+
+  if words.size > 0 { two_syllables_each(words[..words.size - 1]) }
 }
 
 spec fn left_without(contrast: Contrast, syllables: [Syllable]) -> Int {
@@ -154,4 +165,59 @@ pub proof fn one_contrast_is_not_height(history: [Attempt], contrast: Contrast) 
   claim evidence(history).verdict() != :height
 
   prove left_without(contrast, last_twenty(history)) == 0
+}
+
+// A student who takes every low voice for tone 3 and every high one for tone 1 is found out, once
+// that has cost them four rises or falls at each end. The middle voices may get any answers.
+pub proof fn going_by_height_is_found(history: [Attempt]) {
+  spec recent = last_twenty(history)
+
+  require has_heard_both_ends(recent)
+  require every it in recent {
+    (if it.voice.height == :low { it.pick == :dipping })
+      and (if it.voice.height == :high { it.pick == :level })
+  }
+
+  require rises_and_falls_missed(recent, :low) >= 4 and rises_and_falls_missed(recent, :high) >= 4
+
+  claim evidence(history).verdict() == :height
+
+  spec found = evidence(history)
+  prove every it in recent { lean(it) != :away_from_voice }
+  prove found.low.total + found.high.total <= recent.size
+  prove found.away_from_voice == 0
+  prove found.toward_voice
+    >= rises_and_falls_missed(recent, :low) + rises_and_falls_missed(recent, :high)
+
+  // No contrast has both ends' slips, since one end's are picks of 3 and the other's of 1.
+  prove every contrast: Contrast {
+    left_without(contrast, recent)
+      >= rises_and_falls_missed(recent, if contrast.has(:dipping) { :high } else { :low })
+  }
+}
+
+// A student who has stopped slipping in the low and high voices is told so, whatever came before.
+pub proof fn following_the_shape_is_found(history: [Attempt]) {
+  spec recent = last_twenty(history)
+
+  require has_heard_both_ends(recent)
+  require every it in recent { it.is_right or it.voice.height == :middle }
+
+  claim evidence(history).verdict() == :shape
+
+  spec found = evidence(history)
+  prove found.toward_voice == 0
+  prove found.low.right == found.low.total and found.high.right == found.high.total
+}
+
+// Three words have six syllables.
+spec fn has_heard_both_ends(syllables: [Syllable]) -> Bool {
+  syllables.count(it => it.voice.height == :low) >= 6
+    and syllables.count(it => it.voice.height == :high) >= 6
+}
+
+spec fn rises_and_falls_missed(syllables: [Syllable], end: Height) -> Int {
+  syllables.count(
+    it => it.voice.height == end and it.heard is :rising | :falling and not it.is_right
+  )
 }
