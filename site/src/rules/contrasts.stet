@@ -81,8 +81,12 @@ pub fn Training.record(edit self, syllable: Syllable, played: Width) {
   if not @contrast.has(syllable.heard) { return }
   if not syllable.is_right {
     if @contrast.has(syllable.pick) { @record_mix_up() }
-  } else if not syllable.has_two_readings {
-    @record_right_answer(Credit { tone: syllable.heard, voice: syllable.voice }, played)
+    return
+  }
+
+  if @unforgiven > 0 { @unforgiven -= 1 }
+  if not syllable.has_two_readings {
+    @add_credit(Credit { tone: syllable.heard, voice: syllable.voice }, played)
   }
 }
 
@@ -103,9 +107,7 @@ table widened(width: Width) -> Width {
   else    => :widest
 }
 
-fn Training.record_right_answer(edit self, credit: Credit, played: Width) {
-  if @unforgiven > 0 { @unforgiven -= 1 }
-
+fn Training.add_credit(edit self, credit: Credit, played: Width) {
   // Another contrast may have had this tone played wider, which shows nothing about this width.
   if @width == :natural or Int(played) > Int(@width) { return }
   if not @credits.has(credit) { @credits.push(credit) }

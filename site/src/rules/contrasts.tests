@@ -61,6 +61,15 @@ test "a second mix-up exaggerates a contrast, unless six right answers came betw
   expect training.width == if right_answers < 6 { :widest } else { :natural }
 }
 
+test "a right answer with two readings is one of the six, though it earns nothing" {
+  var training = Training(:level_rising)
+  training.answer(24, :bear, 14)
+  for _ in 0..5 { training.answer(24, :ox, 24) }
+  training.answer(each(23, 33), :fox, each(23, 33))
+  training.answer(24, :chick, 14)
+  expect training.width == :natural
+}
+
 test "trouble on the way down costs one step" {
   var training = Training { contrast: :rising_dipping, width: :slight }
   training.answer(21, :bear, 31)
