@@ -8,15 +8,17 @@ pub data Attempt { written: Pair, voice: Voice, answer: Pair }
 pub Attempt is Json
 
 // `heard` and `neighbor` are tones as they were played, so a 3–3 word counts as 2–3.
-pub data Syllable {
-  position: Position,
-  heard: Tone,
-  neighbor: Tone,
-  voice: Voice,
-  pick: Tone,
-  is_right: Bool,
-  has_two_readings: Bool,
+pub type Syllable {
+  pub readonly position: Position,
+  pub readonly heard: Tone,
+  pub readonly neighbor: Tone,
+  pub readonly voice: Voice,
+  pub readonly pick: Tone,
+  pub readonly is_right: Bool,
+  pub readonly has_two_readings: Bool,
 }
+  // A slip always has two different tones, so it belongs to just one contrast.
+  claim @is_right or @pick != @heard
 
 pub fn Attempt.syllable(self, position: Position) -> Syllable {
   spec played = @written.spoken()

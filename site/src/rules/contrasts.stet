@@ -27,6 +27,11 @@ pub spec fn Contrast.is_mixed_up_in(self, syllable: Syllable) -> Bool {
   not syllable.is_right and (taken == (@one, @other) or taken == (@other, @one))
 }
 
+// Whether a syllable was a right answer to either of the two tones.
+pub spec fn Contrast.is_named_in(self, syllable: Syllable) -> Bool {
+  syllable.is_right and (syllable.heard == @one or syllable.heard == @other)
+}
+
 pub fn Contrast.label(self) -> Text { "{@one.label} and {@other.label.lower_ascii()}" }
 
 // A tone that was named correctly, and the voice that hummed it.
@@ -47,7 +52,13 @@ pub Training is Json
 
 // Rising against dipping troubles nearly every learner, so it doesn't wait to be found out.
 pub fn Training.new(contrast: Contrast) -> Training {
-  claim result.credits.is_empty()
+  claim result.contrast == contrast and result.credits.is_empty() and result.unforgiven == 0
+  claim result.width
+    == if (contrast.one.number, contrast.other.number) == (2, 3) {
+      Width.widest
+    } else {
+      Width.natural
+    }
 
   Training { contrast, width: if contrast == :rising_dipping { :widest } else { :natural } }
 }
@@ -78,6 +89,8 @@ pub fn Training.record(edit self, syllable: Syllable, played: Width) {
   claim if syllable.is_right { Int(@width) <= Int(old @width) }
   claim if old @width == :natural { @width is :natural | :widest }
 
+  claim widens_fairly(old self, self, syllable)
+
   if not @contrast.has(syllable.heard) { return }
   if not syllable.is_right {
     if @contrast.has(syllable.pick) { @record_mix_up() }
@@ -88,6 +101,23 @@ pub fn Training.record(edit self, syllable: Syllable, played: Width) {
   if not syllable.has_two_readings {
     @add_credit(Credit { tone: syllable.heard, voice: syllable.voice }, played)
   }
+}
+
+// Rule 7, for one syllable. A mix-up sets a contrast back just when the one before is unforgiven,
+// and nothing else widens it. It takes six right answers on its tones to forgive a mix-up.
+spec fn widens_fairly(was: Training, now: Training, syllable: Syllable) -> Bool {
+  if was.contrast.is_mixed_up_in(syllable) {
+    return now.unforgiven == 6
+      and now.width == if was.unforgiven > 0 { set_back(was.width) } else { was.width }
+  }
+
+  forgives = was.contrast.is_named_in(syllable) and was.unforgiven > 0
+  now.unforgiven == was.unforgiven - Int(forgives) and Int(now.width) <= Int(was.width)
+}
+
+// From natural to the widest, or else back one step if there's a step to go back.
+spec fn set_back(width: Width) -> Width {
+  if width == :natural { :widest } else { Width.all[min(Int(width) + 1, 3)] }
 }
 
 spec fn in_two_voices(credits: [Credit], tone: Tone) -> Bool {
@@ -124,4 +154,50 @@ fn Training.is_known(self, tone: Tone) -> Bool {
 // The voices in which a tone has been named correctly at this width.
 pub fn Training.voices_for(self, tone: Tone) -> List<Voice> {
   @credits.filter(credit => credit.tone == tone).map(credit => credit.voice)
+}
+
+// Rule 7 in terms of the answers alone. `stages` has a training before and after each syllable of
+// `run`, whose first and last are its only mix-ups. The last sets the contrast back just when fewer
+// than six right answers on its tones came between the two.
+pub proof fn second_mix_up_widens(contrast: Contrast, stages: [Training], run: [Syllable]) {
+  spec last = run.size - 1
+
+  require run.size >= 2 and goes_through(contrast, stages, run)
+  require every i, it in run { contrast.is_mixed_up_in(it) == (i == 0 or i == last) }
+
+  spec was = stages[last].width
+  spec right_answers = run[1..last].count(it => contrast.is_named_in(it))
+  claim stages[last + 1].width == if right_answers < 6 { set_back(was) } else { was }
+
+  right_answers_forgive(contrast, stages[1..last + 1], run[1..last])
+}
+
+// A new student's first mix-up of a contrast never widens it, whatever came before.
+pub proof fn first_mix_up_is_free(contrast: Contrast, stages: [Training], run: [Syllable]) {
+  spec last = run.size - 1
+
+  require run.size >= 1 and goes_through(contrast, stages, run) and stages[0] == Training(contrast)
+  require every it in run[..last] { not contrast.is_mixed_up_in(it) }
+
+  claim Int(stages[last + 1].width) <= Int(stages[last].width)
+
+  right_answers_forgive(contrast, stages[..last + 1], run[..last])
+}
+
+spec fn goes_through(contrast: Contrast, stages: [Training], run: [Syllable]) -> Bool {
+  stages.size == run.size + 1
+    and (every stage in stages { stage.contrast == contrast })
+    and every i, syllable in run { widens_fairly(stages[i], stages[i + 1], syllable) }
+}
+
+proof fn right_answers_forgive(contrast: Contrast, stages: [Training], run: [Syllable]) {
+  require goes_through(contrast, stages, run) and stages[0].unforgiven >= 0
+  require every it in run { not contrast.is_mixed_up_in(it) }
+
+  spec right_answers = run.count(it => contrast.is_named_in(it))
+  claim stages[run.size].unforgiven == max(0, stages[0].unforgiven - right_answers)
+
+  if run.size > 0 {
+    right_answers_forgive(contrast, stages[..run.size], run[..run.size - 1])
+  }
 }

@@ -70,11 +70,12 @@ test "a right answer with two readings is one of the six, though it earns nothin
   expect training.width == :natural
 }
 
-test "trouble on the way down costs one step" {
-  var training = Training { contrast: :rising_dipping, width: :slight }
+test "trouble on the way down costs one step, and there's none beyond the widest" {
+  (width, set_back_to) = each((Width.slight, Width.wide), (:wide, :widest), (:widest, :widest))
+  var training = Training { contrast: :rising_dipping, width }
   training.answer(21, :bear, 31)
   training.answer(21, :fox, 31)
-  expect training.width == :wide
+  expect training.width == set_back_to
 }
 
 test "an answer to a wider sound than the contrast's own earns nothing" {
