@@ -65,31 +65,11 @@ pub fn Training.new(contrast: Contrast) -> Training {
 
 // Learns from a syllable that was hummed at the width `played`.
 pub fn Training.record(edit self, syllable: Syllable, played: Width) {
-  spec earned = Credit { tone: syllable.heard, voice: syllable.voice }
-  spec counts = syllable.is_right
-    and not syllable.has_two_readings
-    and (old @contrast).has(syllable.heard)
-    and Int(played) <= Int(old @width)
-  spec credits = old @credits + [earned]
-  claim @contrast == old @contrast
-
-  // It narrows just when a right answer means that each tone has been named in two voices.
-  claim (Int(@width) < Int(old @width))
-    == (counts
-      and old @width != :natural
-      and in_two_voices(credits, @contrast.one)
-      and in_two_voices(credits, @contrast.other))
-  claim Int(@width) >= Int(old @width) - 1
-
-  // Only a right answer earns a credit, and no credit is carried to another width.
-  claim every credit in @credits { old @credits.has(credit) or (counts and credit == earned) }
-  claim if @width != old @width { @credits.is_empty() }
+  claim learns(old self, self, syllable, played)
 
   // A right answer never sets a student back, and a contrast that turns troublesome starts widest.
   claim if syllable.is_right { Int(@width) <= Int(old @width) }
   claim if old @width == :natural { @width is :natural | :widest }
-
-  claim widens_fairly(old self, self, syllable)
 
   if not @contrast.has(syllable.heard) { return }
   if not syllable.is_right {
@@ -101,6 +81,14 @@ pub fn Training.record(edit self, syllable: Syllable, played: Width) {
   if not syllable.has_two_readings {
     @add_credit(Credit { tone: syllable.heard, voice: syllable.voice }, played)
   }
+}
+
+// All that one syllable does to a training.
+pub spec fn learns(was: Training, now: Training, syllable: Syllable, played: Width) -> Bool {
+  now.contrast == was.contrast
+    and widens_fairly(was, now, syllable)
+    and narrows_fairly(was, now, syllable, played)
+    and keeps_count(was, now, syllable, played)
 }
 
 // Rule 7, for one syllable. A mix-up sets a contrast back just when the one before is unforgiven,
@@ -118,6 +106,42 @@ spec fn widens_fairly(was: Training, now: Training, syllable: Syllable) -> Bool 
 // From natural to the widest, or else back one step if there's a step to go back.
 spec fn set_back(width: Width) -> Width {
   if width == :natural { :widest } else { Width.all[min(Int(width) + 1, 3)] }
+}
+
+// Rule 8, for one syllable. A contrast narrows just when a right answer means that each tone has
+// been named in two voices, and by one step.
+spec fn narrows_fairly(was: Training, now: Training, syllable: Syllable, played: Width) -> Bool {
+  earned = was.earnings(syllable, played)
+  if not earned.is_empty() and was.contrast.is_mastered_by(was.credits + earned) {
+    Int(now.width) == Int(was.width) - 1
+  } else {
+    Int(now.width) >= Int(was.width)
+  }
+}
+
+// A mix-up or a change of width starts the count again. Otherwise no credit is lost or made up.
+spec fn keeps_count(was: Training, now: Training, syllable: Syllable, played: Width) -> Bool {
+  if was.contrast.is_mixed_up_in(syllable) or now.width != was.width {
+    return now.credits.is_empty()
+  }
+
+  every credit: Credit {
+    now.credits.has(credit)
+      == (was.credits.has(credit) or was.earnings(syllable, played).has(credit))
+  }
+}
+
+// The credit that a syllable earns, if it earns one.
+pub spec fn Training.earnings(self, syllable: Syllable, played: Width) -> [Credit] {
+  counts = @contrast.is_named_in(syllable)
+    and not syllable.has_two_readings
+    and @width != :natural
+    and Int(played) <= Int(@width)
+  if counts { [Credit { tone: syllable.heard, voice: syllable.voice }] } else { [] }
+}
+
+pub spec fn Contrast.is_mastered_by(self, credits: [Credit]) -> Bool {
+  in_two_voices(credits, @one) and in_two_voices(credits, @other)
 }
 
 spec fn in_two_voices(credits: [Credit], tone: Tone) -> Bool {

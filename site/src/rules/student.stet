@@ -1,7 +1,7 @@
 // All that the drill has learned about a student. This is what's saved.
 import json { Json }
 import ./attempts { Attempt }
-import ./contrasts { Training }
+import ./contrasts { Contrast, Training, learns }
 import ./listening { Verdict }
 import ./pitch { Width }
 import ./tones { Tone }
@@ -20,6 +20,9 @@ pub type Student {
 pub Student is Json
 
 pub fn Student.new() -> Student {
+  claim every i in 0..6 { result.trainings[i] == Training(Contrast.all[i]) }
+  claim result.history.is_empty() and result.words_answered == 0 and not result.is_alternating
+
   Student {
     trainings: [
       Training(:level_rising),
@@ -48,8 +51,17 @@ pub fn Student.record(edit self, attempt: Attempt, played: Widths) {
     else => old @is_alternating
   }
 
-  // A contrast narrows only on a right answer, and only if it has a credit in some other voice.
-  claim every i in 0..6 { narrows_fairly(old @trainings[i], @trainings[i], attempt) }
+  claim every i in 0..6 {
+    learns_word(old @trainings[i], @trainings[i], attempt, played)
+  }
+
+  claim every i in 0..6 {
+    narrows_fairly(old @trainings[i], @trainings[i], attempt, played)
+  }
+
+  claim every i in 0..6 {
+    needs_another_voice(old @trainings[i], @trainings[i], attempt)
+  }
 
   for edit training in @trainings { train(edit training, attempt, played) }
   if @history.size >= words_remembered { _ = @history.remove(0) }
@@ -61,14 +73,37 @@ pub fn Student.record(edit self, attempt: Attempt, played: Widths) {
 }
 
 fn train(edit training: Training, attempt: Attempt, played: Widths) {
-  claim narrows_fairly(old training, training, attempt)
+  claim learns_word(old training, training, attempt, played)
+  claim narrows_fairly(old training, training, attempt, played)
+  claim needs_another_voice(old training, training, attempt)
 
   (first, second) = (attempt.syllable(:first), attempt.syllable(:second))
   training.record(first, played.of(first.heard))
   training.record(second, played.of(second.heard))
 }
 
-spec fn narrows_fairly(was: Training, now: Training, attempt: Attempt) -> Bool {
+// A contrast learns from the first syllable and then the second, each at its own tone's width.
+spec fn learns_word(was: Training, now: Training, attempt: Attempt, played: Widths) -> Bool {
+  hummed = attempt.written.spoken()
+  any between: Training {
+    learns(was, between, attempt.syllable(:first), played.of(hummed.first))
+      and learns(between, now, attempt.syllable(:second), played.of(hummed.second))
+  }
+}
+
+// Rule 8, for a whole word. A contrast narrows only if this word's answers complete two voices for
+// each of its tones. Then it does narrow, unless the word also mixes them up.
+spec fn narrows_fairly(was: Training, now: Training, attempt: Attempt, played: Widths) -> Bool {
+  (first, second) = (attempt.syllable(:first), attempt.syllable(:second))
+  earned =
+    was.earnings(first, played.of(first.heard)) + was.earnings(second, played.of(second.heard))
+  is_due = not earned.is_empty() and was.contrast.is_mastered_by(was.credits + earned)
+  is_mixed_up = was.contrast.is_mixed_up_in(first) or was.contrast.is_mixed_up_in(second)
+  if Int(now.width) < Int(was.width) { is_due } else { is_mixed_up or not is_due }
+}
+
+// A contrast narrows only on a right answer, and only if it has a credit in some other voice.
+spec fn needs_another_voice(was: Training, now: Training, attempt: Attempt) -> Bool {
   if Int(now.width) < Int(was.width) {
     Int(now.width) == Int(was.width) - 1
       and (attempt.syllable(:first).is_right or attempt.syllable(:second).is_right)

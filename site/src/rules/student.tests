@@ -1,4 +1,3 @@
-import ./contrasts { Contrast }
 import ./helpers { attempt, times }
 import ./listening { Score }
 import ./voices { Voice }
@@ -19,6 +18,20 @@ test "a tone is as wide as its widest contrast, and all syllables last as long" 
   student.answer(24, :ox, 42)
   expect student.widths().by_tone == [:natural, :widest, :wide, :widest]
   expect student.widths().syllable_ms() == 620
+}
+
+test "each syllable of a word is credited at the width that its own tone was hummed" {
+  // The rise is kept at the widest by its trouble with the fall, while the dip has narrowed.
+  var student = Student()
+  student.answer(24, :bear, 42)
+  student.answer(32, :fox, 32)
+  student.answer(32, :ox, 32)
+  expect student.widths().by_tone == [:natural, :widest, :wide, :widest]
+
+  written = each(34, 43, 32)
+  student.answer(written, :chick, written)
+  training = student.trainings[Int(Contrast.rising_dipping)]
+  expect training.voices_for(:dipping) == [:chick] and training.voices_for(:rising).is_empty()
 }
 
 test "the voices go on alternating until the student follows the shape" {
