@@ -43,6 +43,14 @@ pub data Sound { voice: Voice, glides: List<Glide> }
 pub data Glide { start_ms: Int, length_ms: Int, hertz: List<F64> }
 
 pub fn Hum.sound(self) -> Sound {
+  claim result.voice == @voice and result.glides.size == @tones.size
+
+  // How long a syllable lasts, and when it starts, don't depend on its tone.
+  spec length = @widths.syllable_ms()
+  claim every i, glide in result.glides {
+    glide.length_ms == length and glide.start_ms == i * (length + gap_ms)
+  }
+
   glides = @positions().map(position => Glide {
     start_ms: Int(position) * (@syllable_ms() + gap_ms),
     length_ms: @syllable_ms(),

@@ -72,6 +72,32 @@ claim every tone: Tone {
   }
 }
 
+// Each wider width stretches every movement further, and is hummed more slowly.
+claim every width: Width {
+  narrower = width.narrower()
+  width == :natural
+    or (width.syllable_ms > narrower.syllable_ms and every tone: Tone {
+      every moment in 0..5 {
+        movement(tone)[moment] == 0
+          or (knot(tone, width, moment) - average(tone)).abs()
+            > (knot(tone, narrower, moment) - average(tone)).abs()
+      }
+    })
+}
+
+// The heights by which a slip is said to lean are the real order of the tones and of the voices.
+claim every a: Tone {
+  every b: Tone {
+    if Int(a.height) < Int(b.height) { average(a) + 300 <= average(b) }
+  }
+}
+
+claim every a: Voice {
+  every b: Voice {
+    if Int(a.height) < Int(b.height) { a.cents + 300 <= b.cents }
+  }
+}
+
 // A smooth curve through a tone's knots, in cents from the middle of a voice's range.
 pub fn contour(tone: Tone, width: Width) -> List<F64> {
   knots = List.filled_by(5, moment => F64(knot(tone, width, moment)))

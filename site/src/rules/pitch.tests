@@ -17,6 +17,12 @@ test "a contour passes through its knots, with no jumps" (tone: Tone, width: Wid
   for i in 1..points.size { expect (points[i] - points[i - 1]).abs() < 90.0 }
 }
 
+// The five knots keep their average exactly, but the curve spends less time near the outer two.
+test "exaggeration moves a whole curve's average by less than 30 cents" (tone: Tone, width: Width) {
+  (natural, exaggerated) = (contour(tone, :natural), contour(tone, width))
+  expect (exaggerated.sum() - natural.sum()).abs() / F64(natural.size) < 30.0
+}
+
 test "all that a low voice naturally hums is below all that a high voice does" (a: Tone, b: Tone) {
   for low in contour(a, :natural) {
     expect contour(b, :natural).all(high => hertz(:ox, low) < hertz(:rabbit, high))

@@ -120,6 +120,9 @@ pub fn Widths.of(self, tone: Tone) -> Width { @by_tone[Int(tone)] }
 
 // Every syllable lasts as long as the widest tone needs, so that its length gives nothing away.
 pub fn Widths.syllable_ms(self) -> Int {
+  claim every tone: Tone { result >= @of(tone).syllable_ms }
+  claim any tone: Tone { result == @of(tone).syllable_ms }
+
   @by_tone.map(width => width.syllable_ms).max() else Width.natural.syllable_ms
 }
 
@@ -128,6 +131,13 @@ pub fn Student.widths(self) -> Widths {
   claim every training in @trainings {
     every tone: Tone {
       if training.contrast.has(tone) { Int(result.of(tone)) >= Int(training.width) }
+    }
+  }
+
+  // It's never wider than that, or no answer could count toward narrowing it.
+  claim every tone: Tone {
+    result.of(tone) == :natural or any training in @trainings {
+      training.contrast.has(tone) and training.width == result.of(tone)
     }
   }
 
