@@ -7,7 +7,7 @@ import ../sound/player
 
 pub view VoiceColumn(hum: Hum, on.play) {
   live voice = hum.voice
-  live is_playing = player.playing?.voice == @voice
+  live is_playing = player.voice == @voice
 
   <button
     class="plain column"

@@ -5,7 +5,7 @@ import ./faces { Face }
 
 // `lead` is the voice to bring forward while nothing is playing.
 pub view Choir(lead: Voice?) {
-  live featured = if player.playing is some(hum) { some(hum.voice) } else { lead }
+  live featured = if player.voice is some(voice) { some(voice) } else { lead }
   live description = if @featured is some(voice) {
     "{voice.label}, a {voice.height.name} voice"
   } else {

@@ -5,19 +5,20 @@ import widgets/toasts
 import ../rules/hum { Hum }
 import ../rules/news { news }
 import ../rules/picks { Picks }
-import ../rules/questions { Question }
 import ../rules/rounds
 import ../rules/student { Student }
-import ../rules/tones { Pair, Position, Tone }
+import ../rules/tones { Position, Tone }
+import ../rules/turns { Answered, Turn }
+import ../rules/voices { Voice }
 import ../sound/player
 
-pub type Stage = resting | asking(Question, Picks) | marked(Question, answer: Pair) | round_over
+pub type Stage = resting | asking(Turn) | marked(Answered) | round_over
 
 pub var stage = Stage.resting
-var was_heard = false
 
-pub live question: Question? = match @stage {
-  :asking(asked, _) | :marked(asked, _) => asked
+pub live voice: Voice? = match @stage {
+  :asking(turn) => turn.voice()
+  :marked(answered) => answered.question().voice
   else => none
 }
 
@@ -27,8 +28,7 @@ pub live learner = @saved.value
 
 pub fn ask() {
   var rng = random.new(Random.bytes(8).load_le64(0))
-  @stage = :asking(questions.next_question(@learner, edit rng), Picks {})
-  @was_heard = false
+  @stage = :asking(Turn(@learner, edit rng))
   Window.focus("replay")
   replay()
 }
@@ -36,8 +36,14 @@ pub fn ask() {
 pub action replay() {
   restart if running
 
-  asked = @question else return
-  if await player.begin(asked.hum()) { @was_heard = true }
+  hum = match @stage {
+    :asking(turn) => turn.hum()
+    :marked(answered) => answered.question().hum()
+    else => return
+  }
+
+  if not await player.begin(hum) { return }
+  if edit @stage is :asking(turn) { turn.hear(hum) }
 }
 
 pub fn pick(position: Position, tone: Tone) { change_picks(picks => picks.set(position, tone)) }
@@ -47,25 +53,23 @@ pub fn pick_next(tone: Tone) { change_picks(picks => picks.add(tone)) }
 pub fn take_back() { change_picks(picks => picks.take_back()) }
 
 fn change_picks(change: fn(edit Picks)) {
-  if edit @stage is :asking(_, picks) { change(edit picks) }
+  if edit @stage is :asking(turn) { change(edit turn.picks) }
   if @can_check { Window.focus("go-on") }
 }
 
-// An answer to a word that couldn't be played would be a guess, and mislead the drill.
-pub live can_check = @stage is :asking(_, picks) and picks.answer() is not none and @was_heard
+pub live can_check = @stage is :asking(turn) and turn.check() is not none
 
 pub fn check() {
-  if not @can_check { return }
-  :asking(asked, picks) = copy @stage else return
-  answer = picks.answer() else return
+  :asking(turn) = copy @stage else return
+  answered = turn.check() else return
   changes = @saved.change(it => {
     was = copy it
-    it.record(asked.attempt(answer), asked.widths)
+    it.record(answered.attempt(), answered.question().widths)
     news(was, it)
   })
 
   for change in changes { toasts.show(change) }
-  @stage = :marked(asked, answer)
+  @stage = :marked(answered)
   Window.focus("go-on")
   replay()
 }
@@ -80,13 +84,15 @@ pub fn go_on() {
 }
 
 pub fn play_answer() {
-  if @stage is :marked(asked, answer) { player.play(Hum(answer, asked.voice, asked.widths)) }
+  :marked(answered) = @stage else return
+  asked = answered.question()
+  player.play(Hum(answered.answer, asked.voice, asked.widths))
 }
 
 pub fn play_in_distant_voice() {
-  if @stage is :marked(asked, _) {
-    player.play(Hum(asked.word.written, asked.voice.distant(), asked.widths))
-  }
+  :marked(answered) = @stage else return
+  asked = answered.question()
+  player.play(Hum(asked.word.written, asked.voice.distant(), asked.widths))
 }
 
 pub fn forget_everything() {

@@ -23,15 +23,15 @@ pub view Practice() {
 view Stage() {
   <section class="sheet stage" aria-label="Drill">
     match drill.stage {
-      :asking(_, _) => <RoundBar round={rounds.coming_round(drill.learner)} is_asking={true}/>
-      :marked(_, _) => <RoundBar round={rounds.latest_round(drill.learner)} is_asking={false}/>
+      :asking(_) => <RoundBar round={rounds.coming_round(drill.learner)} is_asking={true}/>
+      :marked(_) => <RoundBar round={rounds.latest_round(drill.learner)} is_asking={false}/>
       else => {}
     }
-    <Choir lead={drill.question?.voice}/>
+    <Choir lead={drill.voice}/>
     match drill.stage {
       :resting => <Welcome/>
-      :asking(_, picks) => <Asking picks={picks}/>
-      :marked(question, answer) => <Marked question={question} answer={answer}/>
+      :asking(turn) => <Asking picks={turn.picks}/>
+      :marked(answered) => <Marked question={answered.question()} answer={answered.answer}/>
       :round_over => <Summary round={rounds.latest_round(drill.learner)}/>
     }
   </section>

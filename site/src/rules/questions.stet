@@ -25,18 +25,22 @@ pub fn Question.attempt(self, answer: Pair) -> Attempt {
 }
 
 pub fn next_question(student: Student, edit rng: Rng) -> Question {
-  claim result.widths == student.widths()
-  claim if student.history.last() is some(last) { result.voice != last.voice }
-  claim if student.is_alternating {
-    result.voice.height != :middle
-      and student.history.last()?.voice.height != some(result.voice.height)
-  }
+  claim suits(result, student)
 
   written = next_pair(student, edit rng)
   word = rng.choice(words.words_with(written)) else panic("every pair has words")
   earlier = student.history.map(attempt => attempt.voice)
   voice = voices.next_voice(earlier, student.is_alternating, edit rng)
   Question { word, voice, widths: student.widths() }
+}
+
+// It has the student's widths and a new voice, from the other end if the voices are alternating.
+pub spec fn suits(question: Question, student: Student) -> Bool {
+  last = student.history.last()?.voice
+  height = question.voice.height
+  question.widths == student.widths()
+    and last != some(question.voice)
+    and if student.is_alternating { height != :middle and last?.height != some(height) }
 }
 
 fn next_pair(student: Student, edit rng: Rng) -> Pair {

@@ -3,7 +3,9 @@ import ../rules/hum { Hum, gap_ms }
 import ../rules/tones { Position }
 import ./speaker { Speaker, lead_ms }
 
-pub var playing: Hum? = none
+// This may be a word that hasn't been answered yet, so the views are only given its voice.
+var playing: Hum? = none
+pub live voice = @playing?.voice
 pub var syllable: Position? = none
 pub var has_failed = false
 
