@@ -7,6 +7,8 @@ import ./practice/drill
 import ./practice/keys
 import ./practice/practice { Practice }
 import ./progress/progress { Progress }
+import ./rules/student { Student }
+import ./rules/turns { Turn }
 import ./sound/player
 import ./sound/speaker { Speaker, WebSpeaker }
 
@@ -14,6 +16,19 @@ with Speaker = WebSpeaker {}, Fonts = DeviceFonts {}
 
 // A student's record is erased only when they've just agreed to that.
 claim before drill.forget_everything() { dialog.confirm returned true }
+
+// A word counts as heard only once the loudspeaker has said that it's playing that very sound.
+claim before Turn.hear(_, hum) { player.begin(hum) returned true }
+
+// Only a checked turn is recorded, with the voice and the widths that it was heard in.
+claim before Student.record(_, attempt, played) {
+  any Turn.check(_) returned some(answered) {
+    attempt == answered.attempt() and played == answered.question().widths
+  }
+}
+
+// Only the action that plays a sealed word may ask for its tones.
+claim never uses Turn.hum except [drill.replay]
 
 table Screen | label: Str {
   practice   | "Practice"

@@ -22,6 +22,10 @@ pub action play_in_turn(hums: List<Hum>) {
 
 // Waits until the word has begun to play, and returns false if it couldn't.
 pub fn begin(hum: Hum) -> Bool {
+  claim if result {
+    last Speaker.play(sound) returned :playing and identical(sound, hum.sound())
+  }
+
   has_begun = await Speaker.play(hum.sound()) is :playing
   @has_failed = not has_begun
   if has_begun { follow(hum) }
