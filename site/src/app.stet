@@ -39,7 +39,7 @@ table Screen | label: Str {
 var screen = Screen.practice
 
 fn show(next: Screen) {
-  player.stop()
+  drill.hush()
   @screen = next
 }
 

@@ -138,6 +138,23 @@ test "a word that couldn't be played can't be answered until it has been" {
   expect not tab.is_visible(role(:alert)) and tab.is_enabled("Check")
 }
 
+// Had it begun there, Compare voices would have traced its curve. A fake can't begin late, so this
+// one times out, which the page reports only if it's still waiting.
+test "a word that hasn't begun yet is called off on leaving the drill, and stays unanswerable" {
+  tab = open_tab("/")
+  Speaker.play.answer_next(:timed_out)
+  tab.click("Start listening")
+  tab.click("Compare voices")
+  wait(4s)
+  expect not tab.is_visible(role(:alert))
+  tab.click("Practice")
+  pick(tab, :first, :level)
+  pick(tab, :second, :level)
+  expect tab.is_disabled("Check")
+  tab.click("Hear it again")
+  expect tab.is_enabled("Check")
+}
+
 test "two tabs add to one record, and a word that's gone stale is put away" {
   first = start()
   second = start()

@@ -46,6 +46,12 @@ pub action replay() {
   if edit @stage is :asking(turn) { turn.hear(hum) }
 }
 
+// Stops the sound, and any word that's still waiting for the loudspeaker.
+pub fn hush() {
+  replay.stop()
+  player.stop()
+}
+
 pub fn pick(position: Position, tone: Tone) { change_picks(picks => picks.set(position, tone)) }
 
 pub fn pick_next(tone: Tone) { change_picks(picks => picks.add(tone)) }
@@ -78,7 +84,7 @@ pub live is_round_over = rounds.latest_round(@learner).is_over()
 
 pub fn go_on() {
   if not @is_round_over { return ask() }
-  player.stop()
+  hush()
   @stage = :round_over
   Window.focus("go-on")
 }
@@ -101,6 +107,6 @@ pub fn forget_everything() {
 }
 
 fn rest() {
-  player.stop()
+  hush()
   @stage = :resting
 }
