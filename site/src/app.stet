@@ -17,6 +17,9 @@ with Speaker = WebSpeaker {}, Fonts = DeviceFonts {}
 // A student's record is erased only when they've just agreed to that.
 claim before drill.forget_everything() { dialog.confirm returned true }
 
+// Nothing else saves, apart from checking an answer.
+claim never uses Storage.set except [drill.forget_everything, drill.check]
+
 // A word counts as heard only once the loudspeaker has said that it's playing that very sound.
 claim before Turn.hear(_, hum) { player.begin(hum) returned true }
 
