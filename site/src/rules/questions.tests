@@ -106,3 +106,27 @@ test "exaggerated tones come up more, and every pair comes up" {
   expect Set.of(drawn).size == 16
   expect drawn.count(it => it == pair(32)) > 2 * drawn.count(it => it == pair(14))
 }
+
+test "each of a pair's tones adds weight by its own width, and 2–3 shares its weight with 3–3" {
+  widths = Widths { by_tone: [:natural, :slight, :widest, :natural] }
+  weights = [14, 12, 31, 32, 23, 33].map(written => weight(pair(written), [], widths))
+  expect weights == [3.0, 3.75, 5.25, 6.0, 3.0, 3.0]
+}
+
+test "a slip in a 3–3 word brings back both words that sound that way" {
+  syllables = attempts.syllables_of([attempt(33, :bear, 13)])
+  expect weight(pair(each(23, 33)), syllables, Widths.same(:natural)) == 3.0
+}
+
+// Missing a rise and a fall once each widens nothing, so only the slips can bring 2–4 back.
+test "a missed pair is dealt more often, until a hundred words have followed it" {
+  (later, is_remembered) = each((99, true), (100, false))
+  var learner = Student(), rng = random.new(1), drawn = List<Pair>()
+  learner.record(attempt(24, :bear, 13), learner.widths())
+  for _ in 0..later { learner.record(attempt(11, :fox, 11), learner.widths()) }
+  for _ in 0..1500 { drawn.push(next_question(learner, edit rng).word.written) }
+
+  // The weights are 11.25 and 5.25 while it's remembered, and equal afterward.
+  (missed, reversed) = (drawn.count(it => it == pair(24)), drawn.count(it => it == pair(42)))
+  expect (2 * missed > 3 * reversed) == is_remembered
+}
