@@ -21,6 +21,13 @@ pub Contrast is Json
 
 pub fn Contrast.has(self, tone: Tone) -> Bool { tone == @one or tone == @other }
 
+// Any two tones have just one contrast, so no mix-up goes untrained or is counted twice.
+claim every a: Tone {
+  every b: Tone {
+    a == b or Contrast.all.count(it => it.has(a) and it.has(b)) == 1
+  }
+}
+
 // Whether a syllable was a slip that took either of the two tones for the other.
 pub spec fn Contrast.is_mixed_up_in(self, syllable: Syllable) -> Bool {
   taken = (syllable.heard, syllable.pick)
@@ -205,6 +212,7 @@ pub proof fn first_mix_up_is_free(contrast: Contrast, stages: [Training], run: [
 
   claim Int(stages[last + 1].width) <= Int(stages[last].width)
 
+  // There's nothing to forgive at the start, and so nothing when the mix-up comes.
   right_answers_forgive(contrast, stages[..last + 1], run[..last])
 }
 

@@ -47,7 +47,12 @@ pub type Answered { turn: Turn, pub readonly answer: Pair }
   claim @turn.was_heard
   claim @turn.picks.first == @answer.first and @turn.picks.second == @answer.second
 
-pub fn Answered.question(self) -> Question { @turn.question }
+pub fn Answered.question(self) -> Question {
+  // It's the word that was heard, in the same voice and widths.
+  claim result.hum() == @turn.hum() and result.word == @turn.question.word
+
+  @turn.question
+}
 
 pub fn Answered.attempt(self) -> Attempt {
   claim result.written == @turn.question.word.written and result.voice == @turn.question.voice
