@@ -44,13 +44,15 @@ The brief left these open, and the owner has settled them.
    At least three of them must also be left once those of the contrast with the most are set aside
    (just one contrast, in a tie). A contrast covers both directions and both positions. Otherwise a
    student is following the shape if they get three quarters right at each end, and still finding
-   the shapes if they don't. Nobody is judged before three words in low voices and three in high ones.
+   the shapes if they don't. Nobody is judged unless those 20 words have three in low voices and three
+   in high ones.
 
    Twenty words can't always settle this. Someone who uses height for one contrast only isn't
    reported, and a guesser sometimes is.
 6. Low and high voices alternate once a student goes by height, until they follow the shape.
 7. A contrast is troublesome if it's mixed up twice with fewer than six right answers on its tones in
    between. It goes from natural to the widest of four widths, or back a step if it was narrowing.
+   Every right answer counts toward the six, even one that rule 8 leaves out.
 8. A contrast narrows one step when each of its two tones has been named correctly in two different
    voices. A mix-up or a change of width starts that count again. A syllable that has two right
    answers doesn't count, and nor does one that was played wider than the contrast's own width.
@@ -61,40 +63,62 @@ The brief left these open, and the owner has settled them.
 
 ## What's proved
 
-These hold for every input to the rules in site/src/rules. That the page calls those rules with the
-right values, and shows their answers, is only tested.
+These hold for every input, and go by the rules' numbers. No proof says what a view draws, so that
+the page shows these answers is only tested.
 
-- A 3–3 word is hummed with the tones 2–3, and every other word with its own. Turning those tones
-  into sound is only tested.
-- A pick is right just when the word would sound the same with that tone in that place. So neither
-  the played tone nor the dictionary's ever loses a mark, and words that sound the same are marked
-  the same.
-- Changing one syllable's pick never changes the other's mark, and an answer needs both picks.
-- A new word's voice is never that of the last word answered. A verdict of "going by height" starts
-  the alternating, and only "following the shape" stops it. While it lasts, each voice is low or high,
-  and never the same kind as the last. Reaching the right verdict is only tested, apart from these:
-  a right answer never counts as a slip, nobody is judged before hearing both ends of the choir,
-  slips that lean both ways alike aren't put down to height, and the verdict is never "going by
-  height" when the slips in the last 20 words all lie in one contrast. Picking out those words'
-  syllables is only tested, and so is finding out someone who does go by height.
-- An exaggerated contrast narrows just when a right answer completes two voices for each of its
-  tones, and by one step. Only right answers count toward that, and none is carried to another
-  width. A right answer never widens a contrast. When mix-ups do widen one is only tested.
-- A tone is dealt at least as wide as each of its contrasts. At every width, the five points that
-  define it keep its shape and its average height. The curve between them is only tested.
+1. A word is sealed until it's been heard and both tones are picked, and then it can always be
+   checked. Until then the views get only its voice and which syllable is sounding, and just the
+   action that plays it can ask for its tones. No handler can record anything but a checked word,
+   with the student's picks, and the voice and widths that it was played in. "Heard" means that the
+   loudspeaker said that this very sound had begun, and not that it ended or that anyone listened.
+   Three things are only tested: that a word is recorded just once, that the action doesn't pass the
+   tones on, and that a screen which traces a playing curve is never open while a sealed word plays.
+2. A 3–3 word is hummed with the tones 2–3, and every other word with its own. A pick is right just
+   when the word would sound the same with that tone in that place. So neither the played tone nor
+   the dictionary's ever loses a mark, and words that sound the same are marked the same. Adding up
+   the tables is only tested.
+3. Changing one syllable's pick never changes the other's mark.
+4. A new word's voice is never that of the last word answered.
+5. The verdict is exactly the one that rule 5 gives, from picking out the last 20 words to each
+   threshold. Three more claims say what that means for a student who has three words at each end:
+   - One who takes every low voice for tone 3 and every high one for tone 1 is "going by height",
+     once that has cost them four rises or falls at each end. How soon such words are dealt, and
+     finding subtler ways of going by height, are only tested.
+   - One with no slips in the low and high voices is "following the shape".
+   - One whose slips all lie in one contrast is never "going by height".
+6. "Going by height" starts the alternating, and only "following the shape" stops it. While it lasts,
+   each voice is low or high, and never the same kind as the last.
+7. A mix-up widens a contrast just when fewer than six right answers on its tones have come since the
+   one before, and by just as much as rule 7 says. Nothing else widens one, and nor does a student's
+   first mix-up of it. Only rising against dipping starts exaggerated.
+8. An exaggerated contrast narrows just when a right answer completes two voices for each of its
+   tones, and by one step. The count has just the answers that rule 8 allows. Rules 7 and 8 hold for
+   each syllable of a word in turn, at its own tone's width, for all six contrasts.
+9. A tone is dealt exactly as wide as the widest of its contrasts. A word's syllables all last as long
+   as the widest of the four tones needs, whichever tones they are. At every width, the five points
+   that define a tone keep its shape and its average height, and each wider width stretches them
+   further. The curve between them, and turning it into sound, are only tested.
 
-It's also proved that Start over erases the record only after the student has agreed.
+It's also proved that Start over erases the record only after the student has agreed, and that
+nothing else saves it but checking an answer.
+
+The claims about handlers rest on Stet's experimental model of a page. A saved record is checked for
+its form as it's loaded, but one that was edited by hand is otherwise believed.
 
 ## What's only tested
 
 - Made-up students who go by shape, go by height, guess or swap the two tones of one contrast are run
   through the drill, 50 of each. Those who go by height are all found within two rounds. The
   thresholds in rules 5 to 7 are a judgment that suits them, and haven't been tried on real learners.
+- Rule 10 is tested by weights that were worked out by hand, and by counting the pairs that are dealt.
+- The whole curve keeps its average height less exactly than its five points do. Exaggeration moves
+  it by under 30 cents, most of all for the dip, where neighboring voices are at least 300 apart.
 - Page tests listen to the pitches that are sent to the loudspeaker, answer as a student would, and
   read back the marks, curves, scores, tables and the tutor's note. They also cover held keys, double
   clicks, reloads, two tabs, failed sound, bad storage and narrow windows.
-- test/sound.mjs records the built page in Chromium, and measures the pitch of each voice. Nobody
-  has yet judged the sound by ear.
+- test/sound.mjs records the built page in Chromium, and measures the pitch of each voice. The
+  synthesizer isn't told the tones, and has one volume envelope, of which only the peak and the gap
+  between syllables are measured. Nobody has yet judged the sound by ear.
 - Chinese characters are left out on a device with no font for them. Both cases are tested with a
   fake, but the characters haven't been seen in a real font.
 
