@@ -66,6 +66,7 @@ test "a half-made answer waits while another screen is open, and ignores its key
   heard = last_sound()
   tab.click("Compare voices")
   expect Speaker.hush.calls.size == 1
+  expect tab.count(css(".trace, .column.playing")) == 0
   tab.press("1")
   tab.click("Hear Ox")
   tab.click("Practice")
