@@ -34,6 +34,19 @@ test "each syllable of a word is credited at the width that its own tone was hum
   expect training.voices_for(:dipping) == [:chick] and training.voices_for(:rising).is_empty()
 }
 
+test "a word that earns the last step and then slips goes back a step, and not to the widest" {
+  var student = Student()
+  for voice in [Voice.bear, :fox, :ox, :rabbit] { student.answer(32, voice, 32) }
+  student.answer(21, :panda, 31)
+  student.answer(32, :bear, 32)
+  student.answer(21, :fox, 21)
+  expect student.trainings[Int(Contrast.rising_dipping)].width == :slight
+
+  // The dip completes two voices for each tone, and the rise is the second mix-up.
+  student.answer(32, :chick, 33)
+  expect student.trainings[Int(Contrast.rising_dipping)].width == :slight
+}
+
 test "the voices go on alternating until the student follows the shape" {
   var student = Student()
   for _ in 0..3 {
