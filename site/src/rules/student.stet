@@ -63,6 +63,10 @@ pub fn Student.record(edit self, attempt: Attempt, played: Widths) {
     needs_another_voice(old @trainings[i], @trainings[i], attempt)
   }
 
+  claim every i in 0..6 {
+    costs_a_step_a_slip(old @trainings[i], @trainings[i], attempt)
+  }
+
   for edit training in @trainings { train(edit training, attempt, played) }
   if @history.size >= words_remembered { _ = @history.remove(0) }
   @history.push(attempt)
@@ -76,6 +80,7 @@ fn train(edit training: Training, attempt: Attempt, played: Widths) {
   claim learns_word(old training, training, attempt, played)
   claim narrows_fairly(old training, training, attempt, played)
   claim needs_another_voice(old training, training, attempt)
+  claim costs_a_step_a_slip(old training, training, attempt)
 
   (first, second) = (attempt.syllable(:first), attempt.syllable(:second))
   training.record(first, played.of(first.heard))
@@ -109,6 +114,14 @@ spec fn needs_another_voice(was: Training, now: Training, attempt: Attempt) -> B
       and (attempt.syllable(:first).is_right or attempt.syllable(:second).is_right)
       and any credit in was.credits { credit.voice != attempt.voice }
   }
+}
+
+// Someone who's working their way down from an exaggerated contrast never loses more steps to a
+// word than it had mix-ups of that contrast.
+spec fn costs_a_step_a_slip(was: Training, now: Training, attempt: Attempt) -> Bool {
+  mix_ups = Int(was.contrast.is_mixed_up_in(attempt.syllable(:first)))
+    + Int(was.contrast.is_mixed_up_in(attempt.syllable(:second)))
+  was.width == :natural or Int(now.width) <= Int(was.width) + mix_ups
 }
 
 // How wide each of the four tones is played.
