@@ -70,17 +70,18 @@ pub fn Training.new(contrast: Contrast) -> Training {
   Training { contrast, width: if contrast == :rising_dipping { :widest } else { :natural } }
 }
 
-// Learns from a syllable that was hummed at the width `played`.
-pub fn Training.record(edit self, syllable: Syllable, played: Width) {
-  claim learns(old self, self, syllable, played)
+// Learns from a syllable that was hummed at the width `played`. `began` is this contrast's width
+// before the word, which the word's first syllable may since have changed.
+pub fn Training.record(edit self, syllable: Syllable, played: Width, began: Width) {
+  claim learns(old self, self, syllable, played, began)
 
   // A right answer never sets a student back, and a contrast that turns troublesome starts widest.
   claim if syllable.is_right { Int(@width) <= Int(old @width) }
-  claim if old @width == :natural { @width is :natural | :widest }
+  claim if old @width == :natural and began == :natural { @width is :natural | :widest }
 
   if not @contrast.has(syllable.heard) { return }
   if not syllable.is_right {
-    if @contrast.has(syllable.pick) { @record_mix_up() }
+    if @contrast.has(syllable.pick) { @record_mix_up(began) }
     return
   }
 
@@ -91,28 +92,34 @@ pub fn Training.record(edit self, syllable: Syllable, played: Width) {
 }
 
 // All that one syllable does to a training.
-pub spec fn learns(was: Training, now: Training, syllable: Syllable, played: Width) -> Bool {
+pub spec fn learns(
+  was: Training,
+  now: Training,
+  syllable: Syllable,
+  played: Width,
+  began: Width,
+) -> Bool {
   now.contrast == was.contrast
-    and widens_fairly(was, now, syllable)
+    and widens_fairly(was, now, syllable, began)
     and narrows_fairly(was, now, syllable, played)
     and keeps_count(was, now, syllable, played)
 }
 
 // Rule 7, for one syllable. A mix-up sets a contrast back just when the one before is unforgiven,
 // and nothing else widens it. It takes six right answers on its tones to forgive a mix-up.
-spec fn widens_fairly(was: Training, now: Training, syllable: Syllable) -> Bool {
+spec fn widens_fairly(was: Training, now: Training, syllable: Syllable, began: Width) -> Bool {
   if was.contrast.is_mixed_up_in(syllable) {
     return now.unforgiven == 6
-      and now.width == if was.unforgiven > 0 { set_back(was.width) } else { was.width }
+      and now.width == if was.unforgiven > 0 { set_back(was.width, began) } else { was.width }
   }
 
   forgives = was.contrast.is_named_in(syllable) and was.unforgiven > 0
   now.unforgiven == was.unforgiven - Int(forgives) and Int(now.width) <= Int(was.width)
 }
 
-// From natural to the widest, or else back one step if there's a step to go back.
-spec fn set_back(width: Width) -> Width {
-  if width == :natural { :widest } else { Width.all[min(Int(width) + 1, 3)] }
+// To the widest if the word began at natural, or else back one step if there's a step to go back.
+spec fn set_back(width: Width, began: Width) -> Width {
+  if began == :natural { :widest } else { Width.all[min(Int(width) + 1, 3)] }
 }
 
 // Rule 8, for one syllable. A contrast narrows just when a right answer means that each tone has
@@ -157,15 +164,18 @@ spec fn in_two_voices(credits: [Credit], tone: Tone) -> Bool {
   }
 }
 
-fn Training.record_mix_up(edit self) {
-  if @unforgiven > 0 { @width = widened(@width) }
+fn Training.record_mix_up(edit self, began: Width) {
+  if @unforgiven > 0 { @width = widened(@width, began) }
   @unforgiven = answers_to_forgive
   @credits.clear()
 }
 
-table widened(width: Width) -> Width {
-  :slight => :wide
-  else    => :widest
+// A contrast that reached natural only in this word's first syllable was still narrowing.
+table widened(width: Width, began: Width) -> Width {
+  _        | :natural => :widest
+  :natural | _        => :slight
+  :slight  | _        => :wide
+  _        | _        => :widest
 }
 
 fn Training.add_credit(edit self, credit: Credit, played: Width) {
@@ -190,15 +200,21 @@ pub fn Training.voices_for(self, tone: Tone) -> List<Voice> {
 // Rule 7 in terms of the answers alone. `stages` has a training before and after each syllable of
 // `run`, whose first and last are its only mix-ups. The last sets the contrast back just when fewer
 // than six right answers on its tones came between the two.
-pub proof fn second_mix_up_widens(contrast: Contrast, stages: [Training], run: [Syllable]) {
+pub proof fn second_mix_up_widens(
+  contrast: Contrast,
+  stages: [Training],
+  run: [Syllable],
+  began: Width,
+) {
   spec last = run.size - 1
 
   require run.size >= 2 and goes_through(contrast, stages, run)
   require every i, it in run { contrast.is_mixed_up_in(it) == (i == 0 or i == last) }
+  require widens_fairly(stages[last], stages[last + 1], run[last], began)
 
   spec was = stages[last].width
   spec right_answers = run[1..last].count(it => contrast.is_named_in(it))
-  claim stages[last + 1].width == if right_answers < 6 { set_back(was) } else { was }
+  claim stages[last + 1].width == if right_answers < 6 { set_back(was, began) } else { was }
 
   right_answers_forgive(contrast, stages[1..last + 1], run[1..last])
 }
@@ -219,7 +235,9 @@ pub proof fn first_mix_up_is_free(contrast: Contrast, stages: [Training], run: [
 spec fn goes_through(contrast: Contrast, stages: [Training], run: [Syllable]) -> Bool {
   stages.size == run.size + 1
     and (every stage in stages { stage.contrast == contrast })
-    and every i, syllable in run { widens_fairly(stages[i], stages[i + 1], syllable) }
+    and every i, syllable in run {
+      any began: Width { widens_fairly(stages[i], stages[i + 1], syllable, began) }
+    }
 }
 
 proof fn right_answers_forgive(contrast: Contrast, stages: [Training], run: [Syllable]) {

@@ -2,8 +2,8 @@ import ./helpers { attempt }
 
 // Answers one word, which is played at the contrast's own width.
 fn Training.answer(edit self, written: Int, voice: Voice, answer: Int) {
-  played = @width
-  for syllable in attempt(written, voice, answer).syllables() { @record(syllable, played) }
+  width = @width
+  for syllable in attempt(written, voice, answer).syllables() { @record(syllable, width, width) }
 }
 
 test "only rising against dipping starts exaggerated" (contrast: Contrast) {
@@ -80,6 +80,6 @@ test "trouble on the way down costs one step, and there's none beyond the widest
 
 test "an answer to a wider sound than the contrast's own earns nothing" {
   var training = Training { contrast: :rising_dipping, width: :slight }
-  training.record(attempt(21, :bear, 21).syllable(:first), :wide)
+  training.record(attempt(21, :bear, 21).syllable(:first), :wide, training.width)
   expect training.credits.is_empty()
 }

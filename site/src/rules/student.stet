@@ -83,16 +83,17 @@ fn train(edit training: Training, attempt: Attempt, played: Widths) {
   claim costs_a_step_a_slip(old training, training, attempt)
 
   (first, second) = (attempt.syllable(:first), attempt.syllable(:second))
-  training.record(first, played.of(first.heard))
-  training.record(second, played.of(second.heard))
+  began = training.width
+  training.record(first, played.of(first.heard), began)
+  training.record(second, played.of(second.heard), began)
 }
 
 // A contrast learns from the first syllable and then the second, each at its own tone's width.
 spec fn learns_word(was: Training, now: Training, attempt: Attempt, played: Widths) -> Bool {
   hummed = attempt.written.spoken()
   any between: Training {
-    learns(was, between, attempt.syllable(:first), played.of(hummed.first))
-      and learns(between, now, attempt.syllable(:second), played.of(hummed.second))
+    learns(was, between, attempt.syllable(:first), played.of(hummed.first), was.width)
+      and learns(between, now, attempt.syllable(:second), played.of(hummed.second), was.width)
   }
 }
 
