@@ -68,6 +68,17 @@ test "the most frequent mix-ups are listed, and can be heard both ways" {
   expect tones_heard() == 43
 }
 
+test "a pick that makes 3–3 is drawn as it's hummed, and says why" {
+  tab = open_after([attempt(13, :fox, 33)])
+  tab.click("Your ear")
+  picked = ".versions button:last-child"
+  tab.click(css(picked))
+  expect tones_heard() == 23
+  expect tab.count(css("{picked} .tone-rising + .tone-dipping")) == 1
+  expect tab.texts(css(".mix-ups .muted"))
+    == ["1 time in 1, before tone 3", "3–3 is hummed as 2–3."]
+}
+
 test "the note for a tutor has the same figures" {
   tab = open_sample()
   tab.click("Copy a note for your tutor")
