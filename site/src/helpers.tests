@@ -22,12 +22,17 @@ pub fn start() -> BrowserTab {
 
 // Opens the page for a student who has already given these answers.
 pub fn open_after(history: [Attempt]) -> BrowserTab {
-  var learner = Student()
-  for attempt in history { learner.record(attempt, learner.widths()) }
   tab = open_blank_tab()
-  tab.store(:local, "student", json.encode(learner))
+  store_record(tab, history)
   tab.visit("/")
   tab
+}
+
+// Saves the record of a student who has given these answers, as another tab would.
+pub fn store_record(tab: BrowserTab, history: [Attempt]) {
+  var learner = Student()
+  for attempt in history { learner.record(attempt, learner.widths()) }
+  tab.store(:local, "student", json.encode(learner))
 }
 
 pub fn pick(tab: BrowserTab, position: Position, tone: Tone) {

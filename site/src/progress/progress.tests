@@ -1,7 +1,9 @@
 import test_tabs { BrowserTab, css, open_tab }
-import ../helpers { FakeFonts, open_after, saved_student }
+import ../helpers { FakeFonts, open_after, saved_student, store_record }
 import ../parts/fonts { Fonts }
-import ../rules/helpers as rules { attempt }
+import ../rules/attempts { Attempt }
+import ../rules/helpers as rules { attempt, pair }
+import ../rules/tones { Pair, Tone, all_pairs }
 import ../sound/helpers as sound { FakeSpeaker, tones_heard }
 import ../sound/speaker { Speaker }
 
@@ -66,6 +68,32 @@ test "the most frequent mix-ups are listed, and can be heard both ways" {
   expect tones_heard() == 21
   tab.click("Picked 4–3")
   expect tones_heard() == 43
+}
+
+// Shifting each pick by one, two and three tones makes every slip that can be made in a word.
+test "each version of any mix-up draws the tones that it hums" {
+  set_time_limit(3m)
+  tab = open_sample()
+  for written in all_pairs {
+    for shift in 1..=3 {
+      answer = Pair {
+        first: Tone.all[(Int(written.first) + shift) % 4],
+        second: Tone.all[(Int(written.second) + shift) % 4],
+      }
+
+      store_record(tab, [Attempt { written, voice: :fox, answer }])
+      expect tab.count(css(".mix-ups li")) > 0
+      for card in 1..=tab.count(css(".mix-ups li")) {
+        for version in 1..=2 {
+          button = ".mix-ups li:nth-child({card}) button:nth-child({version})"
+          tab.click(css(button))
+          heard = pair(tones_heard())
+          expect tab.count(css("{button} .tone-{heard.first.name} + .tone-{heard.second.name}"))
+            == 1
+        }
+      }
+    }
+  }
 }
 
 test "a pick that makes 3–3 is drawn as it's hummed, and says why" {
