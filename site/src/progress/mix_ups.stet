@@ -18,13 +18,17 @@ pub view MixUps(syllables: List<Syllable>) {
     if @found.is_empty() { <p class="muted">"There are none so far."</p> }
     <ul>
       for i, mix_up in @found key i {
+        picked = mix_up.setting.pair_with(mix_up.pick)
         <li>
           <strong>{mix_up.label()}</strong>
           <span class="muted">"{mix_up.frequency()}, {mix_up.setting.label()}"</span>
           <div class="versions">
             <Version name="Hummed" tones={mix_up.setting.pair_with(mix_up.setting.heard)}/>
-            <Version name="Picked" tones={mix_up.setting.pair_with(mix_up.pick)}/>
+            <Version name="Picked" tones={picked}/>
           </div>
+          if picked.spoken() != picked {
+            <span class="muted">"{picked.numbers()} is hummed as {picked.spoken().numbers()}."</span>
+          }
         </li>
       }
     </ul>
@@ -32,12 +36,13 @@ pub view MixUps(syllables: List<Syllable>) {
 }
 
 view Version(name: Str, tones: Pair) {
-  <button
-    aria-label="{name} {tones.numbers()}"
-    on.click={player.play(Hum(tones, :fox, drill.learner.widths()))}
-  >
+  live hum = Hum(tones, :fox, drill.learner.widths())
+
+  <button aria-label="{name} {tones.numbers()}" on.click={player.play(@hum)}>
     <Icon name={icons.volume_2}/>
     {name}
-    <span class="glyphs"><Glyph tone={tones.first}/><Glyph tone={tones.second}/></span>
+    <span class="glyphs">
+      for i, tone in @hum.tones key i { <Glyph tone={tone}/> }
+    </span>
   </button>
 }
