@@ -17,10 +17,16 @@ test "a contour passes through its knots, with no jumps" (tone: Tone, width: Wid
   for i in 1..points.size { expect (points[i] - points[i - 1]).abs() < 90.0 }
 }
 
-// The five knots keep their average exactly, but the curve spends less time near the outer two.
-test "exaggeration moves a whole curve's average by less than 30 cents" (tone: Tone, width: Width) {
+// A curve's average over time. The pitch glides from each point to the next.
+fn average_height(points: [F64]) -> F64 {
+  glides = List.filled_by(points.size - 1, i => (points[i] + points[i + 1]) / 2.0)
+  glides.sum() / F64(glides.size)
+}
+
+test "exaggeration moves a whole curve's average by less than two cents" {
+  (tone, width) = (Tone.all[each(0..4)], Width.all[each(0..4)])
   (natural, exaggerated) = (contour(tone, :natural), contour(tone, width))
-  expect (exaggerated.sum() - natural.sum()).abs() / F64(natural.size) < 30.0
+  expect (average_height(exaggerated) - average_height(natural)).abs() < 2.0
 }
 
 test "all that a low voice naturally hums is below all that a high voice does" (a: Tone, b: Tone) {
