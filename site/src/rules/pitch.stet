@@ -72,6 +72,27 @@ claim every tone: Tone {
   }
 }
 
+// A whole curve's average over time, in 96ths of a cent. The curve begins and ends at the outer
+// knots, so it spends only about half as long near them.
+spec fn curve_average(tone: Tone, width: Width) -> Int {
+  11 * (knot(tone, width, 0) + knot(tone, width, 4))
+    + 25 * (knot(tone, width, 1) + knot(tone, width, 3))
+    + 24 * knot(tone, width, 2)
+}
+
+// Exaggeration moves no tone up or down by as much as two cents, which would reward going by
+// height.
+claim every tone: Tone {
+  every width: Width {
+    (curve_average(tone, width) - curve_average(tone, :natural)).abs() < 2 * 96
+  }
+}
+
+// The table of averages is true of the curves.
+claim every tone: Tone {
+  (curve_average(tone, :natural) - 96 * average(tone)).abs() < 3 * 96
+}
+
 // Each wider width stretches every movement further, and is hummed more slowly.
 claim every width: Width {
   narrower = width.narrower()

@@ -29,6 +29,12 @@ test "exaggeration moves a whole curve's average by less than two cents" {
   expect (average_height(exaggerated) - average_height(natural)).abs() < 2.0
 }
 
+test "the claims weigh each knot by how much of the curve it accounts for" {
+  (tone, width) = (Tone.all[each(0..4)], Width.all[each(0..4)])
+  weighed = List.filled_by(5, i => [11, 25, 24, 25, 11][i] * knot(tone, width, i)).sum()
+  expect (average_height(contour(tone, width)) - F64(weighed) / 96.0).abs() < 0.5
+}
+
 test "all that a low voice naturally hums is below all that a high voice does" (a: Tone, b: Tone) {
   for low in contour(a, :natural) {
     expect contour(b, :natural).all(high => hertz(:ox, low) < hertz(:rabbit, high))
