@@ -27,7 +27,9 @@ pub view MixUps(syllables: List<Syllable>) {
             <Version name="Picked" tones={picked}/>
           </div>
           if picked.spoken() != picked {
-            <span class="muted">"{picked.numbers()} is hummed as {picked.spoken().numbers()}."</span>
+            <span class="muted">
+              "{picked.numbers()} is hummed as {picked.spoken().numbers()}."
+            </span>
           }
         </li>
       }
