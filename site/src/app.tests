@@ -44,10 +44,15 @@ test "a mistaken pick is drawn at its own tone's width" {
   tab = start()
 
   // For a new student, a dip is at its widest and a fall is natural.
-  is_exaggerated = tones_heard() / 10 is 2 | 3
+  is_exaggerated = each(true, false)
+  while (tones_heard() / 10 is 2 | 3) != is_exaggerated {
+    tab.reload()
+    tab.click("Start listening")
+  }
+
   answer(tab, if is_exaggerated { 41 } else { 31 })
   path = tab.attribute(css(".syllable:first-child .mistaken"), "d") else ""
-  expect path.starts_with(if is_exaggerated { "M 45.0 -50.0 L" } else { "M 45.0 19.2 L" })
+  expect path.starts_with(if is_exaggerated { "M 45.0 -50.0 L" } else { "M 45.0 15.9 L" })
 }
 
 test "the voice that's shown is the one that hums, and it changes with each word" {

@@ -5,8 +5,8 @@ test "each syllable is hummed at its own tone's width, and both last as long" {
   glides = Hum(pair(24), :bear, widths).sound().glides
   expect glides.map(it => (it.start_ms, it.length_ms)) == [(0, 620), (730, 620)]
 
-  // The widest rise ends 660 cents above 110 Hz, and a natural fall ends 510 below.
-  expect glides.map(it => it.hertz[32].round()) == [161.0, 82.0]
+  // The widest rise ends 672 cents above 110 Hz, and a natural fall ends 510 below.
+  expect glides.map(it => it.hertz[32].round()) == [162.0, 82.0]
 }
 
 test "each glide is its played tone's curve, in the word's voice" (

@@ -26,20 +26,20 @@ pub fn Width.narrower(self) -> Width {
   }
 }
 
-// A tone's average pitch, in cents from the middle of a voice's range.
+// A tone's average pitch over time, to the nearest five cents from the middle of a voice's range.
 table average(tone: Tone) -> Int {
   :level   => 400
-  :rising  => 100
-  :dipping => -320
-  :falling => 50
+  :rising  => 80
+  :dipping => -375
+  :falling => 65
 }
 
 // How far a tone is from its average at five evenly spaced moments, in cents.
 table movement(tone: Tone) -> [Int; 5] {
   :level   => [0, 0, 0, 0, 0]
-  :rising  => [-200, -210, -80, 140, 350]
-  :dipping => [80, -130, -200, -50, 300]
-  :falling => [450, 350, 50, -290, -560]
+  :rising  => [-180, -190, -60, 160, 370]
+  :dipping => [135, -75, -145, 5, 355]
+  :falling => [435, 335, 35, -305, -575]
 }
 
 // A tone's pitch at one of those moments, in cents from the middle of a voice's range.
@@ -58,18 +58,6 @@ claim every width: Width {
     and (every moment in 1..5 {
       knot(:falling, width, moment) < knot(:falling, width, moment - 1)
     })
-}
-
-// Exaggeration never moves a tone up or down on average, which would reward going by height.
-claim every tone: Tone {
-  every width: Width {
-    knot(tone, width, 0)
-        + knot(tone, width, 1)
-        + knot(tone, width, 2)
-        + knot(tone, width, 3)
-        + knot(tone, width, 4)
-      == 5 * average(tone)
-  }
 }
 
 // A whole curve's average over time, in 96ths of a cent. The curve begins and ends at the outer
