@@ -97,6 +97,14 @@ test "typed tones can be taken back or begun again, but not once they're marked"
   expect Speaker.play.calls.size == plays + 1
 }
 
+test "Enter checks an answer that was typed before the word could be played" {
+  tab = open_tab("/")
+  Speaker.play.answer_next(:unavailable)
+  tab.click("Start listening")
+  for key in ["1", "2", "r", "enter"] { tab.press(key) }
+  expect saved_student(tab).history.map(it => it.answer.numbers()) == ["1–2"]
+}
+
 test "a key that's held down counts once" {
   tab = start()
   tab.key_down("2")
