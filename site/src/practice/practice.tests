@@ -105,6 +105,26 @@ test "Enter checks an answer that was typed before the word could be played" {
   expect saved_student(tab).history.map(it => it.answer.numbers()) == ["1–2"]
 }
 
+type Keystroke = tone | take_back | replay | failed_replay
+
+test "whatever is typed, and whenever the word plays, Enter is ready to check" (
+  strokes: [Keystroke; 6],
+) {
+  tab = open_tab("/")
+  if each(true, false) { Speaker.play.answer_next(:unavailable) }
+  tab.click("Start listening")
+  for stroke in strokes {
+    if stroke == :failed_replay { Speaker.play.answer_next(:unavailable) }
+    tab.press(match stroke {
+      :tone => "1"
+      :take_back => "backspace"
+      :replay | :failed_replay => "r"
+    })
+
+    expect tab.is_disabled("Check") or tab.is_focused("Check")
+  }
+}
+
 test "a key that's held down counts once" {
   tab = start()
   tab.key_down("2")
