@@ -43,7 +43,11 @@ pub action replay() {
   }
 
   if not await player.begin(hum) { return }
+  could_check = @can_check
   if edit @stage is :asking(turn) { turn.hear(hum) }
+
+  // Both tones may have been picked before the word would play.
+  if @can_check and not could_check { Window.focus("go-on") }
 }
 
 // Stops the sound, and any word that's still waiting for the loudspeaker.

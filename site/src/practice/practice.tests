@@ -105,6 +105,13 @@ test "Enter checks an answer that was typed before the word could be played" {
   expect saved_student(tab).history.map(it => it.answer.numbers()) == ["1–2"]
 }
 
+test "hearing a word once more leaves the focus where it is" {
+  tab = start()
+  for key in ["1", "2"] { tab.press(key) }
+  tab.press_in("Hear it again", "enter")
+  expect Speaker.play.calls.size == 2 and tab.is_focused("Hear it again")
+}
+
 type Keystroke = tone | take_back | replay | failed_replay
 
 test "whatever is typed, and whenever the word plays, Enter is ready to check" (
