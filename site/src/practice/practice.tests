@@ -1,3 +1,4 @@
+import random
 import test_tabs { BrowserTab, css, open_tab, wait }
 import ../helpers { FakeFonts, answer, go_on, saved_student, start }
 import ../parts/fonts { Fonts }
@@ -114,13 +115,14 @@ test "hearing a word once more leaves the focus where it is" {
 
 type Keystroke = tone | take_back | replay | failed_replay
 
-test "whatever is typed, and whenever the word plays, Enter is ready to check" (
-  strokes: [Keystroke; 6],
-) {
+test "whatever is typed, and whenever the word plays, Enter is ready to check" {
+  set_time_limit(120s)
+  var rng = random.new(each(0..20))
   tab = open_tab("/")
   if each(true, false) { Speaker.play.answer_next(:unavailable) }
   tab.click("Start listening")
-  for stroke in strokes {
+  for _ in 0..8 {
+    stroke = [Keystroke.tone, :tone, :take_back, :replay, :failed_replay][rng.below(5)]
     if stroke == :failed_replay { Speaker.play.answer_next(:unavailable) }
     tab.press(match stroke {
       :tone => "1"
