@@ -33,6 +33,9 @@ claim before Student.record(_, attempt, played) {
 // Only the action that plays a sealed word may ask for its tones.
 claim never uses Turn.hum except [drill.replay]
 
+// Only the Check button's handler may unseal it, or a view could check a copy with made-up picks.
+claim never uses Turn.check except [drill.check]
+
 table Screen | label: Str {
   practice   | "Practice"
   compare    | "Compare voices"

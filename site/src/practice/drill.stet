@@ -67,7 +67,7 @@ fn change_picks(change: fn(edit Picks)) {
   if @can_check { Window.focus("go-on") }
 }
 
-pub live can_check = @stage is :asking(turn) and turn.check() is not none
+pub live can_check = @stage is :asking(turn) and turn.can_check()
 
 pub fn check() {
   :asking(turn) = copy @stage else return

@@ -33,9 +33,14 @@ pub fn Turn.hear(edit self, played: Hum) {
 }
 
 // An answer to a word that couldn't be played would be a guess, and mislead the drill.
+pub fn Turn.can_check(self) -> Bool {
+  claim result == (@was_heard and @picks.first is not none and @picks.second is not none)
+
+  @was_heard and @picks.answer() is not none
+}
+
 pub fn Turn.check(self) -> Answered? {
-  claim (result is not none)
-    == (@was_heard and @picks.first is not none and @picks.second is not none)
+  claim (result is not none) == @can_check()
   claim if result is some(answered) { answered.turn == self }
 
   if not @was_heard { return none }

@@ -9,8 +9,9 @@ fn dealt(seed: u32) -> Turn {
 test "a turn is checked only once it's been heard and has both picks" (seed: u32, picks: Picks) {
   var turn = dealt(seed)
   turn.picks = picks
-  expect turn.check() is none
+  expect turn.check() is none and not turn.can_check()
   turn.hear(turn.hum())
+  expect turn.can_check() == (picks.answer() is not none)
   expect turn.check()?.answer == picks.answer()
 }
 
