@@ -1,5 +1,6 @@
 import test_tabs { css, open_blank_tab, open_tab, role, wait }
-import ./helpers { FakeFonts, answer, go_on, pick, saved_student, skip_to, start }
+import ./helpers { FakeFonts, answer, go_on, open_after, pick, saved_student, skip_to, start }
+import ./rules/helpers as rules { attempt }
 import ./sound/helpers as sound { FakeSpeaker, last_sound, tones_heard }
 
 with test_tabs, Speaker = FakeSpeaker {}, Fonts = FakeFonts {}
@@ -168,6 +169,16 @@ test "two tabs add to one record, and a word that's gone stale is put away" {
   first.click("Go on with round 1")
   answer(first, 22)
   expect saved_student(second).history.map(it => it.answer.numbers()) == ["1–1", "2–2"]
+}
+
+test "an answer costs a full record only its oldest word" {
+  kept = List.filled(299, attempt(44, :fox, 44))
+  tab = open_after([attempt(11, :bear, 11)][..] + kept)
+  tab.click("Go on with round 31")
+  answer(tab, 12)
+  learner = saved_student(tab)
+  expect learner.words_answered == 301 and learner.history.size == 300
+  expect learner.history[..299] == kept and learner.history[299].answer.numbers() == "1–2"
 }
 
 test "a record that can't be read is set aside, and the drill starts afresh" {

@@ -72,16 +72,23 @@ pub live can_check = @stage is :asking(turn) and turn.can_check()
 pub fn check() {
   :asking(turn) = copy @stage else return
   answered = turn.check() else return
-  changes = @saved.change(it => {
-    was = copy it
-    it.record(answered.attempt(), answered.question().widths)
-    news(was, it)
-  })
-
+  changes = @saved.change(it => learn(edit it, answered))
   for change in changes { toasts.show(change) }
   @stage = :marked(answered)
   Window.focus("go-on")
   replay()
+}
+
+// Returns the news of what the answer changed.
+fn learn(edit learning: Student, answered: Answered) -> List<Text> {
+  // An answer joins the record once, and costs it no word but the oldest of 300.
+  spec earlier = old learning.history
+  claim learning.history == earlier[if earlier.size < 300 { 0 } else { 1 }..] + [answered.attempt()]
+  claim learning.words_answered == old learning.words_answered + 1
+
+  was = copy learning
+  learning.record(answered.attempt(), answered.question().widths)
+  news(was, learning)
 }
 
 pub live is_round_over = rounds.latest_round(@learner).is_over()
