@@ -96,6 +96,26 @@ test "a student reads back as they were saved" (attempts: List<Attempt>) {
   expect json.try_decode<Student>(json.encode(student)) == student
 }
 
+// This is what the page saved in Chromium, after Fox's 3–1 was answered 3–3.
+const saved_by_the_page = """
+  \{"history":[\{"written":\{"first":"dipping","second":"level"},"voice":"fox",
+  "answer":\{"first":"dipping","second":"dipping"}}],"words_answered":1,"trainings":[
+  \{"contrast":"level_rising","width":"natural","credits":[],"unforgiven":0},
+  \{"contrast":"level_dipping","width":"natural","credits":[],"unforgiven":6},
+  \{"contrast":"level_falling","width":"natural","credits":[],"unforgiven":0},
+  \{"contrast":"rising_dipping","width":"widest","credits":[\{"tone":"dipping","voice":"fox"}],
+  "unforgiven":0},
+  \{"contrast":"rising_falling","width":"natural","credits":[],"unforgiven":0},
+  \{"contrast":"dipping_falling","width":"natural","credits":[],"unforgiven":0}],
+  "is_alternating":false}
+  """
+
+test "a record that the page really saved is still read, and means the same" {
+  var student = Student()
+  student.answer(31, :fox, 33)
+  expect json.try_decode<Student>(saved_by_the_page) == student
+}
+
 // This goes by the answers alone, and knows nothing about credits.
 test "between two narrowings, both tones were named in two voices" (words: List<(Voice, Int)>) {
   var student = Student(), since = List<Attempt>()
