@@ -18,6 +18,32 @@ pages are experimental, and it has only been tried in Chromium. It needs Node 22
     stet test --thorough --scripts      # runs the tests, some of them in Chromium
     stet release                        # writes the site to site/dist
 
+## Open questions
+
+The brief doesn't settle these, so they're for the owner. The counts are of 100 made-up students who
+answer 100 words each.
+
+1. **Should the two voices that narrow a contrast be far apart?** Any two count now, even Bear and
+   Ox, and a slip into a third tone costs nothing. So 78 who went purely by height, and 91 guessers,
+   had a contrast narrowed a step, though none got one to natural. It could take a low voice and a
+   high one.
+2. **Is someone who can't tell two tones apart "following the shape"?** Of those who chose between 2
+   and 3 by tossing a coin, 97 were at some point told "You know the tones", since that's about three
+   quarters right. The verdict could also ask for each tone to be mostly right.
+3. **Should a guesser stay on alternating voices?** 18 were at some point said to go by height, and
+   all of those were still alternating at the end. It could stop after a run of other verdicts.
+4. **Must a word finish before it can be checked?** It need only have begun, so an answer that's
+   typed before the second syllable sounds is counted. Check could wait a second or so for the end.
+5. **Should the summary replay a word as it was heard?** It uses the widths of the moment, since a
+   word's own aren't saved. Saving them would add a field to the record.
+6. **Should the verdict say which words it covers?** Your ear and the tutor's note put it beside
+   "last 300 words", but it goes by the last 20.
+7. **Should a word that's dropped by a reload count for rules 4 and 6?** It isn't saved, so the next
+   word can have its voice.
+8. **Should a record that was edited by hand be refused?** One that has the right form is believed,
+   even with a contrast missing or a count that doesn't match its words. It could be set aside, as an
+   unreadable one is. Start over doesn't erase what's been set aside.
+
 ## Decisions
 
 The brief left these open, and the owner has settled them.
@@ -52,7 +78,8 @@ The brief left these open, and the owner has settled them.
 6. Low and high voices alternate once a student goes by height, until they follow the shape.
 7. A contrast is troublesome if it's mixed up twice with fewer than six right answers on its tones in
    between. It goes from natural to the widest of four widths, or back a step if it was narrowing.
-   Every right answer counts toward the six, even one that rule 8 leaves out.
+   Every right answer counts toward the six, even one that rule 8 leaves out. A word's syllables
+   count in turn, and a contrast that was exaggerated when the word began is still narrowing.
 8. A contrast narrows one step when each of its two tones has been named correctly in two different
    voices. A mix-up or a change of width starts that count again. A syllable that has two right
    answers doesn't count, and nor does one that was played wider than the contrast's own width.
@@ -67,12 +94,14 @@ These hold for every input, and go by the rules' numbers. No proof says what a v
 the page shows these answers is only tested.
 
 1. A word is sealed until it's been heard and both tones are picked, and then it can always be
-   checked. Until then the views get only its voice and which syllable is sounding, and just the
-   action that plays it can ask for its tones. No handler can record anything but a checked word,
-   with the student's picks, and the voice and widths that it was played in. "Heard" means that the
-   loudspeaker said that this very sound had begun, and not that it ended or that anyone listened.
-   Three things are only tested: that a word is recorded just once, that the action doesn't pass the
-   tones on, and that a screen which traces a playing curve is never open while a sealed word plays.
+   checked. Only the Check button's handler can unseal it. Until then the views get only its voice
+   and which syllable is sounding, and just the action that plays it can ask for its tones. No handler
+   can record anything but a checked word, with its picks, and the voice and widths that it was played
+   in. "Heard" means that the loudspeaker said that this very sound had begun, and not that it ended
+   or that anyone listened. These are only tested: that a word does get played, that the picks are
+   the buttons and keys that were pressed, that a word is recorded just once, that the action doesn't
+   pass the tones on, and that a screen which traces a playing curve is never open while a sealed
+   word plays.
 2. A 3–3 word is hummed with the tones 2–3, and every other word with its own. A pick is right just
    when the word would sound the same with that tone in that place. So neither the played tone nor
    the dictionary's ever loses a mark, and words that sound the same are marked the same. Adding up
@@ -90,20 +119,25 @@ the page shows these answers is only tested.
    each voice is low or high, and never the same kind as the last.
 7. A mix-up widens a contrast just when fewer than six right answers on its tones have come since the
    one before, and by just as much as rule 7 says. Nothing else widens one, and nor does a student's
-   first mix-up of it. Only rising against dipping starts exaggerated.
+   first mix-up of it. A word costs an exaggerated contrast at most a step for each mix-up of it. Only
+   rising against dipping starts exaggerated.
 8. An exaggerated contrast narrows just when a right answer completes two voices for each of its
    tones, and by one step. The count has just the answers that rule 8 allows. Rules 7 and 8 hold for
    each syllable of a word in turn, at its own tone's width, for all six contrasts.
 9. A tone is dealt exactly as wide as the widest of its contrasts. A word's syllables all last as long
    as the widest of the four tones needs, whichever tones they are. At every width, the five points
-   that define a tone keep its shape and its average height, and each wider width stretches them
-   further. The curve between them, and turning it into sound, are only tested.
+   that define a tone keep its shape, and each wider width stretches them further. Their average,
+   weighted by how much of the curve each accounts for, moves by less than two cents. Those weights,
+   the curve between the points, and turning it into sound are only tested.
+
+Rules 4, 6 and 9 are proved of a word that's dealt for a given record. That the drill deals from the
+student's own record is only tested.
 
 It's also proved that Start over erases the record only after the student has agreed, and that
-nothing else saves it but checking an answer.
+nothing else saves it but checking an answer. The edit for an answer adds that one word, and drops
+none but the oldest of 300. That checking makes no other edit is only tested.
 
-The claims about handlers rest on Stet's experimental model of a page. A saved record is checked for
-its form as it's loaded, but one that was edited by hand is otherwise believed.
+The claims about handlers rest on Stet's experimental model of a page.
 
 ## What's only tested
 
@@ -111,8 +145,7 @@ its form as it's loaded, but one that was edited by hand is otherwise believed.
   through the drill, 50 of each. Those who go by height are all found within two rounds. The
   thresholds in rules 5 to 7 are a judgment that suits them, and haven't been tried on real learners.
 - Rule 10 is tested by weights that were worked out by hand, and by counting the pairs that are dealt.
-- The whole curve keeps its average height less exactly than its five points do. Exaggeration moves
-  it by under 30 cents, most of all for the dip, where neighboring voices are at least 300 apart.
+- For every slip that can be made, the buttons on Your ear draw the tones that they hum.
 - Page tests listen to the pitches that are sent to the loudspeaker, answer as a student would, and
   read back the marks, curves, scores, tables and the tutor's note. They also cover held keys, double
   clicks, reloads, two tabs, failed sound, bad storage and narrow windows.
