@@ -24,9 +24,9 @@ The brief doesn't settle these, so they're for the owner. The counts are of 100 
 answer 100 words each.
 
 1. **Should the two voices that narrow a contrast be far apart?** Any two count now, even Bear and
-   Ox, and a slip into a third tone costs nothing. So 78 who went purely by height, and 91 guessers,
-   had a contrast narrowed a step, though none got one to natural. It could take a low voice and a
-   high one.
+   Ox, and a slip outside the contrast doesn't start the count again. 78 who went purely by height,
+   and 91 guessers, had a contrast narrowed, though none got one to natural. It could take a low voice
+   and a high one.
 2. **Is someone who can't tell two tones apart "following the shape"?** Of those who chose between 2
    and 3 by tossing a coin, 97 were at some point told "You know the tones", since that's about three
    quarters right. The verdict could also ask for each tone to be mostly right.
