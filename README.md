@@ -18,32 +18,6 @@ pages are experimental, and it has only been tried in Chromium. It needs Node 22
     stet test --thorough --scripts      # runs the tests, some of them in Chromium
     stet release                        # writes the site to site/dist
 
-## Open questions
-
-The brief doesn't settle these, so they're for the owner. The counts are of 100 made-up students who
-answer 100 words each.
-
-1. **Should the two voices that narrow a contrast be far apart?** Any two count now, even Bear and
-   Ox, and a slip outside the contrast doesn't start the count again. 78 who went purely by height,
-   and 91 guessers, had a contrast narrowed, though none got one to natural. It could take a low voice
-   and a high one.
-2. **Is someone who can't tell two tones apart "following the shape"?** Of those who chose between 2
-   and 3 by tossing a coin, 97 were at some point told "You know the tones", since that's about three
-   quarters right. The verdict could also ask for each tone to be mostly right.
-3. **Should a guesser stay on alternating voices?** 18 were at some point said to go by height, and
-   all of those were still alternating at the end. It could stop after a run of other verdicts.
-4. **Must a word finish before it can be checked?** It need only have begun, so an answer that's
-   typed before the second syllable sounds is counted. Check could wait a second or so for the end.
-5. **Should the summary replay a word as it was heard?** It uses the widths of the moment, since a
-   word's own aren't saved. Saving them would add a field to the record.
-6. **Should the verdict say which words it covers?** Your ear and the tutor's note put it beside
-   "last 300 words", but it goes by the last 20.
-7. **Should a word that's dropped by a reload count for rules 4 and 6?** It isn't saved, so the next
-   word can have its voice.
-8. **Should a record that was edited by hand be refused?** One that has the right form is believed,
-   even with a contrast missing or a count that doesn't match its words. It could be set aside, as an
-   unreadable one is. Start over doesn't erase what's been set aside.
-
 ## Decisions
 
 The brief left these open, and the owner has settled them.
@@ -55,6 +29,15 @@ The brief left these open, and the owner has settled them.
   exaggerated when they're mixed up.
 - **The drill's third tone is a full dip,** even before another tone, because the short form of
   speech differs from a fourth tone largely by height. There's no neutral tone.
+- **A guesser stays on alternating voices,** once they've been said to go by height. Those are good
+  practice anyway.
+- **A word need only have begun** before it's checked.
+- **The summary replays at the current widths,** and not at those that a word was heard at.
+- **A word that's dropped by a reload doesn't count,** so the next word can have its voice.
+- **A hand-edited record of the right form is believed.**
+- **Syllables count in turn** in rule 7, even where a word narrows a contrast and then mixes it up.
+- **The remark "Chick hums everything high…" is advice on one word,** so it appears whatever the
+  verdict.
 
 ## The rules
 
@@ -74,19 +57,28 @@ The brief left these open, and the owner has settled them.
    in high ones.
 
    Twenty words can't always settle this. Someone who uses height for one contrast only isn't
-   reported, and a guesser sometimes is.
+   reported, and a guesser sometimes is. Your ear and the tutor's note say that the verdict is from
+   the last 20 words, or give the real number if there are fewer.
 6. Low and high voices alternate once a student goes by height, until they follow the shape.
 7. A contrast is troublesome if it's mixed up twice with fewer than six right answers on its tones in
    between. It goes from natural to the widest of four widths, or back a step if it was narrowing.
    Every right answer counts toward the six, even one that rule 8 leaves out. A word's syllables
    count in turn, and a contrast that was exaggerated when the word began is still narrowing.
 8. A contrast narrows one step when each of its two tones has been named correctly in two different
-   voices. A mix-up or a change of width starts that count again. A syllable that has two right
-   answers doesn't count, and nor does one that was played wider than the contrast's own width.
+   kinds of voice: low (Bear, Ox), middle (Panda, Fox) or high (Rabbit, Chick). The kinds needn't be
+   the same for both tones. A mix-up or a change of width starts that count again. A syllable that has
+   two right answers doesn't count, and nor does one that was played wider than the contrast's own
+   width.
+
+   In the Contrasts panel, a tone's two seats show the earliest voice of each of its first two kinds,
+   and a screen reader hears just those. Two saved voices of one kind count as one.
 9. A tone is played as wide as the widest of its three contrasts. Exaggeration stretches its
    movement, and leaves its average height alone. All four tones have the same length and volume
    envelope, and they slow down together.
 10. A pair comes up more often if its tones are exaggerated, or were missed beside each other.
+11. A student who follows the shape is told "You know the tones", unless one contrast has been mixed
+    up three or more times in the last 20 words, in any voices. Then the sentence names the contrast
+    with the most, or in a tie the first in the Contrasts panel. Each syllable can be a mix-up.
 
 ## What's proved
 
