@@ -29,9 +29,15 @@ pub fn open_after(history: [Attempt]) -> BrowserTab {
 }
 
 // Saves the record of a student who has given these answers, as another tab would.
-pub fn store_record(tab: BrowserTab, history: [Attempt]) {
-  var learner = Student()
-  for attempt in history { learner.record(attempt, learner.widths()) }
+pub fn store_record(tab: BrowserTab, history: [Attempt]) { store_after(tab, Student(), history) }
+
+// Adds answers to the record that's saved, as another tab would.
+pub fn add_answers(tab: BrowserTab, answers: [Attempt]) {
+  store_after(tab, saved_student(tab), answers)
+}
+
+fn store_after(tab: BrowserTab, take learner: Student, answers: [Attempt]) {
+  for attempt in answers { learner.record(attempt, learner.widths()) }
   tab.store(:local, "student", json.encode(learner))
 }
 

@@ -1,6 +1,6 @@
 import json
-import test_tabs { BrowserTab, css }
-import ../helpers { FakeFonts, answer, go_on, open_after, saved_student, start }
+import test_tabs { BrowserTab, css, open_blank_tab }
+import ../helpers { FakeFonts, add_answers, answer, go_on, open_after, saved_student, start }
 import ../parts/fonts { Fonts }
 import ../rules/helpers as rules { attempt, times }
 import ../sound/helpers as sound { FakeSpeaker, last_sound, semitones_covered, tones_heard }
@@ -112,6 +112,85 @@ test "each contrast shows its width, and the voices that it has been right in" {
   expect tab.count(css(".seated")) == 4
 }
 
+// The width of rising and dipping, and what a screen reader hears of each tone's seats.
+fn rising_and_dipping(tab: BrowserTab) -> List<Text> {
+  var shown: List<Text> = [tab.texts(css(".width"))[3]]
+  for (number, tone) in [(2, "rising"), (3, "dipping")] {
+    seats = ".contrasts li:nth-child(4) .seats.tone-{tone}"
+    names = tab.name_of(css(seats)).replace("Tone {number} right in: ", "")
+    shown.push(names)
+
+    // The seats have those same faces, in order, and the rest are empty.
+    faces = names.lower_ascii().split_text(", ").list().filter(it => it != "no voice yet")
+    for i, face in faces {
+      expect tab.count(css("{seats} > .{face}:nth-child({i + 2})")) == 1
+    }
+
+    expect tab.count(css("{seats} .seated")) == faces.size
+    expect tab.count(css("{seats} .seat")) == 2 - faces.size
+  }
+
+  shown
+}
+
+test "Bear and Ox fill one seat, and the two tones can get their second from different kinds" {
+  tab = open_after([
+    attempt(24, :bear, 24), attempt(21, :ox, 21), attempt(31, :bear, 31), attempt(34, :ox, 34),
+  ])
+  expect tab.has_text(css(".contrasts"), "Get each right in two kinds of voice")
+  expect rising_and_dipping(tab) == ["Widest", "Bear", "Bear"]
+  add_answers(tab, [attempt(21, :panda, 21)])
+  expect rising_and_dipping(tab) == ["Widest", "Bear, Panda", "Bear"]
+  add_answers(tab, [attempt(34, :chick, 34)])
+  expect rising_and_dipping(tab) == ["Wide", "no voice yet", "no voice yet"]
+}
+
+test "neither the two middle voices nor the two high ones narrow a contrast" {
+  tab = open_after([attempt(32, :panda, 32), attempt(32, :fox, 32)])
+  expect rising_and_dipping(tab) == ["Widest", "Panda", "Panda"]
+  add_answers(tab, [attempt(32, :rabbit, 32)])
+  expect rising_and_dipping(tab) == ["Wide", "no voice yet", "no voice yet"]
+  add_answers(tab, [attempt(32, :chick, 32), attempt(32, :rabbit, 32)])
+  expect rising_and_dipping(tab) == ["Wide", "Chick", "Chick"]
+}
+
+test "a third kind of voice gets no seat, and isn't read out" {
+  tab = open_after([attempt(21, :chick, 21), attempt(21, :ox, 21), attempt(21, :fox, 21)])
+  expect rising_and_dipping(tab) == ["Widest", "Chick, Ox", "no voice yet"]
+}
+
+// This was saved while any two voices counted, after Bear's 2–4, Ox's 2–1 and Bear's 3–1.
+const saved_with_two_low_voices = """
+  \{"history":[\{"written":\{"first":"rising","second":"falling"},"voice":"bear",
+  "answer":\{"first":"rising","second":"falling"}},
+  \{"written":\{"first":"rising","second":"level"},"voice":"ox",
+  "answer":\{"first":"rising","second":"level"}},
+  \{"written":\{"first":"dipping","second":"level"},"voice":"bear",
+  "answer":\{"first":"dipping","second":"level"}}],"words_answered":3,"trainings":[
+  \{"contrast":"level_rising","width":"natural","credits":[],"unforgiven":0},
+  \{"contrast":"level_dipping","width":"natural","credits":[],"unforgiven":0},
+  \{"contrast":"level_falling","width":"natural","credits":[],"unforgiven":0},
+  \{"contrast":"rising_dipping","width":"widest","credits":[\{"tone":"rising","voice":"bear"},
+  \{"tone":"rising","voice":"ox"},\{"tone":"dipping","voice":"bear"}],"unforgiven":0},
+  \{"contrast":"rising_falling","width":"natural","credits":[],"unforgiven":0},
+  \{"contrast":"dipping_falling","width":"natural","credits":[],"unforgiven":0}],
+  "is_alternating":false}
+  """
+
+test "an older record opens as it was, and its two voices of one kind count as one" {
+  tab = open_blank_tab()
+  tab.store(:local, "student", saved_with_two_low_voices)
+  tab.visit("/")
+  expect saved_student(tab).history
+    == [attempt(24, :bear, 24), attempt(21, :ox, 21), attempt(31, :bear, 31)]
+  expect tab.has_text(css(".leanings"), "In your last 3 words")
+  expect rising_and_dipping(tab) == ["Widest", "Bear", "Bear"]
+  add_answers(tab, [attempt(31, :chick, 31)])
+  expect rising_and_dipping(tab) == ["Widest", "Bear", "Bear, Chick"]
+  add_answers(tab, [attempt(21, :fox, 21)])
+  expect rising_and_dipping(tab) == ["Wide", "no voice yet", "no voice yet"]
+}
+
 test "a contrast says when another one is keeping its tone wide" {
   tab = open_after([attempt(24, :bear, 42), attempt(32, :fox, 32), attempt(32, :ox, 32)])
   expect tab.texts(css(".width"))[3..5] == ["Wide", "Widest"]
@@ -131,7 +210,8 @@ test "a tone that's being kept wide earns nothing for the narrower contrast" {
   answer(tab, tones_heard())
   trainings = saved_student(tab).trainings
   expect trainings[3].voices_for(:rising).is_empty()
-  expect trainings[4].voices_for(:rising) == [:fox, :ox, last_sound().voice]
+  expect trainings[4].credits.filter(it => it.tone == :rising).map(it => it.voice)
+    == [:fox, :ox, last_sound().voice]
 }
 
 test "the rising tone that's played narrows just as the page says" {

@@ -10,7 +10,8 @@ pub view ContrastList(learner: Student) {
   <section class="sheet contrasts">
     <h2 class="eyebrow">"Contrasts"</h2>
     <p class="muted">
-      "Tones that get mixed up are exaggerated. Get each right in two voices, and they narrow a step."
+      "Tones that get mixed up are exaggerated. "
+      "Get each right in two kinds of voice (low, middle or high), and they narrow a step."
     </p>
     <ul>
       for training in learner.trainings key training.contrast {

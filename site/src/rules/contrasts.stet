@@ -123,7 +123,7 @@ spec fn set_back(width: Width, began: Width) -> Width {
 }
 
 // Rule 8, for one syllable. A contrast narrows just when a right answer means that each tone has
-// been named in two voices, and by one step.
+// been named in two kinds of voice, and by one step.
 spec fn narrows_fairly(was: Training, now: Training, syllable: Syllable, played: Width) -> Bool {
   earned = was.earnings(syllable, played)
   if not earned.is_empty() and was.contrast.is_mastered_by(was.credits + earned) {
@@ -155,12 +155,14 @@ pub spec fn Training.earnings(self, syllable: Syllable, played: Width) -> [Credi
 }
 
 pub spec fn Contrast.is_mastered_by(self, credits: [Credit]) -> Bool {
-  in_two_voices(credits, @one) and in_two_voices(credits, @other)
+  in_two_kinds(credits, @one) and in_two_kinds(credits, @other)
 }
 
-spec fn in_two_voices(credits: [Credit], tone: Tone) -> Bool {
+spec fn in_two_kinds(credits: [Credit], tone: Tone) -> Bool {
   any a in credits {
-    any b in credits { a.tone == tone and b.tone == tone and a.voice != b.voice }
+    any b in credits {
+      a.tone == tone and b.tone == tone and a.voice.height != b.voice.height
+    }
   }
 }
 
@@ -188,13 +190,16 @@ fn Training.add_credit(edit self, credit: Credit, played: Width) {
   }
 }
 
-fn Training.is_known(self, tone: Tone) -> Bool {
-  @credits.any(a => a.tone == tone and @credits.any(b => b.tone == tone and b.voice != a.voice))
-}
+fn Training.is_known(self, tone: Tone) -> Bool { @voices_for(tone).size == 2 }
 
-// The voices in which a tone has been named correctly at this width.
+// The earliest voice of each of the first two kinds in which a tone has been named at this width.
 pub fn Training.voices_for(self, tone: Tone) -> List<Voice> {
-  @credits.filter(credit => credit.tone == tone).map(credit => credit.voice)
+  claim result.size <= 2 and (result.size == 2) == in_two_kinds(@credits, tone)
+
+  first = @credits.first_where(it => it.tone == tone) else return []
+  second = @credits.first_where(it => it.tone == tone and it.voice.height != first.voice.height)
+    else return [first.voice]
+  [first.voice, second.voice]
 }
 
 // Rule 7 in terms of the answers alone. `stages` has a training before and after each syllable of

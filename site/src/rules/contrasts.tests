@@ -17,7 +17,18 @@ test "no number of right answers in one voice narrows a contrast" (voice: Voice)
   expect training.voices_for(:rising) == [voice]
 }
 
-test "a contrast narrows a step at a time, and each step needs two voices afresh" {
+test "two voices narrow a contrast just when they're of different kinds, however long they go on" {
+  (one, other) = (each(0..6), each(0..6))
+  voices = [Voice.bear, :ox, :panda, :fox, :rabbit, :chick]
+  var training = Training(:rising_dipping)
+  for _ in 0..25 {
+    for voice in [voices[one], voices[other]] { training.answer(32, voice, 32) }
+  }
+
+  expect training.width == if one / 2 == other / 2 { :widest } else { :natural }
+}
+
+test "a contrast narrows a step at a time, and each step needs two kinds afresh" {
   var training = Training(:rising_dipping), widths = List<Width>()
   for _ in 0..4 {
     for voice in [Voice.bear, Voice.chick] {
@@ -82,4 +93,15 @@ test "an answer to a wider sound than the contrast's own earns nothing" {
   var training = Training { contrast: :rising_dipping, width: :slight }
   training.record(attempt(21, :bear, 21).syllable(:first), :wide, training.width)
   expect training.credits.is_empty()
+}
+
+test "a tone's voices are the earliest of each of its first two kinds" (voices: List<Voice>) {
+  var training = Training(:rising_dipping), earliest = List<Voice>()
+  for voice in voices {
+    training.answer(21, voice, 21)
+    if earliest.all(it => it.height != voice.height) { earliest.push(voice) }
+  }
+
+  earliest.truncate(2)
+  expect training.voices_for(:rising) == earliest and training.voices_for(:dipping).is_empty()
 }

@@ -4,7 +4,7 @@ import ./attempts { Attempt }
 import ./contrasts { Contrast, Training, learns }
 import ./listening { Verdict }
 import ./pitch { Width }
-import ./tones { Tone }
+import ./tones { Height, Tone }
 
 pub const words_remembered = 300
 
@@ -60,7 +60,7 @@ pub fn Student.record(edit self, attempt: Attempt, played: Widths) {
   }
 
   claim every i in 0..6 {
-    needs_another_voice(old @trainings[i], @trainings[i], attempt)
+    needs_another_kind(old @trainings[i], @trainings[i], attempt)
   }
 
   claim every i in 0..6 {
@@ -79,7 +79,7 @@ pub fn Student.record(edit self, attempt: Attempt, played: Widths) {
 fn train(edit training: Training, attempt: Attempt, played: Widths) {
   claim learns_word(old training, training, attempt, played)
   claim narrows_fairly(old training, training, attempt, played)
-  claim needs_another_voice(old training, training, attempt)
+  claim needs_another_kind(old training, training, attempt)
   claim costs_a_step_a_slip(old training, training, attempt)
 
   (first, second) = (attempt.syllable(:first), attempt.syllable(:second))
@@ -97,8 +97,8 @@ spec fn learns_word(was: Training, now: Training, attempt: Attempt, played: Widt
   }
 }
 
-// Rule 8, for a whole word. A contrast narrows only if this word's answers complete two voices for
-// each of its tones. Then it does narrow, unless the word also mixes them up.
+// Rule 8, for a whole word. A contrast narrows only if this word's answers complete two kinds of
+// voice for each of its tones. Then it does narrow, unless the word also mixes them up.
 spec fn narrows_fairly(was: Training, now: Training, attempt: Attempt, played: Widths) -> Bool {
   (first, second) = (attempt.syllable(:first), attempt.syllable(:second))
   earned =
@@ -108,12 +108,29 @@ spec fn narrows_fairly(was: Training, now: Training, attempt: Attempt, played: W
   if Int(now.width) < Int(was.width) { is_due } else { is_mixed_up or not is_due }
 }
 
-// A contrast narrows only on a right answer, and only if it has a credit in some other voice.
-spec fn needs_another_voice(was: Training, now: Training, attempt: Attempt) -> Bool {
+// A contrast narrows only on a right answer, and only if it has a credit in another kind of voice.
+spec fn needs_another_kind(was: Training, now: Training, attempt: Attempt) -> Bool {
   if Int(now.width) < Int(was.width) {
     Int(now.width) == Int(was.width) - 1
       and (attempt.syllable(:first).is_right or attempt.syllable(:second).is_right)
-      and any credit in was.credits { credit.voice != attempt.voice }
+      and any credit in was.credits { credit.voice.height != attempt.voice.height }
+  }
+}
+
+// Once its count has started afresh, no run of words in one kind of voice narrows a contrast,
+// however long it is. `stages` has the training before and after each word.
+pub proof fn one_kind_never_narrows(stages: [Training], words: [Attempt], kind: Height) {
+  require stages.size == words.size + 1 and stages[0].credits.is_empty()
+  require every word in words { word.voice.height == kind }
+  require every i, word in words {
+    any played: Widths { learns_word(stages[i], stages[i + 1], word, played) }
+  }
+
+  claim every i in 0..words.size { Int(stages[i + 1].width) >= Int(stages[i].width) }
+  claim every credit in stages[words.size].credits { credit.voice.height == kind }
+
+  if words.size > 0 {
+    one_kind_never_narrows(stages[..words.size], words[..words.size - 1], kind)
   }
 }
 

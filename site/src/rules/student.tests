@@ -117,7 +117,7 @@ test "a record that the page really saved is still read, and means the same" {
 }
 
 // This goes by the answers alone, and knows nothing about credits.
-test "between two narrowings, both tones were named in two voices" (words: List<(Voice, Int)>) {
+test "between two narrowings, both tones were named in two kinds" (words: List<(Voice, Int)>) {
   var student = Student(), since = List<Attempt>()
   for (voice, choice) in words {
     (written, answer) = [(32, 32), (22, 22), (31, 31), (33, 33), (21, 31)][choice.floor_mod(5)]
@@ -128,7 +128,7 @@ test "between two narrowings, both tones were named in two voices" (words: List<
 
     for tone in [Tone.rising, Tone.dipping] {
       named = attempts.syllables_of(since).filter(it => it.heard == tone and it.pick == tone)
-      expect Set.of(named.map(it => it.voice)).size >= 2
+      expect Set.of(named.map(it => it.voice.height)).size >= 2
     }
 
     since.clear()

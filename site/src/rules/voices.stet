@@ -15,6 +15,12 @@ pub table Voice | label: Str | height: Height | cents: Int {
 
 pub Voice is Json
 
+// A voice's height is its kind. Other claims go by the kinds, so they're spelled out here.
+claim every voice: Voice {
+  (voice.height == :low) == (voice is :bear | :ox)
+    and (voice.height == :high) == (voice is :rabbit | :chick)
+}
+
 // A voice sits out this many words if it can, so that all six are heard about equally.
 const rest_words = 3
 
