@@ -3,6 +3,7 @@ import test_tabs { BrowserTab, css, open_blank_tab }
 import ../helpers { FakeFonts, add_answers, answer, go_on, open_after, saved_student, start }
 import ../parts/fonts { Fonts }
 import ../rules/helpers as rules { attempt, times }
+import ../rules/voices { Voice }
 import ../sound/helpers as sound { FakeSpeaker, last_sound, semitones_covered, tones_heard }
 import ../sound/speaker { Speaker }
 
@@ -93,6 +94,40 @@ test "a record that was saved alternating over one contrast gets today's verdict
   tab.reload()
   expect tab.texts(css(".finding")) == ["Still finding the shapes"]
   expect tab.is_visible("Low and high voices are taking turns")
+}
+
+const praise = "You know the tones whether the voice is low or high."
+
+// The sentence that a student who follows the shape is shown.
+fn sentence(tab: BrowserTab) -> Text {
+  expect tab.texts(css(".finding")) == ["Following the shape"]
+  tab.texts(css(".finding + p"))[0]
+}
+
+test "praise is held back for as long as three mix-ups of a contrast are in the last 20 words" {
+  reserved = "You get most tones in low and high voices, but rising and dipping still get mixed up."
+  tab = open_after([
+    attempt(14, :bear, 14), attempt(41, :chick, 41), attempt(21, :ox, 31),
+    attempt(34, :rabbit, 24), attempt(11, :bear, 11), attempt(44, :chick, 44),
+  ])
+  expect sentence(tab) == praise
+  add_answers(tab, [attempt(42, :panda, 43)])
+  expect sentence(tab) == reserved
+  for word in 1..=16 {
+    add_answers(tab, [attempt(11, if word % 2 == 1 { :bear } else { :chick }, 11)])
+    expect sentence(tab) == if word <= 15 { reserved } else { praise }
+  }
+}
+
+test "the contrast with the most mix-ups is named, or in a tie the first in the panel" {
+  voices = [Voice.bear, :chick, :ox, :rabbit, :bear, :chick]
+  tab = open_after(voices[..].map(voice => attempt(11, voice, 11)))
+  add_answers(tab, [
+    attempt(32, :panda, 23), attempt(21, :fox, 31), attempt(14, :panda, 41), attempt(41, :fox, 11),
+  ])
+  expect sentence(tab).ends_with("but level and falling still get mixed up.")
+  add_answers(tab, [attempt(24, :panda, 34)])
+  expect sentence(tab).ends_with("but rising and dipping still get mixed up.")
 }
 
 test "each contrast shows its width, and the voices that it has been right in" {

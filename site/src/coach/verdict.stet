@@ -1,14 +1,8 @@
 // Says whether the student follows shape or height, and shows the evidence.
 import icons { Icon }
-import ../rules/listening { Score, Verdict }
+import ../rules/explanation { explanation }
+import ../rules/listening { Score }
 import ../rules/student { Student }
-
-table explanation(verdict: Verdict) -> Str {
-  :unknown => "It takes a few words in low voices and a few in high ones to tell."
-  :shape   => "You know the tones whether the voice is low or high."
-  :height  => "You tend to take high voices for high tones, or low voices for low ones."
-  :mixed   => "Some tones get past you, but the voice’s height isn’t clearly why."
-}
 
 pub view VerdictCard(learner: Student) {
   live evidence = listening.evidence(learner.history)
@@ -17,7 +11,7 @@ pub view VerdictCard(learner: Student) {
   <section class="sheet verdict">
     <h2 class="eyebrow">"Shape or height?"</h2>
     <p class="finding">{@verdict.label}</p>
-    <p class="muted">{explanation(@verdict)}</p>
+    <p class="muted">{explanation(learner.history)}</p>
     if learner.is_alternating {
       <p class="alternating">
         <Icon name={icons.arrow_up_down}/>"Low and high voices are taking turns"

@@ -69,7 +69,7 @@ pub fn evidence(history: [Attempt]) -> Evidence {
 }
 
 // Both syllables of each of the last 20 words. The claims don't share the code that picks them out.
-spec fn last_twenty(history: [Attempt]) -> [Syllable] {
+pub spec fn last_twenty(history: [Attempt]) -> [Syllable] {
   claim result.size <= 40
 
   words = if history.size > 20 { history[history.size - 20..] } else { history }
