@@ -64,7 +64,8 @@ test "taking every third tone for a second, in any voice, isn't called going by 
   tab.click("Your ear")
   expect tab.texts(css(".overview h2")) == ["Still finding the shapes"]
   tab.click("Copy a note for your tutor")
-  expect tab.copied()?.lines().get(1) == "Shape or height: Still finding the shapes"
+  expect tab.copied()?.lines().get(1)
+    == "Shape or height, in my last 10 words: Still finding the shapes"
 }
 
 test "slips in four contrasts are put down to height at once, and a low voice comes next" {

@@ -21,7 +21,7 @@ pub view VerdictCard(learner: Student) {
     <ScoreBar label="High voices" score={@evidence.high}/>
     if not learner.history.is_empty() {
       <p class="leanings muted">
-        "In your last {min(learner.history.size, listening.words_considered).with_noun("word", "words")}, "
+        "In your last {listening.words_judged(learner.history).with_noun("word", "words")}, "
         "{@evidence.toward_voice.with_noun("slip", "slips")} leaned toward the voice’s height, "
         "and {@evidence.away_from_voice} away."
       </p>

@@ -11,6 +11,7 @@ h2 { font-size: 1.4rem; }
 }
 
 .overview h2 { font-size: 1.7rem; }
+.covers { margin-top: 10px; }
 .position { display: grid; gap: 14px; }
 .position header { display: flex; align-items: baseline; justify-content: space-between; }
 .percent { font-weight: 600; }

@@ -48,11 +48,13 @@ pub view Progress(on.practice) {
 
 view Findings() {
   live syllables = attempts.syllables_of(drill.learner.history)
+  live judged = listening.words_judged(drill.learner.history)
 
   <div class="findings">
     <section class="sheet overview">
       <div>
         <h2>{drill.learner.verdict().label}</h2>
+        <p class="judged">"This verdict is from your last {@judged.with_noun("word", "words")}."</p>
         <p class="muted covers">
           "{listening.score(@syllables).text()} syllables right, "
           "in your last {drill.learner.history.size.with_noun("word", "words")}."

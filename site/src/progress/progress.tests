@@ -4,6 +4,7 @@ import ../parts/fonts { Fonts }
 import ../rules/attempts { Attempt }
 import ../rules/helpers as rules { attempt, pair }
 import ../rules/tones { Pair, Tone, all_pairs }
+import ../rules/voices { Voice }
 import ../sound/helpers as sound { FakeSpeaker, tones_heard }
 import ../sound/speaker { Speaker }
 
@@ -112,13 +113,39 @@ test "the note for a tutor has the same figures" {
   tab.click("Copy a note for your tutor")
   expect tab.copied() == """
     Mandarin Tone Ear: my last 6 words
-    Shape or height: Too early to tell
+    Shape or height, in my last 6 words: Too early to tell
     First syllable: 4 of 6 right
     Second syllable: 5 of 6 right
     Tone 2 taken for tone 3, before tone 1: 2 times in 3
     Tone 2 taken for tone 3, after tone 4: 1 time in 1
     Still exaggerated: Rising and dipping (Widest)
     """
+}
+
+// Words of 1–1 in all six voices, with one slip, in the first syllable of the sixth.
+fn open_with_one_slip(words: Int) -> BrowserTab {
+  tab = open_after(
+    List.filled_by(words, i => attempt(11, Voice.all[i % 6], if i == 5 { 41 } else { 11 }))
+  )
+  tab.click("Your ear")
+  tab
+}
+
+test "the verdict says how many words it's from, apart from the totals" {
+  (count, judged, all, right, verdict) = each(
+    (1, "1 word", "1 word", "2 of 2", "Too early to tell"),
+    (19, "19 words", "19 words", "37 of 38", "Following the shape"),
+    (300, "20 words", "300 words", "599 of 600", "Following the shape"),
+  )
+  tab = open_with_one_slip(count)
+  expect tab.texts(css(".overview h2, .judged, .covers")) == [
+    verdict,
+    "This verdict is from your last {judged}.",
+    "{right} syllables right, in your last {all}.",
+  ]
+  tab.click("Copy a note for your tutor")
+  expect (tab.copied() else "").lines()[..2]
+    == ["Mandarin Tone Ear: my last {all}", "Shape or height, in my last {judged}: {verdict}"]
 }
 
 test "starting over asks first, and puts away the word that was waiting" {

@@ -68,9 +68,16 @@ pub fn evidence(history: [Attempt]) -> Evidence {
   }
 }
 
+// How many words the verdict is from.
+pub fn words_judged(history: [Attempt]) -> Int {
+  claim 2 * result == last_twenty(history).size
+
+  min(history.size, words_considered)
+}
+
 // Both syllables of each of the last 20 words. The claims don't share the code that picks them out.
 pub spec fn last_twenty(history: [Attempt]) -> [Syllable] {
-  claim result.size <= 40
+  claim result.size == 2 * min(history.size, 20)
 
   words = if history.size > 20 { history[history.size - 20..] } else { history }
   proof two_syllables_each(words)

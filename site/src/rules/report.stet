@@ -9,9 +9,10 @@ const mix_ups_listed = 6
 
 pub fn report(learner: Student) -> Text {
   syllables = attempts.syllables_of(learner.history)
+  judged = listening.words_judged(learner.history).with_noun("word", "words")
   var lines: List<Text> = [
     "Mandarin Tone Ear: my last {learner.history.size.with_noun("word", "words")}",
-    "Shape or height: {learner.verdict().label}",
+    "Shape or height, in my last {judged}: {learner.verdict().label}",
   ]
   for position in Position.all {
     lines.push("{position.label}: {confusions.score_at(syllables, position).text()} right")
