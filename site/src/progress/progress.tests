@@ -148,6 +148,15 @@ test "the verdict says how many words it's from, apart from the totals" {
     == ["Mandarin Tone Ear: my last {all}", "Shape or height, in my last {judged}: {verdict}"]
 }
 
+test "one slip in 300 isn't rounded away" {
+  expect open_with_one_slip(300).texts(css(".percent")) == ["99% right", "100% right"]
+}
+
+test "a cell with one slip in 300 isn't drawn as an empty one" {
+  tab = open_with_one_slip(300)
+  expect tab.texts(css(".first .cell:not(.blank)")) == ["299", "1", "299 of 300"]
+}
+
 test "starting over asks first, and puts away the word that was waiting" {
   tab = open_sample()
   for label in ["Practice", "Go on with round 1", "Your ear", "Start over", "Cancel"] {
