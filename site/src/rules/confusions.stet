@@ -21,6 +21,16 @@ pub fn score_at(syllables: [Syllable], position: Position) -> Score {
   score(syllables.filter(syllable => syllable.position == position))
 }
 
+// A position is "100% right" only if nothing was missed there, and "0% right" only if all was.
+pub proof fn nothing_is_rounded_away(syllables: [Syllable], position: Position) {
+  spec percent = score_at(syllables, position).percent()
+  claim every it in syllables {
+    if it.position == position {
+      percent != if it.is_right { 0 } else { 100 }
+    }
+  }
+}
+
 pub fn score_in(syllables: [Syllable], setting: Setting) -> Score {
   score(syllables.filter(syllable => setting_of(syllable) == setting))
 }

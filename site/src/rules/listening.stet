@@ -30,7 +30,21 @@ pub fn score(syllables: [Syllable]) -> Score {
 pub fn Score.text(self) -> Text { "{@right} of {@total}" }
 
 pub fn Score.percent(self) -> Int? {
+  claim (result is none) == (@total == 0)
+  claim if result is some(percent) { is_fair_percent(percent, @right, @total) }
+
   if @total == 0 { none } else { (@right * 100 + @total / 2) / @total }
+}
+
+// Only all is 100%, and only none is 0%. Anything else is the nearest from 1% to 99%.
+spec fn is_fair_percent(percent: Int, part: Int, whole: Int) -> Bool {
+  if 0 <= part <= whole {
+    0 <= percent <= 100
+      and (percent == 100) == (part == whole)
+      and (percent == 0) == (part == 0)
+      and (percent == 1 or (2 * percent - 1) * whole <= 200 * part)
+      and (percent == 99 or 200 * part < (2 * percent + 1) * whole)
+  }
 }
 
 // What the latest words in the low and high voices show. The middle voices pull neither way.
