@@ -79,6 +79,8 @@ The brief left these open, and the owner has settled them.
 11. A student who follows the shape is told "You know the tones", unless one contrast has been mixed
     up three or more times in the last 20 words, in any voices. Then the sentence names the contrast
     with the most, or in a tie the first in the Contrasts panel. Each syllable can be a mix-up.
+12. A percentage is rounded to the nearest, but never to 100% if one was missed, or to 0% if one was
+    right.
 
 ## What's proved
 

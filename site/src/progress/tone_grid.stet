@@ -5,6 +5,7 @@ import extra/data_table
 import ../parts/curves { Glyph }
 import ../rules/attempts { Syllable }
 import ../rules/confusions { Setting }
+import ../rules/listening { percent_of }
 import ../rules/tones { Position, Tone }
 
 // A cell with no slips is shaded only lightly, so that the slips stand out.
@@ -25,7 +26,7 @@ fn pick_cell(syllables: [Syllable], position: Position, heard: Tone, pick: Tone)
   counts = confusions.times_taken_for(syllables, position, heard)
   times = counts[Int(pick)]
   if times == 0 { return Cell {} }
-  Cell { text: "{times}", share: times * 100 / counts.sum(), is_slip: pick != heard }
+  Cell { text: "{times}", share: percent_of(times, counts.sum()), is_slip: pick != heard }
 }
 
 pub view NeighborGrid(syllables: List<Syllable>, position: Position) {
@@ -45,7 +46,7 @@ fn neighbor_cell(syllables: [Syllable], setting: Setting) -> Cell {
   score = confusions.score_in(syllables, setting)
   if score.total == 0 { return Cell {} }
   missed = score.total - score.right
-  share = if missed == 0 { clean_share } else { missed * 100 / score.total }
+  share = if missed == 0 { clean_share } else { percent_of(missed, score.total) }
   Cell { text: score.text(), share, is_slip: missed > 0 }
 }
 

@@ -33,7 +33,14 @@ pub fn Score.percent(self) -> Int? {
   claim (result is none) == (@total == 0)
   claim if result is some(percent) { is_fair_percent(percent, @right, @total) }
 
-  if @total == 0 { none } else { (@right * 100 + @total / 2) / @total }
+  if @total == 0 { none } else { percent_of(@right, @total) }
+}
+
+pub fn percent_of(part: Int, whole: Int) -> Int {
+  require whole > 0
+
+  nearest = (part * 100 + whole / 2) / whole
+  if 0 < part < whole { nearest.clamp(1, 99) } else { nearest }
 }
 
 // Only all is 100%, and only none is 0%. Anything else is the nearest from 1% to 99%.
