@@ -7,16 +7,24 @@ import { createServer } from "node:http";
 import { tmpdir } from "node:os";
 import { extname, join } from "node:path";
 
-// This runs in the page, and gives it `pause`, `button` and `press`.
+// This runs in the page, and gives a script that runs there its steps.
 function addHelpers() {
-  window.pause = () => new Promise((resolve) => setTimeout(resolve, 50));
+  const pause = () => new Promise((resolve) => setTimeout(resolve, 50));
+  window.until = async (isReady) => {
+    for (let tries = 0; !isReady(); tries++) {
+      if (tries === 600) throw new Error(`Still waiting, at: ${document.body.innerText}`);
+      await pause();
+    }
+  };
+  window.alerts = () =>
+    [...document.querySelectorAll("[role=alert]")].map((it) => it.innerText).filter(Boolean);
   window.button = (label) =>
     [...document.querySelectorAll("button")].find(
       (it) => (it.ariaLabel ?? it.textContent.trim()) === label,
     );
   window.press = async (...labels) => {
     for (const label of labels) {
-      while (!button(label)) await pause();
+      await until(() => button(label));
       button(label).click();
       await pause();
     }
@@ -78,7 +86,7 @@ export async function withChromium(work) {
     const { sessionId } = await call("Target.attachToTarget", { targetId, flatten: true });
     await call("Page.navigate", { url }, sessionId);
     const expression = `(${addHelpers})(); (${script})(...${JSON.stringify(args)})`;
-    const options = { expression, awaitPromise: true, returnByValue: true };
+    const options = { expression, awaitPromise: true, returnByValue: true, userGesture: true };
     const { result, exceptionDetails } = await call("Runtime.evaluate", options, sessionId);
     assert(!exceptionDetails, result.description);
     return result.value;
