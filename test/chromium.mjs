@@ -18,9 +18,10 @@ function addHelpers() {
   };
   window.alerts = () =>
     [...document.querySelectorAll("[role=alert]")].map((it) => it.innerText).filter(Boolean);
+  // A label is a pattern, which has to match the whole of a button's.
   window.button = (label) =>
-    [...document.querySelectorAll("button")].find(
-      (it) => (it.ariaLabel ?? it.textContent.trim()) === label,
+    [...document.querySelectorAll("button")].find((it) =>
+      new RegExp(`^${label}$`).test(it.ariaLabel ?? it.textContent.trim()),
     );
   window.press = async (...labels) => {
     for (const label of labels) {
@@ -82,13 +83,16 @@ export async function withChromium(work) {
   const exited = once(browser, "exit");
 
   async function inNewTab(script, ...args) {
-    const { targetId } = await call("Target.createTarget", { url: "about:blank" });
+    // Each tab has storage of its own, so it begins with a new student.
+    const context = await call("Target.createBrowserContext");
+    const { targetId } = await call("Target.createTarget", { url: "about:blank", ...context });
     const { sessionId } = await call("Target.attachToTarget", { targetId, flatten: true });
     await call("Page.navigate", { url }, sessionId);
     const expression = `(${addHelpers})(); (${script})(...${JSON.stringify(args)})`;
     const options = { expression, awaitPromise: true, returnByValue: true, userGesture: true };
     const { result, exceptionDetails } = await call("Runtime.evaluate", options, sessionId);
     assert(!exceptionDetails, result.description);
+    await call("Target.disposeBrowserContext", context);
     return result.value;
   }
 
