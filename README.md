@@ -42,7 +42,8 @@ The brief left these open, and the owner has settled them.
 ## The rules
 
 1. The curves and the word stay hidden until both tones are picked and checked. A word that couldn't
-   be played can't be answered.
+   be played can't be answered. Whatever keeps a sound from playing, a notice says so, and the next
+   press tries afresh.
 2. Two third tones are played as a second and a third, and both readings are accepted. Such a word
    is counted as 2–3 in the tables.
 3. Each syllable is marked separately.

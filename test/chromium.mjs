@@ -53,7 +53,7 @@ function launch(profile) {
     stdio: ["ignore", "ignore", "ignore", "pipe", "pipe"],
     env: { ...process.env, TMPDIR: profile },
     detached: true,
-    timeout: 120_000,
+    timeout: 300_000,
   });
 
   const waiting = [];

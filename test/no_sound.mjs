@@ -20,9 +20,8 @@ async function answerWithoutAudio() {
     throw new DOMException("No audio", "NotSupportedError");
   };
   await press("Start listening");
+  await until(() => alerts().length > 0);
   const started = look();
-  if (!button("Check")) return [started];
-
   await press("First syllable: 1 Level", "Second syllable: 1 Level", "Check");
   const picked = look();
   window.AudioContext = Working;
@@ -30,6 +29,7 @@ async function answerWithoutAudio() {
   await until(() => look().canCheck);
   const replayed = look();
   await press("Check");
+  await until(() => button("Next word"));
   return [started, picked, replayed, look()];
 }
 
@@ -64,9 +64,11 @@ async function throwAtCall(nth) {
 
   await press("Compare voices", "Hear Bear");
   if (calls < nth) return null;
+  await until(() => alerts().length > 0);
   const failed = alerts();
   const samples = (await recorder?.startRendering())?.getChannelData(0) ?? [];
   await press("Hear Bear");
+  await until(() => document.querySelector(".column.playing"));
   return { failed, isSilent: samples.every((it) => it === 0), retried: alerts() };
 }
 

@@ -1,5 +1,6 @@
 // The page's loudspeaker. It's a port, so that a test can listen in.
 import browser
+import tasks
 import ../rules/hum { Sound }
 import ./synth
 
@@ -19,7 +20,11 @@ var audio: AudioContext? = none
 var output: GainNode? = none
 
 pub WebSpeaker is Speaker {
-  fn play(self, sound: Sound) -> Speaker.play { await begin(sound) }
+  // A browser may throw from any call of Web Audio, and that's a panic.
+  fn play(self, sound: Sound) -> Speaker.play {
+    await tasks.isolated(() => await begin(sound)) catch _ { :unavailable }
+  }
+
   fn hush(self) { fade_out() }
 }
 

@@ -22,11 +22,12 @@ table timbre(voice: Voice) -> (F64, F64) {
 // Schedules a word for the time `start`, and returns the volume control that it plays through.
 pub fn schedule(context: BaseAudioContext, sound: Sound, start: F64) -> GainNode {
   output = GainNode(context, gain: loudness)
-  output.connect(context.destination)
   for glide in sound.glides {
     syllable(context, sound.voice, glide, start + seconds(glide.start_ms)).connect(output)
   }
 
+  // This comes last, so that no part of a word sounds if the browser throws while it's being made.
+  output.connect(context.destination)
   output
 }
 
