@@ -191,6 +191,20 @@ test "a record that can't be read is set aside, and the drill starts afresh" {
   expect tab.stored(:local, "student.unread") == `{"trainings": []}`
 }
 
+test "starting over erases a record that was set aside, once that's agreed to" {
+  tab = open_blank_tab()
+  tab.store(:local, "student", `{"trainings": []}`)
+  tab.visit("/")
+  tab.click("Start listening")
+  answer(tab, 11)
+  for label in ["Your ear", "Start over", "Cancel"] { tab.click(label) }
+  expect saved_student(tab).history.size == 1
+  expect tab.stored(:local, "student.unread") == `{"trainings": []}`
+  for label in ["Start over", "Erase"] { tab.click(label) }
+  expect saved_student(tab).history.is_empty()
+  expect tab.stored(:local, "student.unread") is none
+}
+
 test "the drill goes on when nothing can be saved" {
   tab = start()
   tab.set_storage_full(true)
