@@ -1,3 +1,4 @@
+import json
 import test_tabs { css, open_blank_tab, open_tab, role, wait }
 import ./helpers { FakeFonts, answer, go_on, open_after, pick, saved_student, skip_to, start }
 import ./rules/helpers as rules { attempt }
@@ -203,6 +204,39 @@ test "starting over erases a record that was set aside, once that's agreed to" {
   for label in ["Start over", "Erase"] { tab.click(label) }
   expect saved_student(tab).history.is_empty()
   expect tab.stored(:local, "student.unread") is none
+}
+
+// Each of these is a record that another tab, or another version of the page, may leave behind.
+fn odd_records() -> List<Text> {
+  var learner = Student()
+  learner.record(attempt(14, :bear, 41), learner.widths())
+  saved = json.encode(learner)
+  with_new_field = saved.replace(`"words_answered"`, `"streak":1,"words_answered"`)
+  [saved, with_new_field, saved.first_bytes(200), saved.replace("bear", "wolf")]
+}
+
+test "whatever was saved, and whenever, starting over leaves none of it in the browser" {
+  set_time_limit(3m)
+  is_full = each(false, true)
+  tab = open_tab("/")
+  tab.store(:local, "students", "This belongs to another page on the site.")
+  for late in odd_records() {
+    for earlier in odd_records() {
+      tab.store(:local, "student", earlier)
+      tab.click(css(".actions .primary"))
+      for key in ["1", "1", "enter"] { tab.press(key) }
+    }
+
+    // This one comes while the question is open, so only erasing it could set it aside.
+    for label in ["Your ear", "Start over"] { tab.click(label) }
+    tab.store(:local, "student", late, is_heard: false)
+    tab.set_storage_full(is_full)
+    tab.click("Erase")
+    expect tab.stored_keys(:local).filter(key => key != "student") == ["students"]
+    expect saved_student(tab) == Student()
+    tab.set_storage_full(false)
+    tab.reload()
+  }
 }
 
 test "the drill goes on when nothing can be saved" {
