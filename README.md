@@ -82,6 +82,8 @@ The brief left these open, and the owner has settled them.
     with the most, or in a tie the first in the Contrasts panel. Each syllable can be a mix-up.
 12. A percentage is rounded to the nearest, but never to 100% if one was missed, or to 0% if one was
     right.
+13. A record that can't be read is set aside, and the drill starts afresh. Start over, once it's
+    agreed to, erases the record and every copy that was set aside.
 
 ## What's proved
 

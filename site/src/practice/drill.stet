@@ -113,6 +113,12 @@ pub fn play_in_distant_voice() {
 }
 
 pub fn forget_everything() {
+  // A slot sets aside what it can't read, under keys such as "student.unread". The record goes too,
+  // or the save below could set it aside, or fail and leave it.
+  for key in Storage.keys(:local) {
+    if key == "student" or key.starts_with("student.") { _ = Storage.set(:local, key, none) }
+  }
+
   @saved.set(Student())
   rest()
 }
