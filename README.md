@@ -118,14 +118,24 @@ the page shows these answers is only tested.
    one before, and by just as much as rule 7 says. Nothing else widens one, and nor does a student's
    first mix-up of it. A word costs an exaggerated contrast at most a step for each mix-up of it. Only
    rising against dipping starts exaggerated.
-8. An exaggerated contrast narrows just when a right answer completes two voices for each of its
-   tones, and by one step. The count has just the answers that rule 8 allows. Rules 7 and 8 hold for
-   each syllable of a word in turn, at its own tone's width, for all six contrasts.
+8. An exaggerated contrast narrows just when a right answer completes two kinds of voice for each of
+   its tones, and by one step. The count has just the answers that rule 8 allows. Rules 7 and 8 hold
+   for each syllable of a word in turn, at its own tone's width, for all six contrasts. From a fresh
+   count, no run of words in one kind of voice narrows a contrast, however long. Which voices get the
+   seats is only tested.
 9. A tone is dealt exactly as wide as the widest of its contrasts. A word's syllables all last as long
    as the widest of the four tones needs, whichever tones they are. At every width, the five points
    that define a tone keep its shape, and each wider width stretches them further. Their average,
    weighted by how much of the curve each accounts for, moves by less than two cents. Those weights,
    the curve between the points, and turning it into sound are only tested.
+10. Nothing is proved about how often a pair comes up.
+11. The verdict's sentence never begins "You know the tones" while the last 20 words have three
+    mix-ups of one contrast. For a student who follows the shape, it always does otherwise. The
+    contrast that's picked in its place has the most, and is the first in a tie. That sentence's
+    wording is only tested.
+12. A score's percentage is 100 just when none was missed, and 0 just when none was right. Otherwise
+    it's the nearest from 1 to 99. So a position is never "100% right" if one of the syllables that
+    it's worked out from was missed. The tables' shading is only tested.
 
 Rules 4, 6 and 9 are proved of a word that's dealt for a given record. That the drill deals from the
 student's own record is only tested.
@@ -146,6 +156,10 @@ The claims about handlers rest on Stet's experimental model of a page.
 - Page tests listen to the pitches that are sent to the loudspeaker, answer as a student would, and
   read back the marks, curves, scores, tables and the tutor's note. They also cover held keys, double
   clicks, reloads, two tabs, failed sound, bad storage and narrow windows.
+- After Start over, a test lists what's left in the browser, having saved records that were cut
+  short, unreadable or from a later version, with storage full and not.
+- test/no_sound.mjs has Chromium throw at each call of Web Audio that makes a word, and under each
+  kind of button that plays. It looks for the notice, for silence, and for a fresh try.
 - test/sound.mjs records the built page in Chromium, and measures the pitch of each voice. The
   synthesizer isn't told the tones, and has one volume envelope, of which only the peak and the gap
   between syllables are measured. Nobody has yet judged the sound by ear.
