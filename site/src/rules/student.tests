@@ -42,7 +42,7 @@ test "a word that earns the last step and then slips goes back a step, and not t
   student.answer(21, :fox, 21)
   expect student.trainings[Int(Contrast.rising_dipping)].width == :slight
 
-  // The dip completes two voices for each tone, and the rise is the second mix-up.
+  // The dip completes two kinds of voice for each tone, and the rise is the second mix-up.
   student.answer(32, :chick, 33)
   expect student.trainings[Int(Contrast.rising_dipping)].width == :slight
 }
