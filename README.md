@@ -9,6 +9,8 @@ follow the pitch's shape or merely its height, and changes what it plays to suit
 - **Compare voices** plays and draws any pair of tones in all six voices.
 - **Your ear** shows confusions by position and by neighboring tone, over the last 300 words, and
   copies a note for your tutor.
+- **Set homework** turns a tutor's list of words into a link. A student who takes it meets those
+  words in their ordinary rounds, and their note says how each one went.
 
 There's no server, and a student's record stays in their browser. The page is written in Stet, whose
 pages are experimental, and it has only been tried in Chromium. It needs Node 22.15 or later to build.
@@ -17,6 +19,17 @@ pages are experimental, and it has only been tried in Chromium. It needs Node 22
     stet prove --thorough               # proves the claims
     stet test --thorough --scripts      # runs the tests, some of them in Chromium
     stet release                        # writes the site to site/dist
+
+## Open questions
+
+The homework ticket left these open. Each has what the page does for now.
+
+- **What if a link has the same title and words, but other characters, meanings, capitals or order?**
+  It's taken as the tutor's correction. The page asks first, and taking it keeps the progress.
+- **Is a homework word labeled when it comes from the page's own list?** Yes, and it's shown as the
+  tutor wrote it, since it's the same word and the answer counts.
+- **Is a syllable that Mandarin doesn't have unreadable?** No, spelling is taken as typed. Any
+  consonants around one run of vowels will do.
 
 ## Decisions
 
@@ -83,7 +96,41 @@ The brief left these open, and the owner has settled them.
 12. A percentage is rounded to the nearest, but never to 100% if one was missed, or to 0% if one was
     right.
 13. A record that can't be read is set aside, and the drill starts afresh. Start over, once it's
-    agreed to, erases the record and every copy that was set aside.
+    agreed to, erases the record, with its homework, and every copy that was set aside.
+
+### Homework
+
+14. Homework has a title and 1 to 30 words, typed one to a line, as in `老师 lǎoshī = teacher`. The
+    characters and the meaning are optional, and the meaning is all that follows the first `=`. A
+    title or a meaning has at most 60 characters, as a reader would count them, without the spaces at
+    its ends. Blank lines are skipped, but keep their numbers.
+15. A word is two syllables, each with one tone, as a mark or a number from 1 to 4. `v` means `ü`.
+    Syllables are parted by a space, an apostrophe or a tone number, or else the second begins with a
+    consonant. A syllable with no tone, or with 5 or 0, is neutral. Tones and spelling are taken as
+    typed. Written as one word, it has an apostrophe if the second syllable begins with a vowel. Two
+    words are the same if their syllables and tones are, ignoring capitals.
+16. A line that's unreadable, isn't two syllables, has a neutral tone, repeats an earlier word or has
+    too long a meaning is reported by its number, with the reason. There's a link only when nothing
+    is wrong. Setting homework saves nothing, so what's typed lasts until a reload.
+17. A link gives exactly the tutor's homework or none, and changes nothing until the student agrees.
+    It shows the title and the words, and warns if they'd replace other homework. Taking it keeps the
+    answers and widths, drops any unanswered word, and starts the homework from nothing. A link to
+    the current homework just goes on with it. A damaged link says so. Once a link has been dealt
+    with, it leaves the address bar.
+18. The chance of dealing from the homework is a tenth for each word not yet passed, up to a half,
+    and those words are equally likely. Otherwise rule 10 applies. Rules 1 to 9 treat a homework word
+    like any other, and nothing shows that it's homework until it's checked. Then it has the tutor's
+    characters and meaning, and a label.
+19. A word is passed once it's been wholly right in two kinds of voice, with no miss of it in between.
+    Passing is permanent. Every answer to the same word counts, even if it was dealt from the page's
+    own list, but only from when the homework was taken. A word's first seat shows the earliest voice
+    since its last miss. The page announces when the last word is passed.
+20. Homework and its progress outlast reloads and the 300-word limit. "Drop homework" asks first,
+    keeps the answers and widths, and drops any unanswered word, whether it's homework or not.
+21. While there's homework, the tutor's note ends with its title, how many words are passed, and how
+    many have been answered since it was taken. Then comes each word in the tutor's order, with its
+    dictionary tones and how often it was wholly right. With homework, the note and Start over are
+    there even before the first answer.
 
 ## What's proved
 
