@@ -1,5 +1,6 @@
 // Four everyday words for each pair of tones. None has a neutral tone, or 一 or 不, whose tones
 // shift.
+import ./pinyin
 import ./tones { Pair, Position, Tone }
 
 pub data Word { characters: Text, first: Text, second: Text, meaning: Text, written: Pair }
@@ -8,7 +9,16 @@ pub fn Word.pinyin(self, position: Position) -> Str {
   if position == :first { @first } else { @second }
 }
 
-pub fn Word.spelling(self) -> Text { @first + @second }
+pub fn Word.spelling(self) -> Text {
+  if pinyin.begins_with_vowel(@second) { "{@first}'{@second}" } else { @first + @second }
+}
+
+// Two words are the same if their syllables and tones are, ignoring capitals.
+pub fn Word.is_same(self, other: Word) -> Bool {
+  @written == other.written
+    and pinyin.letters_of(@first) == pinyin.letters_of(other.first)
+    and pinyin.letters_of(@second) == pinyin.letters_of(other.second)
+}
 
 pub fn words_with(written: Pair) -> List<Word> { words.filter(it => it.written == written) }
 
