@@ -1,4 +1,6 @@
+import ./assignments { Assignment }
 import ./attempts { Attempt }
+import ./drafts { Draft }
 import ./tones { Pair, Tone }
 import ./voices { Voice }
 
@@ -14,4 +16,15 @@ pub fn attempt(written: Int, voice: Voice, answer: Int) -> Attempt {
 // The same words, so many times over.
 pub fn times(count: Int, words: [Attempt]) -> List<Attempt> {
   List.filled_by(count * words.size, i => words[i % words.size])
+}
+
+// The homework that a tutor gets by typing these lines.
+pub fn assigned(title: Str, lines: Str) -> Assignment {
+  Draft(title, lines).assignment else panic("the draft has a problem")
+}
+
+// So many lines, each with a different word of the tones 4–4 that isn't among the page's own.
+pub fn made_up_lines(count: Int, meaning: Str = "") -> Text {
+  (initials, finals) = (["b", "p", "m", "d", "t", "n", "l", "zh"], ["a", "i", "u", "uang"])
+  List.filled_by(count, i => "{initials[i / 4]}{finals[i % 4]}4 chuang4 = {meaning}").join("\n")
 }

@@ -1,0 +1,20 @@
+// The homework that a tutor sets: a title, and the lesson's words in the tutor's order.
+import unicode
+import ./words { Word }
+
+pub const max_words = 30
+pub const max_characters = 60
+
+pub data Assignment { title: Text, words: List<Word> }
+  where not title.is_empty()
+    and is_short(title)
+    and 1 <= words.size <= max_words
+    and words.all(word => is_short(word.meaning))
+    and are_distinct(words)
+
+// An emoji, or a letter with its accents, is one character.
+pub fn is_short(text: Str) -> Bool { unicode.grapheme_count(text) <= max_characters }
+
+fn are_distinct(listed: [Word]) -> Bool {
+  listed.all(word => listed.count(other => other.is_same(word)) == 1)
+}
