@@ -1,4 +1,5 @@
 // The homework that a tutor sets: a title, and the lesson's words in the tutor's order.
+import bytes { Bytes }
 import unicode
 import ./words { Word }
 
@@ -11,6 +12,8 @@ pub data Assignment { title: Text, words: List<Word> }
     and 1 <= words.size <= max_words
     and words.all(word => is_short(word.meaning))
     and are_distinct(words)
+
+pub Assignment is Bytes
 
 // An emoji, or a letter with its accents, is one character.
 pub fn is_short(text: Str) -> Bool { unicode.grapheme_count(text) <= max_characters }
