@@ -84,3 +84,9 @@ html, body { background: var(--paper); }
 @media (max-width: 1040px) {
   .toasts { --toasts-inset: 8px 16px auto auto; }
 }
+
+/* All four screens' tabs have to show on a phone. */
+@media (max-width: 440px) {
+  .page [role=tablist] { justify-content: space-between; gap: 8px; width: 100%; }
+  .page [role=tab] { flex-shrink: 1; font-size: 0.85rem; white-space: normal; }
+}

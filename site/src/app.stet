@@ -2,6 +2,7 @@ import widgets/dialog
 import widgets/tabs
 import widgets/toasts
 import ./compare/compare { Compare }
+import ./homework/setting { SetHomework }
 import ./parts/fonts { DeviceFonts, Fonts }
 import ./practice/drill
 import ./practice/keys
@@ -40,6 +41,7 @@ table Screen | label: Str {
   practice   | "Practice"
   compare    | "Compare voices"
   progress   | "Your ear"
+  setting    | "Set homework"
 }
 
 var screen = Screen.practice
@@ -74,6 +76,7 @@ view Page() {
           :practice => <Practice/>
           :compare => <Compare/>
           :progress => <Progress on.practice={show(:practice)}/>
+          :setting => <SetHomework/>
         }
       </tabs.Panel>
     </main>

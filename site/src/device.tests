@@ -5,7 +5,7 @@ import ./helpers { pick }
 with test_tabs
 
 fn fits(tab: BrowserTab) -> Bool {
-  not tab.overflows_horizontally(css("html")) and not tab.overflows_horizontally(css(".sheet"))
+  not tab.overflows_horizontally(css("html, .sheet, [role=tablist]"))
 }
 
 test "a word can be played and answered, and every screen fits the window" {
@@ -18,7 +18,7 @@ test "a word can be played and answered, and every screen fits the window" {
   pick(tab, :second, :dipping)
   expect becomes_true(2s, () => tab.is_enabled("Check"))
   expect fits(tab) and not tab.is_visible(role(:alert))
-  for label in ["Check", "Compare voices", "Your ear"] {
+  for label in ["Check", "Compare voices", "Your ear", "Set homework"] {
     wait(1s)
     tab.click(label)
     expect fits(tab)

@@ -67,3 +67,10 @@ pub fn skip_to(tab: BrowserTab, tones: Int) {
 pub fn saved_student(tab: BrowserTab) -> Student {
   json.decode<Student>(tab.stored(:local, "student") else return Student())
 }
+
+pub fn type_homework(tab: BrowserTab, title: Str, lines: Str) {
+  tab.click("Set homework")
+  tab.type("Title", title)
+  tab.type("Words, one to a line", "")
+  tab.paste("Words, one to a line", lines)
+}

@@ -4,6 +4,7 @@
   align-items: baseline;
   justify-content: center;
   gap: 0 10px;
+  overflow-wrap: anywhere;
 }
 
 .characters, .spelling { color: var(--foreground); font-size: 1.4rem; line-height: 1.3; }

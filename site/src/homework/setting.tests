@@ -1,0 +1,80 @@
+import test_tabs { BrowserTab, css, open_tab }
+import ../helpers { FakeFonts, open_after, type_homework }
+import ../parts/fonts { Fonts }
+import ../rules/helpers as rules { assigned, attempt, made_up_lines }
+import ../sound/helpers as sound { FakeSpeaker }
+import ../sound/speaker { Speaker }
+
+with test_tabs, Speaker = FakeSpeaker {}, Fonts = FakeFonts {}
+
+fn copied_homework(tab: BrowserTab) -> links.Link {
+  tab.click("Copy the link")
+  expect tab.copied() == tab.value("The link")
+  links.read(tab.value("The link").cut('#').1 else "")
+}
+
+fn has_no_link(tab: BrowserTab) -> Bool {
+  tab.is_disabled("Copy the link") and tab.count(css("input[readonly]")) == 0
+}
+
+test "the words are previewed and give a link, and the tutor's own record is as it was" {
+  tab = open_after([attempt(31, :bear, 31)])
+  record = tab.stored(:local, "student")
+  typed =
+    "老师 lǎoshī = teacher\nni3 hao3 = hello\nlv4cha2\nXī’ān\nfǎngǎn\nfāng'àn\nliu2xue2\nGui4 zhou1"
+  type_homework(tab, "Lesson 4", typed)
+  expect tab.texts(css(".preview .word span")) == [
+    "老师", "lǎoshī", "“teacher”", "nǐhǎo", "“hello”", "lǜchá",
+    "Xī'ān", "fǎngǎn", "fāng'àn", "liúxué", "Guìzhōu",
+  ]
+  expect tab.texts(css(".preview .reading")) == [
+    "lǎo shī 3–1", "nǐ hǎo 3–3", "lǜ chá 4–2", "Xī ān 1–1",
+    "fǎn gǎn 3–3", "fāng àn 1–4", "liú xué 2–2", "Guì zhōu 4–1",
+  ]
+  expect tab.count(css(".problems li")) == 0
+  expect copied_homework(tab) == :offers(assigned("Lesson 4", typed))
+  expect tab.stored(:local, "student") == record and tab.stored_keys(:local) == ["student"]
+}
+
+test "each bad line is reported by its number and its reason, and there's no link" {
+  tab = open_tab("/")
+  type_homework(tab, "Lesson 4", "māma\nxie4xie5\ntúshūguǎn\nhǎo\nlǎoshī\n\nLAO3 SHI1\nni3-hao3")
+  neutral = "has a neutral tone. Each syllable needs a tone mark, or a number from 1 to 4."
+  expect tab.texts(css(".problems li")) == [
+    "Line 1, “māma”, {neutral}",
+    "Line 2, “xie4xie5”, {neutral}",
+    "Line 3, “túshūguǎn”, isn’t two syllables. It has 3.",
+    "Line 4, “hǎo”, isn’t two syllables. It has 1.",
+    "Line 7, “LAO3 SHI1”, repeats line 5.",
+    "Line 8, “ni3-hao3”, can’t be read. Write it like 老师 lǎoshī = teacher, or lao3shi1.",
+  ]
+  expect has_no_link(tab)
+}
+
+test "a link goes as soon as anything is wrong, and the page says why" {
+  long = "m".repeat(61)
+  (typed_title, typed, reason) = each(
+    ("", "lǎoshī", "The homework needs a title."),
+    ("Lesson 4", "\n", "The homework needs at least one word."),
+    ("Lesson 4", made_up_lines(31), "There are 31 words, and homework can have at most 30."),
+    (long, "lǎoshī", "The title has more than 60 characters."),
+    (
+      "Lesson 4",
+      "lǎoshī={long}",
+      "Line 1, “lǎoshī={long}”, has a meaning of more than 60 characters.",
+    ),
+  )
+  tab = open_tab("/")
+  type_homework(tab, "Lesson 3", "nǐhǎo")
+  expect not has_no_link(tab)
+  type_homework(tab, typed_title, typed)
+  expect tab.texts(css(".problems li")) == [reason] and has_no_link(tab)
+}
+
+test "what's typed outlasts a look at another screen, and the link is to the page alone" {
+  tab = open_tab("/?from=chat")
+  type_homework(tab, "Lesson 4", "lǎoshī")
+  for label in ["Compare voices", "Set homework"] { tab.click(label) }
+  expect copied_homework(tab) == :offers(assigned("Lesson 4", "lǎoshī"))
+  expect tab.value("The link").starts_with("http") and tab.value("The link").contains("/#homework=")
+}
