@@ -15,6 +15,18 @@ pub data Assignment { title: Text, words: List<Word> }
 
 pub Assignment is Bytes
 
+// Two with the same title and words are the same homework, though one may correct the other's
+// characters, meanings, capitals or order.
+pub fn Assignment.is_same(self, other: Assignment) -> Bool {
+  @title == other.title
+    and @words.all(word => other.place_of(word) is not none)
+    and other.words.all(word => @place_of(word) is not none)
+}
+
+pub fn Assignment.place_of(self, word: Word) -> Size? {
+  @words.find_where(listed => listed.is_same(word))
+}
+
 // An emoji, or a letter with its accents, is one character.
 pub fn is_short(text: Str) -> Bool { unicode.grapheme_count(text) <= max_characters }
 

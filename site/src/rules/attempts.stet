@@ -48,6 +48,13 @@ pub fn Attempt.syllable(self, position: Position) -> Syllable {
 
 pub fn Attempt.syllables(self) -> List<Syllable> { [@syllable(:first), @syllable(:second)] }
 
+pub fn Attempt.is_wholly_right(self) -> Bool {
+  // That's so just when the answer would sound the same as the word.
+  claim result == (@answer.spoken() == @written.spoken())
+
+  @syllable(:first).is_right and @syllable(:second).is_right
+}
+
 // The last `count` words of a history, or all of them if there are fewer.
 pub fn latest(history: [Attempt], count: Size) -> [Attempt] {
   history[max(0, history.size - count)..]

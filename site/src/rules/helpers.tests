@@ -1,6 +1,7 @@
 import ./assignments { Assignment }
 import ./attempts { Attempt }
 import ./drafts { Draft }
+import ./student { Student }
 import ./tones { Pair, Tone }
 import ./voices { Voice }
 
@@ -27,4 +28,22 @@ pub fn assigned(title: Str, lines: Str) -> Assignment {
 pub fn made_up_lines(count: Int, meaning: Str = "") -> Text {
   (initials, finals) = (["b", "p", "m", "d", "t", "n", "l", "zh"], ["a", "i", "u", "uang"])
   List.filled_by(count, i => "{initials[i / 4]}{finals[i % 4]}4 chuang4 = {meaning}").join("\n")
+}
+
+pub fn lesson_4() -> Assignment {
+  assigned("Lesson 4", "老師 lǎoshī = tutor\nni3 hao3\nlv4cha2")
+}
+
+pub fn taking(assignment: Assignment) -> Student {
+  var learner = Student()
+  learner.take_homework(assignment)
+  learner
+}
+
+// Records an answer to the word that's spelled so, as the drill would.
+pub fn answer_word(edit learner: Student, spelling: Str, voice: Voice, answer: Int) {
+  word = assigned("Any", spelling).words[0]
+  answered = Attempt { written: word.written, voice, answer: pair(answer) }
+  learner.record(answered, learner.widths())
+  learner.count_for_homework(word, answered)
 }

@@ -1,10 +1,13 @@
 // All that the drill has learned about a student. This is what's saved.
 import json { Json }
+import ./assignments { Assignment }
 import ./attempts { Attempt }
 import ./contrasts { Contrast, Training, learns }
+import ./homework { Homework }
 import ./listening { Verdict }
 import ./pitch { Width }
 import ./tones { Height, Tone }
+import ./words { Word }
 
 pub const words_remembered = 300
 
@@ -15,6 +18,7 @@ pub type Student {
   pub readonly trainings: [Training; 6],
   // Whether low and high voices take turns.
   pub readonly is_alternating: Bool = false,
+  pub readonly homework: Homework? = none,
 }
 
 pub Student is Json
@@ -22,6 +26,7 @@ pub Student is Json
 pub fn Student.new() -> Student {
   claim every i in 0..6 { result.trainings[i] == Training(Contrast.all[i]) }
   claim result.history.is_empty() and result.words_answered == 0 and not result.is_alternating
+  claim result.homework is none
 
   Student {
     trainings: [
@@ -43,6 +48,7 @@ pub fn Student.record(edit self, attempt: Attempt, played: Widths) {
   spec earlier = old @history
   claim @history == earlier[if earlier.size < 300 { 0 } else { 1 }..] + [attempt]
   claim @words_answered == old @words_answered + 1
+  claim @homework == old @homework
 
   // Going by height starts the voices alternating, and only following the shape stops them.
   claim @is_alternating == match listening.evidence(@history).verdict() {
@@ -140,6 +146,44 @@ spec fn costs_a_step_a_slip(was: Training, now: Training, attempt: Attempt) -> B
   mix_ups = Int(was.contrast.is_mixed_up_in(attempt.syllable(:first)))
     + Int(was.contrast.is_mixed_up_in(attempt.syllable(:second)))
   was.width == :natural or Int(now.width) <= Int(was.width) + mix_ups
+}
+
+pub fn Student.take_homework(edit self, assignment: Assignment) {
+  // The student gets just what the tutor set, and keeps their answers and widths.
+  claim @homework?.assignment == assignment
+  claim self == Student { ..old self, homework: @homework }
+
+  // Other homework starts from nothing, even for a word that's in both.
+  claim if @homework is some(now) {
+    match old @homework {
+      some(was) if assignment.is_same(was.assignment) => now.keeps_progress_of(was)
+      else => now.is_untouched()
+    }
+  }
+
+  @homework = match @homework {
+    some(current) if assignment.is_same(current.assignment) => current.corrected(assignment)
+    else => Homework(assignment)
+  }
+}
+
+pub fn Student.drop_homework(edit self) {
+  claim self == Student { ..old self, homework: none }
+
+  @homework = none
+}
+
+// The history doesn't say which word an attempt was at, so the homework keeps its own count.
+pub fn Student.count_for_homework(edit self, word: Word, attempt: Attempt) {
+  claim self == Student { ..old self, homework: @homework }
+  claim homework_follows(old self, self, word, attempt)
+
+  if edit @homework is some(current) { current.record(word, attempt) }
+}
+
+pub spec fn homework_follows(was: Student, now: Student, word: Word, attempt: Attempt) -> Bool {
+  earlier = was.homework else return now.homework is none
+  now.homework is some(current) and current.follows(earlier, word, attempt)
 }
 
 // How wide each of the four tones is played.
