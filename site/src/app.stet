@@ -2,6 +2,7 @@ import widgets/dialog
 import widgets/tabs
 import widgets/toasts
 import ./compare/compare { Compare }
+import ./homework/offer { Offer }
 import ./homework/setting { SetHomework }
 import ./parts/fonts { DeviceFonts, Fonts }
 import ./practice/drill
@@ -18,8 +19,11 @@ with Speaker = WebSpeaker {}, Fonts = DeviceFonts {}
 // A student's record is erased only when they've just agreed to that.
 claim before drill.forget_everything() { dialog.confirm returned true }
 
+// A link changes nothing, except through the handler of the button that takes its homework.
+claim never uses Student.take_homework except [offer.accept]
+
 // Nothing else saves, apart from checking an answer.
-claim never uses Storage.set except [drill.forget_everything, drill.check]
+claim never uses Storage.set except [drill.forget_everything, offer.accept, drill.check]
 
 // A word counts as heard only once the loudspeaker has said that it's playing that very sound.
 claim before Turn.hear(_, hum) { player.begin(hum) returned true }
@@ -71,6 +75,7 @@ view Page() {
           "This browser wouldn’t play the sound. Check that it allows sound here, and try again."
         </p>
       }
+      <Offer on.practice={show(:practice)}/>
       <tabs.Panel id="screens">
         match @screen {
           :practice => <Practice/>

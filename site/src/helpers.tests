@@ -2,8 +2,10 @@
 import json
 import test_tabs { BrowserTab, css, open_blank_tab, open_tab }
 import ./parts/fonts { Fonts }
+import ./rules/assignments { Assignment }
 import ./rules/attempts { Attempt }
 import ./rules/helpers { pair }
+import ./rules/links
 import ./rules/student { Student }
 import ./rules/tones { Position, Tone }
 import ./sound/helpers as sound
@@ -73,4 +75,14 @@ pub fn type_homework(tab: BrowserTab, title: Str, lines: Str) {
   tab.type("Title", title)
   tab.type("Words, one to a line", "")
   tab.paste("Words, one to a line", lines)
+}
+
+pub fn link_to(assignment: Assignment) -> Text { "/#{links.fragment_for(assignment)}" }
+
+// Opens the page for a student who has this record.
+pub fn open_as(learner: Student) -> BrowserTab {
+  tab = open_blank_tab()
+  tab.store(:local, "student", json.encode(learner))
+  tab.visit("/")
+  tab
 }

@@ -2,6 +2,7 @@
 import random
 import storage
 import widgets/toasts
+import ../rules/assignments { Assignment }
 import ../rules/hum { Hum }
 import ../rules/news { news }
 import ../rules/picks { Picks }
@@ -25,6 +26,7 @@ pub live voice: Voice? = match @stage {
 // If another tab has moved on, this one's word was chosen for a student who's no longer there.
 live saved = storage.slot("student", Student(), on.outside_change: rest())
 pub live learner = @saved.value
+pub live assignment = @learner.homework?.assignment
 
 pub fn ask() {
   var rng = random.new(Random.bytes(8).load_le64(0))
@@ -110,6 +112,19 @@ pub fn play_in_distant_voice() {
   :marked(answered) = @stage else return
   asked = answered.question()
   player.play(Hum(asked.word.written, asked.voice.distant(), asked.widths))
+}
+
+// Returns false if it would replace homework that this tab hadn't heard of, and so didn't warn of.
+pub fn take_homework(offered: Assignment) -> Bool {
+  shown = copy @assignment
+  is_taken = @saved.change(it => {
+    is_as_shown = it.homework?.assignment == shown
+    if is_as_shown { it.take_homework(offered) }
+    is_as_shown
+  })
+
+  if is_taken { rest() }
+  is_taken
 }
 
 pub fn forget_everything() {

@@ -1,0 +1,9 @@
+/* Only the words scroll, so the warning and the buttons are always in sight. */
+.offer[open] { display: flex; flex-direction: column; gap: 12px; background: var(--sheet); }
+.offer[open] > * { margin: 0; }
+.heading { display: grid; grid-template-columns: minmax(0, 1fr); gap: 6px; overflow-wrap: anywhere; }
+.heading h2 { margin: 0; font-size: 1.5rem; }
+.listing { min-height: 4rem; overflow-y: auto; }
+
+.damaged { display: flex; flex-wrap: wrap; align-items: center; gap: 8px 16px; }
+.damaged p { flex: 1 1 14rem; }
