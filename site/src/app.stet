@@ -35,6 +35,13 @@ claim before Student.record(_, attempt, played) {
   }
 }
 
+// Nothing else counts toward homework, and it counts for the word that was heard.
+claim before Student.count_for_homework(_, word, attempt) {
+  any Turn.check(_) returned some(answered) {
+    attempt == answered.attempt() and word == answered.question().word
+  }
+}
+
 // Only the action that plays a sealed word may ask for its tones.
 claim never uses Turn.hum except [drill.replay]
 

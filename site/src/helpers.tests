@@ -4,10 +4,11 @@ import test_tabs { BrowserTab, css, open_blank_tab, open_tab }
 import ./parts/fonts { Fonts }
 import ./rules/assignments { Assignment }
 import ./rules/attempts { Attempt }
-import ./rules/helpers { pair }
+import ./rules/helpers { assigned, pair }
 import ./rules/links
 import ./rules/student { Student }
 import ./rules/tones { Position, Tone }
+import ./rules/voices { Voice }
 import ./sound/helpers as sound
 
 pub data FakeFonts {}
@@ -85,4 +86,26 @@ pub fn open_as(learner: Student) -> BrowserTab {
   tab.store(:local, "student", json.encode(learner))
   tab.visit("/")
   tab
+}
+
+// Puts the saved record back to `record`, as another tab would, and has a new word dealt from it.
+// That's much quicker than a reload.
+pub fn deal_again(tab: BrowserTab, record: Text?) {
+  tab.store(:local, "student", none)
+  tab.store(:local, "student", record)
+  tab.click(css(".stage .actions .primary"))
+}
+
+// Gives this answer to the word that's spelled so, in `voice` if there is one. The words that are
+// dealt before it leave no trace in the record.
+pub fn answer_when_dealt(tab: BrowserTab, spelling: Str, tones: Int, voice: Voice? = none) {
+  wanted = assigned("Any", spelling).words[0].written.spoken()
+  record = tab.stored(:local, "student")
+  loop {
+    deal_again(tab, record)
+    if pair(sound.tones_heard()) != wanted { continue }
+    if voice is some(asked_for) and sound.last_sound().voice != asked_for { continue }
+    answer(tab, tones)
+    if tab.texts(css(".remark .spelling")) == [spelling] { return }
+  }
 }

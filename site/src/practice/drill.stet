@@ -7,7 +7,7 @@ import ../rules/hum { Hum }
 import ../rules/news { news }
 import ../rules/picks { Picks }
 import ../rules/rounds
-import ../rules/student { Student }
+import ../rules/student { Student, homework_follows }
 import ../rules/tones { Position, Tone }
 import ../rules/turns { Answered, Turn }
 import ../rules/voices { Voice }
@@ -87,9 +87,11 @@ fn learn(edit learning: Student, answered: Answered) -> List<Text> {
   spec earlier = old learning.history
   claim learning.history == earlier[if earlier.size < 300 { 0 } else { 1 }..] + [answered.attempt()]
   claim learning.words_answered == old learning.words_answered + 1
+  claim homework_follows(old learning, learning, answered.question().word, answered.attempt())
 
   was = copy learning
   learning.record(answered.attempt(), answered.question().widths)
+  learning.count_for_homework(answered.question().word, answered.attempt())
   news(was, learning)
 }
 

@@ -7,11 +7,16 @@ import ../rules/pitch
 import ../rules/questions { Question }
 import ../rules/remarks { remarks }
 import ../rules/tones { Pair, Position }
+import ../rules/words { Word }
 import ../sound/player
 import ./drill
 
 pub view Marked(question: Question, answer: Pair) {
   live attempt = question.attempt(answer)
+
+  // One of the page's own words is homework too, if the tutor set it.
+  live assigned = drill.assignment?.version_of(question.word)
+  live word = @assigned else question.word
 
   <div class="syllables">
     for position in Position.all {
@@ -19,12 +24,13 @@ pub view Marked(question: Question, answer: Pair) {
       <div class="syllable">
         <h3>{position.label}</h3>
         <Curves question={question} syllable={syllable}/>
-        <Mark question={question} syllable={syllable}/>
+        <Mark word={@word} syllable={syllable}/>
       </div>
     }
   </div>
   <div class="remark" id="remark">
-    <WordLine word={question.word}/>
+    if @assigned is not none { <span class="badge primary homework-label">"Homework"</span> }
+    <WordLine word={@word}/>
     for remark in remarks(@attempt) { <p>{remark}</p> }
   </div>
   <div class="actions">
@@ -65,13 +71,13 @@ view Curves(question: Question, syllable: Syllable) {
   </Staff>
 }
 
-view Mark(question: Question, syllable: Syllable) {
+view Mark(word: Word, syllable: Syllable) {
   <div class="mark" id="mark-{syllable.position.name}" class.wrong={not syllable.is_right}>
     <span
-      class="pinyin tone-{question.word.written.at(syllable.position).name}"
+      class="pinyin tone-{word.written.at(syllable.position).name}"
       lang="zh-Latn-pinyin"
     >
-      {question.word.pinyin(syllable.position)}
+      {word.pinyin(syllable.position)}
     </span>
     <div class="result">
       <strong>

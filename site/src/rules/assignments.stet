@@ -27,6 +27,9 @@ pub fn Assignment.place_of(self, word: Word) -> Size? {
   @words.find_where(listed => listed.is_same(word))
 }
 
+// The same word as the tutor wrote it, if it's one of theirs.
+pub fn Assignment.version_of(self, word: Word) -> Word? { @words[try @place_of(word)] }
+
 // An emoji, or a letter with its accents, is one character.
 pub fn is_short(text: Str) -> Bool { unicode.grapheme_count(text) <= max_characters }
 

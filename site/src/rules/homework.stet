@@ -67,6 +67,24 @@ pub spec fn Homework.follows(self, was: Homework, word: Word, attempt: Attempt) 
     }
 }
 
+// The words that aren't passed yet, in the tutor's order.
+pub fn Homework.words_left(self) -> List<Word> {
+  claim every word in result { @is_left(word) }
+  claim every i, word in @assignment.words { @tallies[i].standing == :passed or result.has(word) }
+  claim result.size == @tallies.size - @passed()
+
+  var left = List<Word>()
+  for i, word in @assignment.words {
+    if @tallies[i].standing != :passed { left.push(word) }
+  }
+
+  left
+}
+
+pub spec fn Homework.is_left(self, word: Word) -> Bool {
+  any i, listed in @assignment.words { listed == word and @tallies[i].standing != :passed }
+}
+
 pub fn Homework.passed(self) -> Int { @tallies.count(tally => tally.standing == :passed) }
 
 pub fn Homework.score(self) -> Text { "{@passed()} of {@tallies.size} passed" }

@@ -16,6 +16,9 @@ const base_weight = 3.0
 const weight_per_width = 0.75
 const weight_of_slips = 6.0
 
+// Homework is never more than half the words, or a short list could be answered without listening.
+const max_homework_tenths = 5
+
 pub data Question { word: Word, voice: Voice, widths: Widths }
 
 pub fn Question.hum(self) -> Hum { Hum(@word.written, @voice, @widths) }
@@ -27,8 +30,7 @@ pub fn Question.attempt(self, answer: Pair) -> Attempt {
 pub fn next_question(student: Student, edit rng: Rng) -> Question {
   claim suits(result, student)
 
-  written = next_pair(student, edit rng)
-  word = rng.choice(words.words_with(written)) else panic("every pair has words")
+  word = homework_word(student, edit rng) else own_word(student, edit rng)
   earlier = student.history.map(attempt => attempt.voice)
   voice = voices.next_voice(earlier, student.is_alternating, edit rng)
   Question { word, voice, widths: student.widths() }
@@ -41,6 +43,22 @@ pub spec fn suits(question: Question, student: Student) -> Bool {
   question.widths == student.widths()
     and last != some(question.voice)
     and if student.is_alternating { height != :middle and last?.height != some(height) }
+}
+
+// Each word that isn't passed yet adds a tenth to the chance of dealing one of them.
+fn homework_word(student: Student, edit rng: Rng) -> Word? {
+  claim if result is some(word) {
+    student.homework is some(homework) and homework.is_left(word)
+  }
+
+  left = (try student.homework).words_left()
+  if rng.below(10) >= min(left.size, max_homework_tenths) { return none }
+  left[rng.below(left.size)]
+}
+
+fn own_word(student: Student, edit rng: Rng) -> Word {
+  written = next_pair(student, edit rng)
+  rng.choice(words.words_with(written)) else panic("every pair has words")
 }
 
 fn next_pair(student: Student, edit rng: Rng) -> Pair {

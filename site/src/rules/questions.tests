@@ -1,5 +1,5 @@
 import ./contrasts { Contrast }
-import ./helpers { attempt, pair }
+import ./helpers { answer_word, assigned, attempt, made_up_lines, pair, taking }
 import ./pitch
 import ./tones { Tone }
 
@@ -129,4 +129,45 @@ test "a missed pair is dealt more often, until a hundred words have followed it"
   // The weights are 11.25 and 5.25 while it's remembered, and equal afterward.
   (missed, reversed) = (drawn.count(it => it == pair(24)), drawn.count(it => it == pair(42)))
   expect (2 * missed > 3 * reversed) == is_remembered
+}
+
+// A student with twelve words of homework, all 4–4, of which the last `left` aren't yet passed.
+fn with_words_left(left: Int) -> Student {
+  assignment = assigned("Lesson 4", made_up_lines(12, meaning: "set"))
+  var learner = taking(assignment)
+  for word in assignment.words[..12 - left] {
+    for voice in [Voice.bear, :chick] { answer_word(edit learner, word.spelling(), voice, 44) }
+  }
+
+  learner
+}
+
+// Each margin is about three standard deviations.
+test "each word that's left adds a tenth to the chance of homework, up to a half" {
+  (left, wanted, margin) =
+    each((12, 1000, 70), (5, 1000, 70), (2, 400, 55), (1, 200, 40), (0, 0, 0))
+  learner = with_words_left(left)
+  var rng = random.new(left), dealt = List<Word>()
+  for _ in 0..2000 { dealt.push(next_question(learner, edit rng).word) }
+  expect Set.of(dealt.map(it => it.written)).size == 16
+
+  set = dealt.filter(it => it.meaning == "set")
+  expect (set.size - wanted).abs() <= margin
+  for i, word in assigned("Lesson 4", made_up_lines(12, meaning: "set")).words {
+    times = set.count(it => it == word)
+    if i < 12 - left { expect times == 0 } else { expect (times - wanted / left).abs() <= 45 }
+  }
+}
+
+test "with homework, the voice still changes, and going by height still gets low and high by turns" {
+  var rng = random.new(1), learner = with_words_left(each(12, 5, 2, 1))
+  learner.practice(:by_height, 100, edit rng)
+  voices_heard = attempts.latest(learner.history, 100).map(it => it.voice)
+  for i in 1..100 {
+    (earlier, later) = (voices_heard[i - 1], voices_heard[i])
+    expect later != earlier
+    if i >= 30 {
+      expect later.height != :middle and later.height != earlier.height
+    }
+  }
 }
