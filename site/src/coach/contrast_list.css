@@ -39,14 +39,4 @@ li {
 .seats { display: flex; align-items: center; gap: 4px; height: 26px; }
 b { color: var(--tone); }
 
-.seat {
-  width: 18px;
-  height: 18px;
-  margin-inline: 3px;
-  border: 1.5px dashed var(--tone);
-  border-radius: 50%;
-  opacity: 0.6;
-}
-
-.seated { width: 24px; margin-top: -6px; }
 .waiting { color: var(--muted-foreground); font-size: 0.78rem; }

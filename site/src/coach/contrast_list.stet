@@ -1,6 +1,6 @@
 // Shows how wide each contrast is, and what it still needs before it narrows.
 import ../parts/curves { Glyph }
-import ../parts/faces { Face }
+import ../parts/seats { Seats }
 import ../rules/contrasts { Training }
 import ../rules/pitch { Width }
 import ../rules/student { Student }
@@ -51,24 +51,13 @@ view Funnel(width: Width) {
 
 view Credits(training: Training, tone: Tone) {
   live voices = training.voices_for(tone)
-  live names = if @voices.is_empty() {
-    "no voice yet"
-  } else {
-    @voices.map(it => it.label).join(", ")
-  }
 
   <span
     class="seats tone-{tone.name}"
     role="img"
-    aria-label="Tone {tone.number} right in: {@names}"
+    aria-label="Tone {tone.number} right in: {seats.names(@voices)}"
   >
     <b>"{tone.number}"</b>
-    for seat in 0..2 {
-      if @voices.get(seat) is some(voice) {
-        <Face class="seated" voice={voice}/>
-      } else {
-        <span class="seat"></span>
-      }
-    }
+    <Seats voices={@voices}/>
   </span>
 }

@@ -129,6 +129,12 @@ pub fn take_homework(offered: Assignment) -> Bool {
   is_taken
 }
 
+// Any other homework, which another tab has taken since the student was asked, stays.
+pub fn drop_homework(agreed: Assignment) {
+  @saved.change(it => if it.homework?.assignment == agreed { it.drop_homework() })
+  rest()
+}
+
 pub fn forget_everything() {
   // A slot sets aside what it can't read, under keys such as "student.unread". The record goes too,
   // or the save below could set it aside, or fail and leave it.

@@ -1,6 +1,7 @@
 // The screen on which a student practices.
 import ../coach/contrast_list { ContrastList }
 import ../coach/verdict { VerdictCard }
+import ../homework/panel { HomeworkPanel }
 import ../parts/choir { Choir }
 import ../rules/rounds
 import ./asking { Asking }
@@ -14,6 +15,7 @@ pub view Practice() {
   <div class="two-columns">
     <Stage/>
     <aside aria-label="What the drill has learned">
+      if drill.learner.homework is some(homework) { <HomeworkPanel homework={homework}/> }
       <VerdictCard learner={drill.learner}/>
       <ContrastList learner={drill.learner}/>
     </aside>

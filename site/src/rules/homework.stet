@@ -87,4 +87,6 @@ pub spec fn Homework.is_left(self, word: Word) -> Bool {
 
 pub fn Homework.passed(self) -> Int { @tallies.count(tally => tally.standing == :passed) }
 
+pub fn Homework.is_done(self) -> Bool { @passed() == @tallies.size }
+
 pub fn Homework.score(self) -> Text { "{@passed()} of {@tallies.size} passed" }

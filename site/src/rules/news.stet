@@ -21,5 +21,9 @@ pub fn news(was: Student, now: Student) -> List<Text> {
     }
   }
 
+  if now.homework is some(homework) and homework.is_done() and was.homework?.is_done() == false {
+    items.push("You’ve passed the last word of “{homework.assignment.title}”.")
+  }
+
   items
 }

@@ -1,5 +1,6 @@
 import ./attempts { Attempt }
-import ./helpers { attempt }
+import ./helpers { answer_word, assigned, attempt, taking }
+import ./voices { Voice }
 
 fn news_of(history: [Attempt]) -> List<Text> {
   var learner = Student(), items = List<Text>()
@@ -24,4 +25,13 @@ test "each narrowing and widening is announced once, and so is the end of the al
     "Rising and dipping have narrowed all the way to natural.",
     "You’re following the shape now, so all six voices are back.",
   ]
+}
+
+test "finished homework is announced just once" {
+  var learner = taking(assigned("Lesson 5", "jiùshì"))
+  for i, voice in [Voice.bear, :chick, :fox] {
+    was = copy learner
+    answer_word(edit learner, "jiùshì", voice, 44)
+    expect news(was, learner).count(it => it.contains("Lesson 5")) == Int(i == 1)
+  }
 }

@@ -1,0 +1,45 @@
+.homework {
+  display: grid;
+  grid-template-columns: minmax(0, 1fr);
+  align-content: start;
+  gap: 6px;
+  padding: 18px 20px 12px;
+  font-size: 0.88rem;
+  line-height: 1.4;
+  overflow-wrap: anywhere;
+}
+
+.title { font: 600 1.5rem / 1.2 var(--font-heading); }
+.score { color: var(--primary-text); font-weight: 600; }
+
+/* Two words share a row if they fit, so that thirty don't push the other panels far down. */
+ul { display: flex; flex-wrap: wrap; gap: 4px; margin: 2px -8px; padding: 0; list-style: none; }
+
+li {
+  display: flex;
+  flex: 1 1 auto;
+  align-items: center;
+  justify-content: space-between;
+  gap: 4px;
+  min-width: calc(50% - 2px);
+  margin: 0;
+  padding: 4px 6px 4px 10px;
+  border-radius: 10px;
+  background: var(--sunken);
+}
+
+li:has(.passed) { background: color-mix(in srgb, var(--right) 12%, var(--sheet)); }
+.assigned { font: 0.95rem / 1.4 var(--font-pinyin); }
+
+.standing {
+  --tone: var(--muted-foreground);
+  display: flex;
+  flex: none;
+  align-items: center;
+  justify-content: center;
+  width: 48px;
+  height: 26px;
+}
+
+.passed { color: var(--right); font-size: 1.1rem; }
+button { justify-self: end; }

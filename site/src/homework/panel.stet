@@ -1,0 +1,57 @@
+// The panel beside the drill. It's drawn from the saved record alone, so it can't give away the
+// word that's playing.
+import icons { Icon }
+import widgets/dialog
+import ../parts/seats { Seats }
+import ../practice/drill
+import ../rules/assignments { Assignment }
+import ../rules/homework { Homework }
+import ../rules/tallies { Standing }
+import ../rules/voices { Voice }
+import ../rules/words { Word }
+
+action ask_to_drop(assignment: Assignment) {
+  skip if running
+
+  question = "Drop “{assignment.title}”?"
+  detail = "This erases the homework and your progress with it. Your answers are kept."
+  if await dialog.confirm(question, detail: detail, accept: "Drop it", is_destructive: true) {
+    drill.drop_homework(assignment)
+  }
+}
+
+pub view HomeworkPanel(homework: Homework) {
+  <section class="sheet homework" aria-label="Homework">
+    <h2 class="eyebrow">"Homework"</h2>
+    <p class="title">{homework.assignment.title}</p>
+    <p class="score">{homework.score()}</p>
+    <p class="muted advice">
+      if homework.is_done() {
+        "That’s all of them. Your ear has a note to send your tutor."
+      } else {
+        "Get both tones of a word right in two kinds of voice, with no miss in between."
+      }
+    </p>
+    <ul>
+      for i, word in homework.assignment.words key i {
+        <Row word={word} standing={homework.tallies[i].standing}/>
+      }
+    </ul>
+    <button class="ghost small" on.click={ask_to_drop(homework.assignment)}>"Drop homework"</button>
+  </section>
+}
+
+view Row(word: Word, standing: Standing) {
+  live voices: List<Voice> = if standing is :seated(voice) { [voice] } else { [] }
+
+  <li>
+    <span class="assigned" lang="zh-Latn-pinyin">{word.spelling()}</span>
+    if standing == :passed {
+      <span class="standing passed" role="img" aria-label="Passed"><Icon name={icons.check}/></span>
+    } else {
+      <span class="standing" role="img" aria-label="Right in: {seats.names(@voices)}">
+        <Seats voices={@voices}/>
+      </span>
+    }
+  </li>
+}
