@@ -24,6 +24,7 @@ h2 { font-size: 1.4rem; }
   text-align: center;
 }
 
+.nothing-yet .row { justify-content: center; }
 .portrait { width: 96px; }
 
 @media (max-width: 820px) {

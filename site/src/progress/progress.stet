@@ -25,7 +25,8 @@ action copy_report() {
 action start_over() {
   skip if running
 
-  detail = "This erases your answers, and all that the drill has learned from them."
+  var detail = "This erases your answers, and all that the drill has learned from them."
+  if drill.assignment is not none { detail.add(" It erases your homework too.") }
   if await dialog.confirm("Start over?", detail: detail, accept: "Erase", is_destructive: true) {
     drill.forget_everything()
   }
@@ -40,6 +41,12 @@ pub view Progress(on.practice) {
         "Answer a few words, and you’ll see here which tones you mix up, and where."
       </p>
       <button class="primary" on.click={on.practice()}>"Go to the drill"</button>
+      if drill.assignment is not none {
+        <div class="row">
+          <button class="ghost" on.click={start_over()}>"Start over"</button>
+          <button class="ghost" on.click={copy_report()}>"Copy a note for your tutor"</button>
+        </div>
+      }
     </section>
   } else {
     <Findings/>

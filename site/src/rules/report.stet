@@ -1,6 +1,7 @@
 // A note that a student can paste into a message to their tutor.
 import ./attempts
 import ./confusions
+import ./homework { Homework }
 import ./listening
 import ./student { Student }
 import ./tones { Position }
@@ -27,5 +28,21 @@ pub fn report(learner: Student) -> Text {
     lines.push("Still exaggerated: {training.contrast.label()} ({training.width.label})")
   }
 
+  if learner.homework is some(homework) { lines.append(homework_lines(homework)) }
   lines.join("\n")
+}
+
+fn homework_lines(homework: Homework) -> List<Text> {
+  since = homework.words_since.with_noun("word", "words")
+  var lines: List<Text> = [
+    "Homework \"{homework.assignment.title}\": {homework.score()}, in {since} since I took it",
+  ]
+  for i, word in homework.assignment.words {
+    tally = homework.tallies[i]
+    standing = if tally.standing == :passed { "passed" } else { "not yet" }
+    score = "right {tally.right} of {tally.answered}"
+    lines.push("{word.spelling()} {word.written.numbers()}: {standing}, {score}")
+  }
+
+  lines
 }
