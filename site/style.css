@@ -90,3 +90,6 @@ html, body { background: var(--paper); }
   .page [role=tablist] { justify-content: space-between; gap: 8px; width: 100%; }
   .page [role=tab] { flex-shrink: 1; font-size: 0.85rem; white-space: normal; }
 }
+
+/* A homework's title may be one long word. */
+dialog.confirm, .toast { overflow-wrap: anywhere; }

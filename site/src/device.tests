@@ -1,6 +1,7 @@
 // These run in Chromium, with the page's own loudspeaker and fonts in place of the fakes.
 import test_tabs { BrowserTab, becomes_true, css, open_tab, role, wait }
-import ./helpers { pick }
+import ./helpers { link_to, pick, type_homework }
+import ./rules/helpers as rules { assigned, lesson_4, made_up_lines }
 
 with test_tabs
 
@@ -25,9 +26,33 @@ test "a word can be played and answered, and every screen fits the window" {
   }
 }
 
+test "the largest homework fits the window, with the warning and the buttons in sight" {
+  set_time_limit(120s)
+  (title, lines) = ("W".repeat(60), made_up_lines(30, meaning: "W".repeat(60)))
+  tab = open_tab(link_to(assigned("M".repeat(60), "lǎoshī")))
+  tab.resize(each(340, 1100), 640)
+  tab.click("Take it")
+  type_homework(tab, title, lines)
+  expect fits(tab) and tab.is_enabled("Copy the link")
+
+  tab.visit(link_to(assigned(title, lines)))
+  wait(1s)
+  expect not tab.overflows_horizontally(css(".offer, .listing"))
+  for box in tab.bounding_boxes(css(".effect, .offer button")) {
+    expect box.y >= 0.0 and box.y + box.height <= 640.0
+  }
+
+  tab.click("Take it")
+  expect fits(tab) and tab.is_visible("0 of 30 passed")
+  tab.click("Drop homework")
+  expect not tab.overflows_horizontally(css("dialog"))
+}
+
 test "random clicks and keys never break the page" {
   set_time_limit(120s)
-  tab = open_tab("/")
+  has_homework = each(false, true)
+  tab = open_tab(if has_homework { link_to(lesson_4()) } else { "/" })
+  if has_homework { tab.click("Take it") }
   tab.click("Start listening")
   tab.run_random_steps(80)
 }

@@ -1,4 +1,4 @@
-/* Only the words scroll, so the warning and the buttons are always in sight. */
+/* The words scroll by themselves, so that a long list doesn't hide the warning or the buttons. */
 .offer[open] { display: flex; flex-direction: column; gap: 12px; background: var(--sheet); }
 .offer[open] > * { margin: 0; }
 .heading { display: grid; grid-template-columns: minmax(0, 1fr); gap: 6px; overflow-wrap: anywhere; }

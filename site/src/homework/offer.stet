@@ -57,7 +57,7 @@ view Question(offered: Assignment, on.accept) {
       if drill.assignment is some(current) {
         if offered.is_same(current) {
           <p class="alert effect">
-            "This is a correction of your homework. Your progress is kept."
+            "This is another version of your homework. Your progress is kept."
           </p>
         } else {
           <p class="alert warning effect">

@@ -106,7 +106,7 @@ test "a correction is asked about, and keeps the progress" {
   corrected = assigned("Lesson 4", "老师 lǎoshī = teacher\nnǐhǎo\nlǜchá")
   tab.visit(link_to(corrected))
   expect tab.texts(css(".effect"))
-    == ["This is a correction of your homework. Your progress is kept."]
+    == ["This is another version of your homework. Your progress is kept."]
   expect saved_student(tab) == with_one_passed()
   tab.click("Take it")
   expect saved_student(tab).homework?.assignment == corrected

@@ -27,7 +27,7 @@ pub view HomeworkPanel(homework: Homework) {
     <p class="score">{homework.score()}</p>
     <p class="muted advice">
       if homework.is_done() {
-        "That’s all of them. Your ear has a note to send your tutor."
+        "That’s all of them. Go to “Your ear” to copy a note for your tutor."
       } else {
         "Get both tones of a word right in two kinds of voice, with no miss in between."
       }

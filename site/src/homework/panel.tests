@@ -65,7 +65,7 @@ test "the page announces when the last word is passed" {
   answer_when_dealt(tab, "Xī'ān", 11, voice: :fox)
   expect tab.has_text(css(".toasts"), news)
   expect tab.texts(css(".score, .advice"))
-    == ["2 of 2 passed", "That’s all of them. Your ear has a note to send your tutor."]
+    == ["2 of 2 passed", "That’s all of them. Go to “Your ear” to copy a note for your tutor."]
 }
 
 test "dropping homework asks first, and keeps the answers and the widths" {

@@ -12,7 +12,7 @@
 }
 
 .wrong { --mark: var(--wrong); }
-.pinyin { color: var(--tone); font: 2.2rem / 1.3 var(--font-pinyin); }
+.pinyin { color: var(--tone); font: 2.2rem / 1.3 var(--font-pinyin); overflow-wrap: anywhere; }
 .result { font-size: 0.85rem; line-height: 1.35; }
 strong { display: flex; align-items: center; gap: 4px; color: var(--mark); font-size: 1rem; }
 
