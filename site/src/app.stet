@@ -19,12 +19,19 @@ with Speaker = WebSpeaker {}, Fonts = DeviceFonts {}
 // A student's record is erased, or their homework dropped, only when they've just agreed to that.
 claim before drill.forget_everything() { dialog.confirm returned true }
 claim before drill.drop_homework(_) { dialog.confirm returned true }
+claim never uses Student.drop_homework except [drill.drop_homework]
 
-// A link changes nothing, except through the handler of the button that takes its homework.
+// A link changes nothing, except through a handler of the dialog that asks whether to take it.
 claim never uses Student.take_homework except [offer.accept]
+claim never uses offer.accept except [offer.Question]
 
 // Nothing else saves, apart from checking an answer.
-claim never uses Storage.set except [drill.forget_everything, drill.drop_homework, offer.accept, drill.check]
+claim never uses Storage.set except [
+  drill.forget_everything,
+  drill.drop_homework,
+  offer.accept,
+  drill.check,
+]
 
 // A word counts as heard only once the loudspeaker has said that it's playing that very sound.
 claim before Turn.hear(_, hum) { player.begin(hum) returned true }

@@ -32,10 +32,7 @@ pub view Offer(on.practice) {
   }
 
   match @link {
-    :offers(offered) if not @is_current => <Question
-      offered={offered}
-      on.accept={if accept(offered) { on.practice() }}
-    />
+    :offers(offered) if not @is_current => <Question offered={offered} on.taken={on.practice()}/>
     :damaged => <div class="alert warning damaged" role="alert">
       <p>
         "This homework link is damaged, so nothing has changed. Ask your tutor to send it again."
@@ -46,7 +43,7 @@ pub view Offer(on.practice) {
   }
 }
 
-view Question(offered: Assignment, on.accept) {
+pub view Question(offered: Assignment, on.taken) {
   <dialog.AlertDialog class="offer" aria-labelledby="offer-question" on.close={put_away()}>
     <div class="heading">
       <p class="eyebrow" id="offer-question">"Take this homework?"</p>
@@ -72,7 +69,9 @@ view Question(offered: Assignment, on.accept) {
     </div>
     <div class="actions">
       <button on.click={put_away()}>"Not now"</button>
-      <button class="primary" on.click={on.accept()}>"Take it"</button>
+      <button class="primary" on.click={if accept(offered) { on.taken() }}>
+        "Take it"
+      </button>
     </div>
   </dialog.AlertDialog>
 }

@@ -30,6 +30,10 @@ pub fn Question.attempt(self, answer: Pair) -> Attempt {
 pub fn next_question(student: Student, edit rng: Rng) -> Question {
   claim suits(result, student)
 
+  // Only homework that isn't passed yet is dealt beside the page's own words.
+  claim words.words_with(result.word.written).has(result.word)
+    or (student.homework is some(homework) and homework.is_left(result.word))
+
   word = homework_word(student, edit rng) else own_word(student, edit rng)
   earlier = student.history.map(attempt => attempt.voice)
   voice = voices.next_voice(earlier, student.is_alternating, edit rng)
