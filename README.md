@@ -25,7 +25,7 @@ pages are experimental, and it has only been tried in Chromium. It needs Node 22
 The homework ticket left these open. Each has what the page does for now.
 
 - **What if a link has the same title and words, but other characters, meanings, capitals or order?**
-  It's taken as the tutor's correction. The page asks first, and taking it keeps the progress.
+  It's taken as another version of the same homework. The page asks first, and taking it keeps the progress.
 - **Is a homework word labeled when it comes from the page's own list?** Yes, and it's shown as the
   tutor wrote it, since it's the same word and the answer counts.
 - **Is a syllable that Mandarin doesn't have unreadable?** No, spelling is taken as typed. Any
@@ -115,8 +115,8 @@ The brief left these open, and the owner has settled them.
 17. A link gives exactly the tutor's homework or none, and changes nothing until the student agrees.
     It shows the title and the words, and warns if they'd replace other homework. Taking it keeps the
     answers and widths, drops any unanswered word, and starts the homework from nothing. A link to
-    the current homework just goes on with it. A damaged link says so. Once a link has been dealt
-    with, it leaves the address bar.
+    the current homework just goes on with it, and one to another version of it keeps the progress. A
+    damaged link says so. Once a link has been dealt with, it leaves the address bar.
 18. The chance of dealing from the homework is a tenth for each word not yet passed, up to a half,
     and those words are equally likely. Otherwise rule 10 applies. Rules 1 to 9 treat a homework word
     like any other, and nothing shows that it's homework until it's checked. Then it has the tutor's
@@ -183,13 +183,37 @@ the page shows these answers is only tested.
 12. A score's percentage is 100 just when none was missed, and 0 just when none was right. Otherwise
     it's the nearest from 1 to 99. So a position is never "100% right" if one of the syllables that
     it's worked out from was missed. The tables' shading is only tested.
+13. Start over erases the record only after the student has agreed. What it erases is only tested.
+14. Rule 14's limits, and that no word is repeated, are checked whenever homework is made, read from a
+    link or loaded.
+15. Nothing is proved about reading pinyin, or about which words are the same. The proofs of rules 17
+    and 19 take that as given.
+16. What's typed gives homework just when no problem is reported, and then it has a word for each line
+    that isn't blank. Finding those lines and their problems is only tested.
+17. The part of a link after its # reads back as exactly the homework that it was made from. Cut short
+    anywhere, it gives no homework, and it's called damaged if any of the homework is left. Other damage
+    is caught by a checksum, which is only tested. Only the dialog that asks can take homework, and
+    that its "Take it" button alone does so is only tested. Taking homework gives the student just that
+    homework, and changes nothing else in their record. It starts from nothing unless it has the same
+    title and words, and then each word keeps its progress.
+18. A word that's dealt is one of the page's own, or homework that isn't passed yet. Either way it's
+    sealed as in rule 1, and nothing but the sealed word says whether it's homework. The chances, and
+    that homework is dealt at all, are only tested.
+19. A word is passed just when the answers counted for it have two in different kinds of voice that
+    are wholly right, as are all between them. So it stays passed. Wholly right means that the answer
+    would sound the same as the word. Only a checked answer counts, for the word that was heard and no
+    other, and the edit for an answer always counts it. The announcement is only tested.
+20. Homework is dropped only after the student has agreed, and that changes nothing else in their
+    record. The 300-word limit never touches it. That it outlasts a reload is only tested.
+21. A word's two figures are the number of answers counted for it, and how many were wholly right. The
+    note's wording is only tested.
 
-Rules 4, 6 and 9 are proved of a word that's dealt for a given record. That the drill deals from the
-student's own record is only tested.
+Rules 4, 6, 9 and 18 are proved of a word that's dealt for a given record. That the drill deals from
+the student's own record is only tested.
 
-It's also proved that Start over erases the record only after the student has agreed, and that
-nothing else saves it but checking an answer. The edit for an answer adds that one word, and drops
-none but the oldest of 300. That checking makes no other edit is only tested.
+It's also proved that nothing saves the record but checking an answer, taking or dropping homework,
+and Start over. So setting homework never does. The edit for an answer adds that one word, and drops
+none but the oldest of 300. That checking, taking and dropping make no other edit is only tested.
 
 The claims about handlers rest on Stet's experimental model of a page.
 
@@ -205,6 +229,12 @@ The claims about handlers rest on Stet's experimental model of a page.
   clicks, reloads, two tabs, failed sound, bad storage and narrow windows.
 - After Start over, a test lists what's left in the browser, having saved records that were cut
   short, unreadable or from a later version, with storage full and not.
+- Homework's chances are tested by counting 2,000 deals. Page tests set it, take it, answer it, drop it
+  and read back its panel and its note, also while another tab changes it. One compares the whole
+  screen before Check, for words that are homework and words that aren't.
+- Every character of a link is changed, lost and added to in turn. A link that the first version made
+  is kept in a test, and test/homework.mjs sends the largest homework through the built page. That link
+  has about 8,200 characters, and one of ten ordinary words has about 450. No chat app has been tried.
 - test/no_sound.mjs has Chromium throw at each call of Web Audio that makes a word, and under each
   kind of button that plays. It looks for the notice, for silence, and for a fresh try.
 - test/sound.mjs records the built page in Chromium, and measures the pitch of each voice. The
@@ -216,8 +246,10 @@ The claims about handlers rest on Stet's experimental model of a page.
 ## The code
 
 In site/src, rules/ has no vars or views. sound/ has the synthesizer, practice/, compare/ and
-progress/ are the three screens, coach/ is the panel beside the drill, and parts/ has what they share.
+progress/ are the student's three screens, and coach/ has the panels beside the drill. homework/ has
+the tutor's screen, a link's dialog and the homework's panel, and parts/ has what they all share.
 
 The page uses Stet's look, icons, tabs, dialog, toasts, shortcuts and extra/data_table. It leaves out
 tooltips, since a phone can't hover, and the shortcuts' palette and help sheet, since its few keys fit
-on one line under the drill.
+on one line under the drill. Homework's words are plain lists and not data tables, since they have no
+columns to sort and stay in the tutor's order.
