@@ -197,8 +197,8 @@ the page shows these answers is only tested.
     homework, and changes nothing else in their record. It starts from nothing unless it has the same
     title and words, and then each word keeps its progress.
 18. A word that's dealt is one of the page's own, or homework that isn't passed yet. Either way it's
-    sealed as in rule 1, and nothing but the sealed word says whether it's homework. The chances, and
-    that homework is dealt at all, are only tested.
+    sealed as in rule 1. The chances, that homework is dealt at all, and that the page gives no other
+    sign of it before Check are only tested.
 19. A word is passed just when the answers counted for it have two in different kinds of voice that
     are wholly right, as are all between them. So it stays passed. Wholly right means that the answer
     would sound the same as the word. Only a checked answer counts, for the word that was heard and no
