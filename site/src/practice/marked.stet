@@ -73,10 +73,7 @@ view Curves(question: Question, syllable: Syllable) {
 
 view Mark(word: Word, syllable: Syllable) {
   <div class="mark" id="mark-{syllable.position.name}" class.wrong={not syllable.is_right}>
-    <span
-      class="pinyin tone-{word.written.at(syllable.position).name}"
-      lang="zh-Latn-pinyin"
-    >
+    <span class="pinyin tone-{word.written.at(syllable.position).name}" lang="zh-Latn-pinyin">
       {word.pinyin(syllable.position)}
     </span>
     <div class="result">
