@@ -10,7 +10,8 @@ follow the pitch's shape or merely its height, and changes what it plays to suit
 - **Your ear** shows confusions by position and by neighboring tone, over the last 300 words, and
   copies a note for your tutor.
 - **Set homework** turns a tutor's list of words into a link. A student who takes it meets those
-  words in their ordinary rounds, and their note says how each one went.
+  words in their ordinary rounds, and their note says how each one went. They can press any of the
+  words, in the panel beside the drill, to hear it and see its meaning and curves.
 
 There's no server, and a student's record stays in their browser. The page is written in Stet, whose
 pages are experimental, and it has only been tried in Chromium. It needs Node 22.15 or later to build.
@@ -22,18 +23,16 @@ pages are experimental, and it has only been tried in Chromium. It needs Node 22
 
 ## Open questions
 
-The homework ticket left these open. Each has what the page does for now.
+The ticket on studying a word left these open. Each has what the page does for now.
 
-- **What if a link has the same title and words, but other characters, meanings, capitals or order?**
-  It's taken as another version of the same homework. The page asks first, and taking it keeps the progress.
-- **Is a homework word labeled when it comes from the page's own list?** Yes, and it's shown as the
-  tutor wrote it, since it's the same word and the answer counts.
-- **Is a syllable that Mandarin doesn't have unreadable?** No, spelling is taken as typed. Any
-  consonants around one run of vowels will do.
+- **Does another version of the same homework close the open word?** No, since that doesn't replace
+  the homework. The word stays open, as the tutor has now written it.
+- **Can a word be studied while the drill is waiting for an answer?** Yes. The drill's word stays
+  sealed and keeps its picks, and the open word gives no sign of whether it's the same one.
 
 ## Decisions
 
-The brief left these open, and the owner has settled them.
+The brief and the tickets left these open, and the owner has settled them.
 
 - **3–3 is a right answer to a word that's written 2–3.** The two sound the same, and marks go by
   ear. And since syllables are marked separately, a first pick of 3 is right there whatever the
@@ -51,6 +50,12 @@ The brief left these open, and the owner has settled them.
 - **Syllables count in turn** in rule 7, even where a word narrows a contrast and then mixes it up.
 - **The remark "Chick hums everything high…" is advice on one word,** so it appears whatever the
   verdict.
+- **A link with the same title and words, but other characters, meanings, capitals or order,** is
+  another version of the same homework. The page asks first, and taking it keeps the progress.
+- **A homework word that comes from the page's own list is labeled,** and shown as the tutor wrote it,
+  since it's the same word and the answer counts.
+- **Spelling is taken as typed,** even for a syllable that Mandarin doesn't have. Any consonants around
+  one run of vowels will do.
 
 ## The rules
 
@@ -131,6 +136,24 @@ The brief left these open, and the owner has settled them.
     many have been answered since it was taken. Then comes each word in the tutor's order, with its
     dictionary tones and how often it was wholly right. With homework, the note and Start over are
     there even before the first answer.
+
+### Studying a word
+
+22. Each word in the homework's panel, passed or not, is a button that hums it and opens it there. An
+    open word shows the tutor's characters and meaning, its tones, and the curves of both syllables as
+    they're hummed. A 3–3 word says "3–3, hummed as 2–3". It fits a phone, and comes into sight when
+    it's pressed. If the sound fails it still opens, and the notice stays in sight with it.
+23. A word is hummed and drawn at the student's current widths, with the same pitches and length as
+    the drill would give it in that voice. Every press, on any word, takes the next voice of Fox, Bear,
+    Rabbit, Ox, Chick and Panda, and around again, starting with Fox after a reload. It cuts off
+    whatever was playing, or was waiting to.
+24. One word is open at a time, and pressing it again hums it again. It stays open, even across
+    screens, until "Close", another word or a reload, or until the homework is dropped or replaced.
+    "Close" stops no sound.
+25. An open word's curves are traced only when it's hummed from the panel, and never by the drill's
+    word, which would break rules 1 and 18. Nor does it trace the drill's curves, or count as hearing
+    the drill's word.
+26. Studying a word never changes the student's record or their homework's progress.
 
 ## What's proved
 
