@@ -48,6 +48,15 @@ test "the largest homework fits the window, with the warning and the buttons in 
   expect not tab.overflows_horizontally(css("dialog"))
 }
 
+test "a link's words have the focus, and room inside its frame" {
+  set_time_limit(120s)
+  tab = open_tab(link_to(lesson_4()))
+  wait(1s)
+  expect tab.is_focused(css(".listing"))
+  (frame, words) = (tab.bounding_box(css(".listing")), tab.bounding_box(css(".listing ul")))
+  expect words.x - frame.x >= 12.0 and frame.width - words.width >= 24.0
+}
+
 test "random clicks and keys never break the page" {
   set_time_limit(120s)
   has_homework = each(false, true)

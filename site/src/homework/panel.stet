@@ -29,7 +29,8 @@ pub view HomeworkPanel(homework: Homework) {
       if homework.is_done() {
         "That’s all of them. Go to “Your ear” to copy a note for your tutor."
       } else {
-        "Get both tones of a word right in two kinds of voice, with no miss in between."
+        "Get both tones of a word right in two kinds of voice (low, middle or high), "
+        "with no miss in between."
       }
     </p>
     <ul>

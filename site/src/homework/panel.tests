@@ -26,6 +26,7 @@ test "homework begins with empty seats, whatever was answered before, and its li
   expect tab.texts(css(".homework .title, .score, .assigned"))
     == ["Lesson 4", "0 of 3 passed", "lǎoshī", "nǐhǎo", "lǜchá"]
   expect standings(tab) == [no_voice, no_voice, no_voice] and tab.count(css(".homework .seat")) == 6
+  expect tab.has_text(css(".advice"), "two kinds of voice (low, middle or high), with no miss")
 
   answer_when_dealt(tab, "lǜchá", 42, voice: :ox)
   answer_when_dealt(tab, "lǜchá", 42, voice: :panda)
