@@ -4,7 +4,7 @@ import ../parts/curves { Curve, Staff }
 import ../rules/hum { Hum }
 import ../rules/rounds
 import ../rules/tones { Tone }
-import ../rules/voices { Voice }
+import ../rules/voices
 import ../sound/player
 import ./drill
 
@@ -15,14 +15,11 @@ table example(tone: Tone) -> (Str, Str) {
   :falling => ("mà", "to scold")
 }
 
-// Each sample is far in pitch from the one before, which is the drill's whole point.
-const sample_voices: [Voice; 6] = [:fox, :bear, :rabbit, :ox, :chick, :panda]
-
 pub view Welcome() {
-  var samples_played = 0
+  var samples_played: Size = 0
 
   fn play_sample(tone: Tone) {
-    player.play(Hum.single(tone, sample_voices[@samples_played % sample_voices.size]))
+    player.play(Hum.single(tone, voices.sample_voice(@samples_played)))
     @samples_played += 1
   }
 

@@ -46,6 +46,24 @@ fn may_follow(last: Voice?, next: Voice, is_alternating: Bool) -> Bool {
   next.height == if last?.height == some(:low) { Height.high } else { Height.low }
 }
 
+// Each is far in pitch from the one before, which is the drill's whole point.
+const sample_voices: [Voice; 6] = [:fox, :bear, :rabbit, :ox, :chick, :panda]
+
+// Who hums something that a student has asked to hear, after `earlier` such presses.
+pub fn sample_voice(earlier: Size) -> Voice { sample_voices[earlier % sample_voices.size] }
+
+claim sample_voice(0) == :fox and every earlier: Size {
+  earlier == 0
+    or sample_voice(earlier) == match sample_voice(earlier - 1) {
+      :fox => Voice.bear
+      :bear => :rabbit
+      :rabbit => :ox
+      :ox => :chick
+      :chick => :panda
+      :panda => :fox
+    }
+}
+
 // A voice from the far end of the choir, for hearing one shape at two heights.
 pub fn Voice.distant(self) -> Voice {
   claim (result.cents - @cents).abs() >= 1000

@@ -19,3 +19,7 @@ test "a voice is found whatever came before" (earlier: List<Voice>, is_alternati
   var rng = random.new(1)
   expect some(next_voice(earlier, is_alternating, edit rng)) != earlier.last()
 }
+
+test "samples take the six voices in turn, from Fox" {
+  expect List.filled_by(8, sample_voice) == [:fox, :bear, :rabbit, :ox, :chick, :panda, :fox, :bear]
+}
