@@ -80,6 +80,9 @@ pub fn type_homework(tab: BrowserTab, title: Str, lines: Str) {
 
 pub fn link_to(assignment: Assignment) -> Text { "/#{links.fragment_for(assignment)}" }
 
+// The button for one of the homework's words, in its panel.
+pub fn entry(spelling: Str) -> Text { css(".homework .entry", showing: spelling) }
+
 // Opens the page for a student who has this record.
 pub fn open_as(learner: Student) -> BrowserTab {
   tab = open_blank_tab()

@@ -35,10 +35,7 @@ pub view Compare() {
         for voice in Voice.all { <VoiceColumn hum={hum_in(voice)} on.play={play(voice)}/> }
       </div>
       <div class="actions">
-        <p class="pair" role="status">
-          "Tones {@written.numbers()}"
-          if @written.spoken() != @written { ", hummed as {@written.spoken().numbers()}" }
-        </p>
+        <p class="pair" role="status">"Tones {@written.numbers_as_hummed()}"</p>
         <button class="primary" on.click={play_all()}>
           <Icon name={icons.play}/>"Hear all six"
         </button>

@@ -56,6 +56,10 @@ pub fn Pair.spoken(self) -> Pair {
 
 pub fn Pair.numbers(self) -> Text { "{@first.number}–{@second.number}" }
 
+pub fn Pair.numbers_as_hummed(self) -> Text {
+  if @spoken() == self { @numbers() } else { "{@numbers()}, hummed as {@spoken().numbers()}" }
+}
+
 expect all_pairs.size == 16
 expect Pair { first: :dipping, second: :dipping }.spoken().numbers() == "2–3"
 expect Pair { first: :dipping, second: :rising }.spoken().numbers() == "3–2"
