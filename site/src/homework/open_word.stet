@@ -4,6 +4,7 @@ import ../parts/word_line { WordLine }
 import ../practice/drill
 import ../rules/studying
 import ../rules/words { Word }
+import ../sound/player
 
 pub view OpenWord(word: Word, on.close) {
   // A curve is the same in every voice.
@@ -16,7 +17,11 @@ pub view OpenWord(word: Word, on.close) {
       for position in @hum.positions() {
         tone = @hum.tones[Int(position)]
         <Staff label="{position.label}: the curve of a {tone.name} tone">
-          <Curve tone={tone} contour={@hum.contour(position)}/>
+          <Curve
+            tone={tone}
+            contour={@hum.contour(position)}
+            sounding_ms={player.panel_sounding_ms(position)}
+          />
         </Staff>
       }
     </div>

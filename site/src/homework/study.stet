@@ -28,7 +28,7 @@ task close_with_its_homework {
 pub fn press(word: Word) {
   @opened = Opened { assignment: drill.assignment else return, word }
   drill.hush()
-  player.play(studying.hum_for(word, voices.sample_voice(@presses), drill.learner))
+  player.play(studying.hum_for(word, voices.sample_voice(@presses), drill.learner), from: :panel)
   @presses += 1
 }
 

@@ -1,6 +1,9 @@
 import json
-import test_tabs { BrowserTab, css, open_tab, role }
-import ../helpers { FakeFonts, answer, entry, go_on, link_to, open_as, saved_student }
+import test_tabs { BrowserTab, css, open_tab, role, wait }
+import ../helpers {
+  FakeFonts, answer, answer_when_dealt, deal_again, entry, go_on, link_to, open_as, pick,
+  saved_student,
+}
 import ../parts/fonts { Fonts }
 import ../rules/helpers as rules { answer_word, assigned, lesson_4, taking }
 import ../rules/student { Student }
@@ -28,6 +31,11 @@ fn curve_ends(tab: BrowserTab) -> List<Text> {
     parts = path.words().list()
     "{parts[2]} to {parts[parts.size - 1]}"
   })
+}
+
+// Which of the open word's curves are being traced, counting from 1.
+fn traced(tab: BrowserTab) -> List<Int> {
+  [1, 2].filter(n => tab.count(css(".open-word .staff:nth-child({n}) .trace")) == 1)
 }
 
 fn lengths_heard() -> List<Int> { last_sound().glides.map(it => it.length_ms) }
@@ -132,11 +140,18 @@ test "an open word is redrawn when the widths change, and outlasts answers and o
 
 test "a word opens even if the sound fails, and the next press tries again" {
   tab = take_lesson()
+  is_cutting_in = each(false, true)
+  if is_cutting_in { tab.click(entry("nǐhǎo")) }
   Speaker.play.answer_next(:unavailable)
   tab.click(entry("lǜchá"))
+  wait(300ms)
   expect shown(tab) == "4–2/lǜchá" and tab.has_text(role(:alert), "wouldn’t play the sound")
+  expect tab.count(css(".trace")) == 0
   tab.click(entry("lǜchá"))
-  expect last_sound().voice == :bear and tones_heard() == 42 and not tab.is_visible(role(:alert))
+  wait(300ms)
+  expect traced(tab) == [1]
+  expect last_sound().voice == if is_cutting_in { Voice.rabbit } else { :bear }
+  expect tones_heard() == 42 and not tab.is_visible(role(:alert))
 }
 
 type Ending = dropped | replaced | erased | dropped_elsewhere | replaced_elsewhere
@@ -175,4 +190,113 @@ test "a word stays open if a link is declined, and follows another version of it
   tab.visit(link_to(assigned("Lesson 4", "lǜchá\nnǐhǎo\n老师 Lǎoshī = teacher")))
   tab.click("Take it")
   expect shown(tab) == "3–1/老师/Lǎoshī/“teacher”"
+}
+
+test "each curve is traced while its syllable sounds, and a press starts that again" {
+  tab = take_lesson()
+  tab.click(entry(each("lǎoshī", "nǐhǎo")))
+  wait(900ms)
+  expect traced(tab) == [2]
+  tab.click(entry("lǎoshī"))
+
+  // The syllables sound from 80 to 700 ms, and from 810 to 1,430.
+  timeline: List<(Int, List<Int>)> = [
+    (70, []),
+    (90, [1]),
+    (690, [1]),
+    (710, []),
+    (800, []),
+    (820, [2]),
+    (1420, [2]),
+    (1440, []),
+  ]
+  var now = 0
+  for (moment, curves) in timeline {
+    wait(Duration.from_ms(moment - now))
+    now = moment
+    expect traced(tab) == curves and tab.count(css(".trace")) == curves.size
+    if not curves.is_empty() {
+      expect (tab.attribute(css(".trace"), "style") else "").contains("620ms")
+    }
+  }
+}
+
+test "an open word gives no sign of the drill's word, even one with its tones and voice" {
+  set_time_limit(120s)
+  tab = open_as(taking(assigned("Lesson 4", "lǎoshī")))
+  var screens = Set<Text>()
+  for is_alike in [true, false] {
+    loop {
+      tab.reload()
+      for target in [entry("lǎoshī"), "Start listening"] { tab.click(target) }
+      if last_sound().voice == :fox and (tones_heard() == 31) == is_alike { break }
+    }
+
+    for step in 0..4 {
+      if step == 2 { tab.click("Hear it again") }
+      wait(500ms)
+      expect tab.count(css(".sounding")) == 1 and tab.count(css(".trace, .faint")) == 0
+      screens.add(tab.screen())
+    }
+  }
+
+  expect screens.size == 1 and shown(tab) == "3–1/lǎoshī"
+}
+
+test "the drill's word cuts off the panel's, and takes over none of its tracing" {
+  tab = take_lesson()
+  tab.click(entry("lǎoshī"))
+  wait(200ms)
+  expect traced(tab) == [1]
+  tab.click("Start listening")
+  for _ in 0..8 {
+    expect traced(tab).is_empty()
+    wait(200ms)
+  }
+}
+
+test "the panel's word cuts off the drill's, which keeps its picks and can still be answered" {
+  tab = take_lesson()
+  tab.click("Start listening")
+  dealt = last_sound()
+  pick(tab, :first, :falling)
+  wait(200ms)
+  expect tab.count(css(".sounding")) == 1
+  tab.click(entry("nǐhǎo"))
+  wait(200ms)
+  expect traced(tab) == [1] and tab.count(css(".stage .sounding, .stage .curve")) == 0
+  tab.press("r")
+  expect last_sound() == dealt
+  for key in ["1", "enter"] { tab.press(key) }
+  expect saved_student(tab).history.map(it => (it.voice, it.answer.numbers()))
+    == [(dealt.voice, "4–1")]
+}
+
+test "a checked word and the open one are each traced only by their own sound" {
+  tab = open_as(taking(lesson_4()))
+  answer_when_dealt(tab, "lǎoshī", 31)
+  tab.click(entry("lǎoshī"))
+  wait(200ms)
+  expect tab.count(css(".stage .trace")) == 0 and traced(tab) == [1]
+  tab.click("Hear it again")
+  wait(200ms)
+  expect tab.count(css(".stage .trace")) == 1 and traced(tab).is_empty() and shown(tab) != ""
+}
+
+// A fake can't begin late, so the drill's word times out, which is reported only if it's awaited.
+test "a drill's word that's still waiting is called off, and isn't heard by studying in any voice" {
+  tab = open_as(taking(assigned("Lesson 4", "lǎoshī")))
+  record = tab.stored(:local, "student")
+  loop {
+    Speaker.play.answer_next(:timed_out)
+    deal_again(tab, record)
+    if tones_heard() == 31 { break }
+  }
+
+  for key in ["3", "1"] { tab.press(key) }
+  for _ in Voice.all { tab.click(entry("lǎoshī")) }
+  wait(4s)
+  expect tab.is_disabled("Check") and not tab.is_visible(role(:alert))
+  tab.click("Hear it again")
+  expect tab.is_enabled("Check")
 }

@@ -14,7 +14,12 @@ pub view Asking(picks: Picks) {
       <div class="syllable">
         <h3>{position.label}</h3>
         <Staff label="Hidden until you answer">
-          <text class="hidden-tone" class.sounding={player.syllable == position} x="150" y="26">
+          <text
+            class="hidden-tone"
+            class.sounding={player.is_sounding(:stage, position)}
+            x="150"
+            y="26"
+          >
             "?"
           </text>
         </Staff>

@@ -44,7 +44,7 @@ pub action replay() {
     else => return
   }
 
-  if not await player.begin(hum) { return }
+  if not await player.begin(hum, :stage) { return }
   could_check = @can_check
   if edit @stage is :asking(turn) { turn.hear(hum) }
 

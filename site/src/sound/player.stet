@@ -3,39 +3,44 @@ import ../rules/hum { Hum, gap_ms }
 import ../rules/tones { Position }
 import ./speaker { Speaker, lead_ms }
 
+// Where a word is played from. The homework's panel is beside the drill's stage, and neither may
+// follow the other's word, or an open word's curves would give away a sealed one with its tones.
+pub type Source = stage | panel
+
 // This may be a word that hasn't been answered yet, so the views are only given its voice.
 var playing: Hum? = none
 pub live voice = @playing?.voice
+var source = Source.stage
 pub var syllable: Position? = none
 pub var has_failed = false
 
-pub fn play(hum: Hum) { play_in_turn([hum]) }
+pub fn play(hum: Hum, from: Source = :stage) { play_in_turn([hum], from: from) }
 
-pub action play_in_turn(hums: List<Hum>) {
+pub action play_in_turn(hums: List<Hum>, from: Source = :stage) {
   restart if running
 
   for hum in hums {
-    if not await begin(hum) { return }
+    if not await begin(hum, from) { return }
     await until @playing is none
   }
 }
 
 // Waits until the word has begun to play, and returns false if it couldn't.
-pub fn begin(hum: Hum) -> Bool {
+pub fn begin(hum: Hum, from: Source) -> Bool {
   claim if result {
     last Speaker.play(sound) returned :playing and identical(sound, hum.sound())
   }
 
   has_begun = await Speaker.play(hum.sound()) is :playing
   @has_failed = not has_begun
-  if has_begun { follow(hum) }
+  if has_begun { follow(hum, from) }
   has_begun
 }
 
-action follow(hum: Hum) {
+action follow(hum: Hum, from: Source) {
   restart if running
 
-  (@playing, @syllable) = (hum, none)
+  (@playing, @source, @syllable) = (hum, from, none)
   await sleep(Duration.from_ms(lead_ms))
   for position in hum.positions() {
     @syllable = position
@@ -47,10 +52,19 @@ action follow(hum: Hum) {
   @playing = none
 }
 
-// How long a syllable lasts, if it's sounding now in any voice.
+pub fn is_sounding(from: Source, position: Position) -> Bool {
+  @source == from and @syllable == position
+}
+
+// How long a syllable lasts, if it's sounding now on the stage, in any voice.
 pub fn sounding_ms(shown: Hum, position: Position) -> Int? {
   hum = try @playing
-  if hum.tones == shown.tones and @syllable == position { hum.syllable_ms() } else { none }
+  if hum.tones == shown.tones and is_sounding(:stage, position) { hum.syllable_ms() } else { none }
+}
+
+// The same for the panel's word. This looks at no tones, so it's safe beside a sealed word.
+pub fn panel_sounding_ms(position: Position) -> Int? {
+  if is_sounding(:panel, position) { @playing?.syllable_ms() } else { none }
 }
 
 pub fn stop() {
