@@ -93,3 +93,7 @@ html, body { background: var(--paper); }
 
 /* A homework's title may be one long word. */
 dialog.confirm, .toast { overflow-wrap: anywhere; }
+
+/* A word may be opened far below the notice about sound, so that comes along and is given room. */
+main:has(.open-word) .no-sound { position: sticky; top: 8px; z-index: 2; }
+html:has(.open-word):has(.no-sound) { scroll-padding-top: 7.5rem; }

@@ -10,4 +10,4 @@ header {
 }
 
 h1 { display: flex; align-items: center; gap: 10px; font-size: 1.55rem; }
-main { display: grid; grid-template-columns: minmax(0, 1fr); gap: 12px; }
+main { display: flex; flex-direction: column; gap: 12px; }

@@ -86,7 +86,7 @@ view Page() {
     </header>
     <main>
       if player.has_failed {
-        <p class="alert danger" role="alert">
+        <p class="alert danger no-sound" role="alert">
           "This browser wouldn’t play the sound. Check that it allows sound here, and try again."
         </p>
       }

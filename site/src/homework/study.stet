@@ -30,6 +30,17 @@ pub fn press(word: Word) {
   drill.hush()
   player.play(studying.hum_for(word, voices.sample_voice(@presses), drill.learner), from: :panel)
   @presses += 1
+  bring_into_sight()
+}
+
+action bring_into_sight() {
+  restart if running
+
+  Window.scroll_into_view("open-word")
+
+  // The notice about sound pushes the page down as it appears.
+  await until not player.play_in_turn.running
+  if player.has_failed { Window.scroll_into_view("open-word") }
 }
 
 pub fn close() { @opened = none }
