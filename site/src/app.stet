@@ -10,6 +10,7 @@ import ./practice/keys
 import ./practice/practice { Practice }
 import ./progress/progress { Progress }
 import ./rules/student { Student }
+import ./rules/studying
 import ./rules/turns { Turn }
 import ./sound/player
 import ./sound/speaker { Speaker, WebSpeaker }
@@ -33,8 +34,14 @@ claim never uses Storage.set except [
   drill.check,
 ]
 
-// A word counts as heard only once the loudspeaker has said that it's playing that very sound.
-claim before Turn.hear(_, hum) { player.begin(hum) returned true }
+// A word counts as heard only once the loudspeaker has said that it's playing that very sound, and
+// not for the homework's panel.
+claim before Turn.hear(_, hum) { player.begin(hum, :stage) returned true }
+
+// What's played for the panel is a studied word, and so sounds as it would if it were dealt.
+claim before player.begin(hum, from) {
+  from == :stage or any studying.hum_for(_) returned studied { hum == studied }
+}
 
 // Only a checked turn is recorded, with the voice and the widths that it was heard in.
 claim before Student.record(_, attempt, played) {

@@ -26,6 +26,9 @@ task close_with_its_homework {
 }
 
 pub fn press(word: Word) {
+  // Studying never changes the student's record, which holds their homework's progress too.
+  claim never uses Storage.set
+
   @opened = Opened { assignment: drill.assignment else return, word }
   drill.hush()
   player.play(studying.hum_for(word, voices.sample_voice(@presses), drill.learner), from: :panel)
@@ -43,4 +46,8 @@ action bring_into_sight() {
   if player.has_failed { Window.scroll_into_view("open-word") }
 }
 
-pub fn close() { @opened = none }
+pub fn close() {
+  claim never uses Storage.set
+
+  @opened = none
+}

@@ -223,12 +223,15 @@ test "each curve is traced while its syllable sounds, and a press starts that ag
 
 test "an open word gives no sign of the drill's word, even one with its tones and voice" {
   set_time_limit(120s)
-  tab = open_as(taking(assigned("Lesson 4", "lǎoshī")))
+  records = [natural_student(), taking(lesson_4())].map(it => json.encode(it))
+  tab = open_as(taking(lesson_4()))
+  tab.click(entry("lǎoshī"))
   var screens = Set<Text>()
   for is_alike in [true, false] {
     loop {
-      tab.reload()
-      for target in [entry("lǎoshī"), "Start listening"] { tab.click(target) }
+      // `deal_again` would drop the homework for a moment, and so close the word.
+      for record in records { tab.store(:local, "student", record) }
+      tab.click("Start listening")
       if last_sound().voice == :fox and (tones_heard() == 31) == is_alike { break }
     }
 
@@ -240,7 +243,7 @@ test "an open word gives no sign of the drill's word, even one with its tones an
     }
   }
 
-  expect screens.size == 1 and shown(tab) == "3–1/lǎoshī"
+  expect screens.size == 1 and shown(tab) == "3–1/老師/lǎoshī/“tutor”"
 }
 
 test "the drill's word cuts off the panel's, and takes over none of its tracing" {

@@ -38,6 +38,9 @@ pub fn ask() {
 pub action replay() {
   restart if running
 
+  // The panel's open word is traced only for the panel's own sound, so this one can't show there.
+  claim before player.begin(_, from) { from == :stage }
+
   hum = match @stage {
     :asking(turn) => turn.hum()
     :marked(answered) => answered.question().hum()

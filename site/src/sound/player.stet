@@ -64,6 +64,8 @@ pub fn sounding_ms(shown: Hum, position: Position) -> Int? {
 
 // The same for the panel's word. This looks at no tones, so it's safe beside a sealed word.
 pub fn panel_sounding_ms(position: Position) -> Int? {
+  claim if @source == :stage { result is none }
+
   if is_sounding(:panel, position) { @playing?.syllable_ms() } else { none }
 }
 
