@@ -30,6 +30,18 @@ function addHelpers() {
       await pause();
     }
   };
+  // Types homework as a tutor would, and returns its link.
+  window.setHomework = async (title, text) => {
+    await press("Set homework");
+    for (const [selector, value] of [["input", title], ["textarea", text]]) {
+      const field = document.querySelector(selector);
+      field.value = value;
+      field.dispatchEvent(new Event("input", { bubbles: true }));
+    }
+
+    await until(() => document.querySelector("input[readonly]"));
+    return document.querySelector("input[readonly]").value;
+  };
 }
 
 function serve(folder) {

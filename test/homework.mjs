@@ -1,5 +1,6 @@
 #!/usr/bin/env node
-// Sets the largest homework in the built page, and has a new student follow the link that it gives.
+// Sets the largest homework in the built page, and has a new student follow the link that it gives
+// and study every word.
 import assert from "node:assert/strict";
 import { withChromium } from "./chromium.mjs";
 
@@ -10,18 +11,6 @@ const lines = ["b", "p", "m", "d", "t", "n"].flatMap((initial) =>
 );
 
 // These two run in the page.
-async function set(title, text) {
-  await press("Set homework");
-  for (const [selector, value] of [["input", title], ["textarea", text]]) {
-    const field = document.querySelector(selector);
-    field.value = value;
-    field.dispatchEvent(new Event("input", { bubbles: true }));
-  }
-
-  await until(() => document.querySelector("input[readonly]"));
-  return document.querySelector("input[readonly]").value;
-}
-
 async function take(link) {
   const texts = (selector) => [...document.querySelectorAll(selector)].map((it) => it.textContent);
   await until(() => button("Start listening"));
@@ -34,12 +23,38 @@ async function take(link) {
   return { offered, savedEarly, panel: texts(".title, .score"), isPutAway: location.href === page };
 }
 
+async function study(link) {
+  await until(() => button("Start listening"));
+  location.href = link;
+  await press("Take it");
+  const record = JSON.stringify(localStorage);
+  const words = [];
+  for (const entry of document.querySelectorAll(".entry")) {
+    entry.click();
+    await until(() => entry.parentElement.querySelector(".trace"));
+    const { top, bottom } = document.querySelector(".open-word").getBoundingClientRect();
+    words.push({
+      voice: document.querySelector(".featured").textContent,
+      meanings: [...document.querySelectorAll(".open-word .meaning")].map((it) => it.textContent),
+      isInSight: top >= 0 && bottom <= innerHeight,
+    });
+  }
+
+  return { words, isRecordKept: JSON.stringify(localStorage) === record };
+}
+
 await withChromium(async (inNewTab) => {
-  const link = await inNewTab(set, title, lines.join("\n"));
+  const link = await inNewTab((...typed) => setHomework(...typed), title, lines.join("\n"));
   assert.deepEqual(await inNewTab(take, link), {
     offered: [title, ...lines.map(() => `“${meaning}”`)],
     savedEarly: [],
     panel: [title, "0 of 30 passed"],
     isPutAway: true,
+  });
+
+  const voices = ["Fox", "Bear", "Rabbit", "Ox", "Chick", "Panda"];
+  assert.deepEqual(await inNewTab(study, link), {
+    words: lines.map((_, i) => ({ voice: voices[i % 6], meanings: [`“${meaning}”`], isInSight: true })),
+    isRecordKept: true,
   });
 });

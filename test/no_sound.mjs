@@ -107,6 +107,9 @@ async function pressEveryButton() {
   for (const label of ["Hear Bear", "Hear all six", picks[0], "Widest"]) await fail(label);
   await press("Your ear");
   for (const label of ["Hummed .*", "Picked .*"]) await fail(label);
+  location.href = await setHomework("Lesson 4", "lv4cha2");
+  await press("Take it");
+  await fail("lǜchá");
   return seen;
 }
 
