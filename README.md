@@ -167,8 +167,8 @@ the page shows these answers is only tested.
    in. "Heard" means that the loudspeaker said that this very sound had begun, and not that it ended
    or that anyone listened. These are only tested: that a word does get played, that the picks are
    the buttons and keys that were pressed, that a word is recorded just once, that the action doesn't
-   pass the tones on, and that a screen which traces a playing curve is never open while a sealed
-   word plays.
+   pass the tones on, and that a view which traces a curve by its tones is never open while a sealed
+   word plays. The homework's open word doesn't go by tones (rule 25).
 2. A 3–3 word is hummed with the tones 2–3, and every other word with its own. A pick is right just
    when the word would sound the same with that tone in that place. So neither the played tone nor
    the dictionary's ever loses a mark, and words that sound the same are marked the same. Adding up
@@ -230,6 +230,19 @@ the page shows these answers is only tested.
     record. The 300-word limit never touches it. That it outlasts a reload is only tested.
 21. A word's two figures are the number of answers counted for it, and how many were wholly right. The
     note's wording is only tested.
+22. Nothing is proved about what an open word shows, or where.
+23. A word that's studied by a given student has exactly the sound that it has when it's dealt to them
+    in that voice, and nothing but such a word is played for the panel. The voices' order, from Fox
+    and around again, is proved too. These are only tested: that a press passes its own word, the
+    student's own record and the count of presses, that the curves are that word's, and that it cuts
+    off what was playing.
+24. Nothing is proved about when a word opens and closes.
+25. The drill plays its word for the stage and never for the panel, and while a word plays for the
+    stage, the panel is told that nothing is sounding. A sound that's played for the panel never
+    counts as hearing the drill's word. That the player remembers where a word was played from, that
+    the open word asks it nothing else, and that the drill's curves ignore the panel are only tested.
+26. Neither pressing a word nor closing it saves anything, and the record and its homework change
+    only by being saved. That the buttons do nothing more is only tested.
 
 Rules 4, 6, 9 and 18 are proved of a word that's dealt for a given record. That the drill deals from
 the student's own record is only tested.
@@ -255,6 +268,10 @@ The claims about handlers rest on Stet's experimental model of a page.
 - Homework's chances are tested by counting 2,000 deals. Page tests set it, take it, answer it, drop it
   and read back its panel and its note, also while another tab changes it. One compares the whole
   screen before Check, for words that are homework and words that aren't.
+- Page tests study words by mouse, touch and keys, and read back the voices, the curves and when each
+  is traced. One leaves a word open while the drill plays a word with the same tones and one with
+  others, and looks for any difference. In Chromium, they measure that a pressed word is in sight in
+  windows from 340 pixels wide. test/homework.mjs studies all thirty words in the built page.
 - Every character of a link is changed, lost and added to in turn. A link that the first version made
   is kept in a test, and test/homework.mjs sends the largest homework through the built page. That link
   has about 8,200 characters, and one of ten ordinary words has about 450. No chat app has been tried.
@@ -270,9 +287,11 @@ The claims about handlers rest on Stet's experimental model of a page.
 
 In site/src, rules/ has no vars or views. sound/ has the synthesizer, practice/, compare/ and
 progress/ are the student's three screens, and coach/ has the panels beside the drill. homework/ has
-the tutor's screen, a link's dialog and the homework's panel, and parts/ has what they all share.
+the tutor's screen, a link's dialog, and the homework's panel with its open word. parts/ has what
+they all share.
 
 The page uses Stet's look, icons, tabs, dialog, toasts, shortcuts and extra/data_table. It leaves out
 tooltips, since a phone can't hover, and the shortcuts' palette and help sheet, since its few keys fit
 on one line under the drill. Homework's words are plain lists and not data tables, since they have no
-columns to sort and stay in the tutor's order.
+columns to sort and stay in the tutor's order. An open word isn't a dialog or a `<details>`, since it
+stays open beside the drill, and a second press hums it again and doesn't close it.
