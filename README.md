@@ -241,8 +241,8 @@ the page shows these answers is only tested.
     stage, the panel is told that nothing is sounding. A sound that's played for the panel never
     counts as hearing the drill's word. That the player remembers where a word was played from, that
     the open word asks it nothing else, and that the drill's curves ignore the panel are only tested.
-26. Neither pressing a word nor closing it saves anything, and the record and its homework change
-    only by being saved. That the buttons do nothing more is only tested.
+26. Neither pressing a word nor closing it ever tries to save the record, which holds the homework's
+    progress too. That the buttons do nothing more is only tested.
 
 Rules 4, 6, 9 and 18 are proved of a word that's dealt for a given record. That the drill deals from
 the student's own record is only tested.
