@@ -157,101 +157,97 @@ The brief and the tickets left these open, and the owner has settled them.
 
 ## What's proved
 
-These hold for every input, and go by the rules' numbers. No proof says what a view draws, so that
-the page shows these answers is only tested.
+What's listed here holds for every input, and goes by the rules' numbers. The proofs are about the
+rules, and about which parts of the page may use them. The second kind rests on Stet's experimental
+model of a page. Four things are only tested, whichever rule they belong to:
 
-1. A word is sealed until it's been heard and both tones are picked, and then it can always be
-   checked. Only the Check button's handler can unseal it. Until then the views get only its voice
-   and which syllable is sounding, and just the action that plays it can ask for its tones. No handler
-   can record anything but a checked word, with its picks, and the voice and widths that it was played
-   in. "Heard" means that the loudspeaker said that this very sound had begun, and not that it ended
-   or that anyone listened. These are only tested: that a word does get played, that the picks are
-   the buttons and keys that were pressed, that a word is recorded just once, that the action doesn't
-   pass the tones on, and that a view which traces a curve by its tones is never open while a sealed
-   word plays. The homework's open word doesn't go by tones (rule 25).
-2. A 3–3 word is hummed with the tones 2–3, and every other word with its own. A pick is right just
-   when the word would sound the same with that tone in that place. So neither the played tone nor
-   the dictionary's ever loses a mark, and words that sound the same are marked the same. Adding up
-   the tables is only tested.
-3. Changing one syllable's pick never changes the other's mark.
-4. A new word's voice is never that of the last word answered.
-5. The verdict is exactly the one that rule 5 gives, from picking out the last 20 words to each
-   threshold. Three more claims say what that means for a student who has three words at each end:
-   - One who takes every low voice for tone 3 and every high one for tone 1 is "going by height",
-     once that has cost them four rises or falls at each end. How soon such words are dealt, and
-     finding subtler ways of going by height, are only tested.
-   - One with no slips in the low and high voices is "following the shape".
-   - One whose slips all lie in one contrast is never "going by height".
-6. "Going by height" starts the alternating, and only "following the shape" stops it. While it lasts,
-   each voice is low or high, and never the same kind as the last.
-7. A mix-up widens a contrast just when fewer than six right answers on its tones have come since the
-   one before, and by just as much as rule 7 says. Nothing else widens one, and nor does a student's
-   first mix-up of it. A word costs an exaggerated contrast at most a step for each mix-up of it. Only
-   rising against dipping starts exaggerated.
-8. An exaggerated contrast narrows just when a right answer completes two kinds of voice for each of
-   its tones, and by one step. The count has just the answers that rule 8 allows. Rules 7 and 8 hold
-   for each syllable of a word in turn, at its own tone's width, for all six contrasts. From a fresh
-   count, no run of words in one kind of voice narrows a contrast, however long. Which voices get the
-   seats is only tested.
-9. A tone is dealt exactly as wide as the widest of its contrasts. A word's syllables all last as long
-   as the widest of the four tones needs, whichever tones they are. At every width, the five points
-   that define a tone keep its shape, and each wider width stretches them further. Their average,
-   weighted by how much of the curve each accounts for, moves by less than two cents. Those weights,
-   the curve between the points, and turning it into sound are only tested.
-10. Nothing is proved about how often a pair comes up.
-11. The verdict's sentence never begins "You know the tones" while the last 20 words have three
-    mix-ups of one contrast. For a student who follows the shape, it always does otherwise. The
-    contrast that's picked in its place has the most, and is the first in a tie. That sentence's
-    wording is only tested.
-12. A score's percentage is 100 just when none was missed, and 0 just when none was right. Otherwise
-    it's the nearest from 1 to 99. So a position is never "100% right" if one of the syllables that
-    it's worked out from was missed. The tables' shading is only tested.
-13. Start over erases the record only after the student has agreed. What it erases is only tested.
-14. Rule 14's limits, and that no word is repeated, are checked whenever homework is made, read from a
-    link or loaded.
-15. Nothing is proved about reading pinyin, or about which words are the same. The proofs of rules 17
-    and 19 take that as given.
-16. What's typed gives homework just when no problem is reported, and then it has a word for each line
-    that isn't blank. Finding those lines and their problems is only tested.
-17. The part of a link after its # reads back as exactly the homework that it was made from. Cut short
-    anywhere, it gives no homework, and it's called damaged if any of the homework is left. Other damage
-    is caught by a checksum, which is only tested. Only the dialog that asks can take homework, and
-    that its "Take it" button alone does so is only tested. Taking homework gives the student just that
-    homework, and changes nothing else in their record. It starts from nothing unless it has the same
-    title and words, and then each word keeps its progress.
-18. A word that's dealt is one of the page's own, or homework that isn't passed yet. Either way it's
-    sealed as in rule 1. The chances, that homework is dealt at all, and that the page gives no other
-    sign of it before Check are only tested.
-19. A word is passed just when the answers counted for it have two in different kinds of voice that
-    are wholly right, as are all between them. So it stays passed. Wholly right means that the answer
-    would sound the same as the word. Only a checked answer counts, for the word that was heard and no
-    other, and the edit for an answer always counts it. The announcement is only tested.
-20. Homework is dropped only after the student has agreed, and that changes nothing else in their
-    record. The 300-word limit never touches it. That it outlasts a reload is only tested.
-21. A word's two figures are the number of answers counted for it, and how many were wholly right. The
-    note's wording is only tested.
-22. Nothing is proved about what an open word shows, or where.
-23. A word that's studied by a given student has exactly the sound that it has when it's dealt to them
-    in that voice, and nothing but such a word is played for the panel. The voices' order, from Fox
-    and around again, is proved too. These are only tested: that a press passes its own word, the
-    student's own record and the count of presses, that the curves are that word's, and that it cuts
-    off what was playing.
-24. Nothing is proved about when a word opens and closes.
-25. The drill plays its word for the stage and never for the panel, and while a word plays for the
-    stage, the panel is told that nothing is sounding. A sound that's played for the panel never
-    counts as hearing the drill's word. That the player remembers where a word was played from, that
-    the open word asks it nothing else, and that the drill's curves ignore the panel are only tested.
-26. Neither pressing a word nor closing it ever tries to save the record, which holds the homework's
-    progress too. That the buttons do nothing more is only tested.
+- **What's on the screen.** No proof says what the page shows, or how it's worded.
+- **What each button and key does.** That covers whether it does its job at all, whether it does
+  anything more, and whether it uses the right word and the student's own record.
+- **The pitches that are heard.** The proofs say which tones a word has, in which voice, how wide and
+  for how long. Turning those into sound is only tested.
+- **What counts as the same.** That covers reading pinyin, which words are the same, and whether a link
+  is another version of the current homework. The proofs take those answers as given.
 
-Rules 4, 6, 9 and 18 are proved of a word that's dealt for a given record. That the drill deals from
-the student's own record is only tested.
+Nothing is proved of rules 10, 15, 22 and 24.
 
-It's also proved that nothing saves the record but checking an answer, taking or dropping homework,
-and Start over. So setting homework never does. The edit for an answer adds that one word, and drops
-none but the oldest of 300. That checking, taking and dropping make no other edit is only tested.
+### The drill
 
-The claims about handlers rest on Stet's experimental model of a page.
+- **Rule 1.** The screen can't get at a word until it's checked. Before that it's told only the voice,
+  and which syllable is sounding. A word can be checked just when it's been heard and both tones are
+  picked. "Heard" means that the browser said that this very sound had begun. Only a checked word
+  counts as an answer, with its picks and the voice and widths that it was played in. It's only tested
+  that a word counts just once, and that playing it doesn't give it away, as by tracing another curve.
+- **Rule 2.** A 3–3 word is given the tones 2–3, and every other word its own. A pick is right just
+  when the word would sound the same with that tone in that place. So neither the played tone nor the
+  dictionary's ever loses a mark, and words that sound the same are marked the same. Adding up the
+  tables is only tested.
+- **Rule 3.** Changing one syllable's pick never changes the other's mark.
+- **Rule 4.** A new word's voice is never that of the last word answered.
+- **Rule 5.** The verdict is exactly the one that the rule gives. Say that a student's last 20 words
+  have three in low voices and three in high ones. Then, going by those 20 words:
+  - One who takes every low voice for tone 3 and every high one for tone 1 is "going by height", once
+    that has cost them four rises or falls at each end. How soon that happens, and finding subtler ways
+    of going by height, are only tested.
+  - One with no slips in the low and high voices is "following the shape".
+  - One whose slips all lie in one contrast is never "going by height".
+- **Rule 6.** "Going by height" starts the alternating, and only "following the shape" stops it. While
+  it lasts, each voice is low or high, and never the same kind as the last.
+- **Rule 7.** A mix-up sets a contrast back just when fewer than six right answers on its tones have
+  come since the one before, and by just as much as the rule says. Nothing else widens a contrast, and
+  a student's first mix-up of it never does. A word costs an exaggerated contrast at most a step for
+  each mix-up of it. Only rising against dipping starts exaggerated.
+- **Rule 8.** An exaggerated contrast narrows just when each of its tones has been right in two kinds of
+  voice, counting only the answers that the rule allows. It narrows by one step. From a fresh count, no
+  run of words in one kind of voice narrows it, however long. Which voices get the seats is only tested.
+- **Rule 9.** A tone is dealt exactly as wide as the widest of its contrasts. A syllable's length
+  doesn't depend on its tone. Each tone is drawn through five points, which keep its shape at every
+  width. Each wider width stretches their movement further. No width shifts their average over time by
+  as much as a fiftieth of a semitone. That this is true of the whole curve is only tested.
+- **Rule 11.** A student is never told "You know the tones" while their last 20 words have three
+  mix-ups of one contrast. Otherwise, one who follows the shape always is. The contrast that's picked to
+  be named instead has the most mix-ups, and is the first in a tie.
+- **Rule 12.** A score is 100% just when none was missed, and 0% just when none was right. Otherwise
+  it's the nearest from 1% to 99%.
+
+### Homework
+
+- **Rule 14.** The limits, and that no word is repeated, are checked whenever homework is made, read
+  from a link or loaded.
+- **Rule 16.** What's typed gives homework just when no problem is reported, and then no line that was
+  found is left out. Finding the lines and their problems is only tested.
+- **Rule 17.** The part of a link after its # reads back as exactly the homework that it was made from.
+  Cut short anywhere, it gives no homework, and it's called damaged if any of the homework is left.
+  Catching other damage is only tested. Homework can be taken only from the dialog that asks. The
+  student gets just that homework, and keeps their answers and widths. If it counts as another version
+  of their homework, each word keeps its progress. Otherwise it starts from nothing.
+- **Rule 18.** A word that's dealt is one of the page's own, or homework that isn't passed yet. Rule 1
+  hides both alike. The chances, and that homework is dealt at all, are only tested.
+- **Rule 19.** A word is passed just when it's been wholly right in two kinds of voice, with no miss in
+  between. It then stays passed. An answer is wholly right if it would sound the same as the word. Only
+  a checked answer counts, and it counts for the word that was heard and no other.
+- **Rule 20.** Dropping homework keeps the answers and widths. The 300-word limit never touches
+  homework. That it outlasts a reload is only tested.
+- **Rule 21.** A word's two figures are the number of answers counted for it, and how many of those
+  were wholly right.
+
+### Studying a word
+
+- **Rule 23.** A studied word has exactly the sound that it has when it's dealt to that student in that
+  voice. The voices come in the rule's order, from Fox and around again. That a press plays this sound,
+  moves on one voice and cuts off what was playing is only tested.
+- **Rule 25.** The drill never plays its word as if it came from the panel, and a sound from the panel
+  never counts as hearing the drill's word. That neither traces the other's curves is only tested.
+- **Rule 26.** Neither pressing a word nor closing it ever tries to save the record, which holds the
+  homework's progress too.
+
+### The saved record
+
+- Nothing saves the record but checking an answer, taking or dropping homework, and Start over. So
+  setting homework never does.
+- Recording an answer adds that one word, and drops none but the oldest of 300.
+- **Rules 13 and 20.** Start over and "Drop homework" act only after the student has said yes to a
+  question. That it's the question about that very thing, and what Start over erases, are only tested.
 
 ## What's only tested
 
