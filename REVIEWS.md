@@ -48,3 +48,65 @@ One bug was found, and it loses no data. Everything was tried in the built page,
   that's full or blocked, which gets a notice.
 
 No other browser, Chinese font or screen reader was tried, and nobody listened to the sound.
+
+## 2027-01-09, a second review, at 497296b
+
+This looked where the first didn't, and found two more bugs. The code hasn't changed since, so the first
+review's bug is still open. Everything was tried in the built page, in Chromium.
+
+### Bug 1: a line with several words is accepted, and all but the last are lost
+
+- **Input.** In Set homework, type any title and these three lines, which have seven words:
+
+      老师 lǎoshī，学生 xuéshēng
+      手机 shǒujī/电话 diànhuà
+      米饭 mǐfàn、面包 miànbāo、鸡蛋 jīdàn
+
+- **Right answer.** Each line is reported by its number, and there's no link. Rule 16 says so of a line
+  that's unreadable or isn't two syllables, and `老师 lǎoshī 学生 xuéshēng` is refused.
+- **What it did.** It reports nothing, and gives a link to three words: xuéshēng, diànhuà and jīdàn. The
+  other four are missing from the student's homework. With a Chinese font, the preview shows all seven
+  as they were typed, so the only signs are "3 words" and the tones at the right. The student who
+  presses xuéshēng sees "老师 lǎoshī，学生 xuéshēng", and hears just 2–1. `老师lǎoshī 学生xuéshēng` and
+  `老师lao3shi1、学生xue2sheng1、中国zhong1guo2` are also taken as their last word.
+
+### Bug 2: on a small phone, the drill scrolls its own curves out of sight
+
+- **Input.** As a new student, in a touch window of 340 by 640, which is the ticket's phone, tap "Start
+  listening". Tap a tone for each syllable, and then Check. Don't scroll.
+- **Right answer.** The curves are in sight as the word is hummed again. SPEC.md has the student pick
+  both tones and then see the curves, and the window has room for them, the marks and the buttons.
+- **What it did.** At the second pick, the page jumps down by 351 pixels. After Check, 2 of the curves'
+  85 pixels are in the window, whose bottom third shows the next panel. It stays so for all ten words,
+  unless the student scrolls back, and the round's score is then above the window too. There, a message
+  such as "Level and falling are getting mixed up" lies over the next word's buttons for tones 1 and 2.
+  It stays for five seconds, and a tap on them meanwhile picks nothing.
+
+  The curves are wholly out of sight at 320 by 568, and about half or more at 360 by 600 and 375 by 629,
+  where the jump comes with "Start listening". They stay in sight at 360 by 640, 390 by 664 and 1366 by 625.
+
+### For the owner to decide
+
+- **A missing apostrophe shows the student syllables that aren't the word's.** `wǎnān` is read as wǎ and
+  nān, and `tiāné` as tiā and né, with no warning. Rule 15 says so, and the tones are right.
+- **Pinyin that looks right can be refused with no clue why.** `lăoshī`, with a rounded mark, gets "can't
+  be read. Write it like 老师 lǎoshī". So does the textbook letter ɑ, and `老师(老師) lǎoshī`.
+- **Enter doesn't always check.** Type both tones, look at Your ear and come back, and it does nothing.
+  After a word is pressed in the panel, it hums that word again. The hint still says that it goes on.
+- **In a dark high-contrast theme,** a picked tone's name is black on dark, and the round's pills vanish.
+- **Start over can erase homework without naming it,** if another tab takes some while it's asking.
+
+### What else was tried
+
+- A stand-in Chinese font, made of boxes. The page finds it and shows the characters.
+- Typing with an input method, undo, the number pad, Caps Lock, and keys behind a dialog.
+- Links with a query, index.html, a folder or an escaped `=`, and the page over plain HTTP.
+- A tab that's frozen, or left and reached by Back, while another answers and replaces the homework.
+  Storage that fills in mid-round and is then freed, which loses nothing. If two tabs press Check in the
+  same millisecond, one answer is lost, but no person could do that.
+- The sound of every tone in every voice, rendered at Widest. Nothing clips, and within a voice the four
+  tones are equally loud to a third of a decibel.
+- About 4,000 random presses, keys, links and reloads in two tabs. Nothing panicked, no word showed
+  before Check, and only Check, "Take it", "Drop it" and "Erase" changed the record.
+
+No real phone, other browser, real Chinese font or screen reader was tried, and nobody listened.
