@@ -21,15 +21,6 @@ pages are experimental, and it has only been tried in Chromium. It needs Node 22
     stet test --thorough --scripts      # runs the tests, some of them in Chromium
     stet release                        # writes the site to site/dist
 
-## Open questions
-
-The ticket on studying a word left these open. Each has what the page does for now.
-
-- **Does another version of the same homework close the open word?** No, since that doesn't replace
-  the homework. The word stays open, as the tutor has now written it.
-- **Can a word be studied while the drill is waiting for an answer?** Yes. The drill's word stays
-  sealed and keeps its picks, and the open word gives no sign of whether it's the same one.
-
 ## Decisions
 
 The brief and the tickets left these open, and the owner has settled them.
@@ -56,6 +47,10 @@ The brief and the tickets left these open, and the owner has settled them.
   since it's the same word and the answer counts.
 - **Spelling is taken as typed,** even for a syllable that Mandarin doesn't have. Any consonants around
   one run of vowels will do.
+- **Another version of the same homework doesn't close the open word,** since it doesn't replace the
+  homework. The word stays open, as the tutor has now written it.
+- **A word can be studied while the drill is waiting for an answer.** The drill's word stays sealed and
+  keeps its picks, and the open word gives no sign of whether it's the same one.
 
 ## The rules
 
