@@ -78,3 +78,29 @@ test "what's typed outlasts a look at another screen, and the link is to the pag
   expect copied_homework(tab) == :offers(assigned("Lesson 4", "lǎoshī"))
   expect tab.value("The link").starts_with("http") and tab.value("The link").contains("/#homework=")
 }
+
+test "a line with several words is reported, and there's no link" {
+  tab = open_tab("/")
+  typed = [
+    "老师 lǎoshī，学生 xuéshēng",
+    "你好 nǐhǎo",
+    "手机 shǒujī/电话 diànhuà",
+    "老师lao3shi1、中国zhong1guo2",
+    "饿è，米饭 mǐfàn",
+  ]
+  type_homework(tab, "Lesson 4", typed.join("\n"))
+  reason = "has pinyin or other letters among its characters. Put one word on each line."
+  expect tab.texts(css(".problems li"))
+    == [1, 3, 4, 5].map(number => "Line {number}, “{typed[number - 1]}”, {reason}")
+  expect has_no_link(tab) and tab.texts(css(".preview .spelling")) == ["nǐhǎo"]
+}
+
+test "one word's characters may have a letter, a variant or a number, and its meaning anything" {
+  tab = open_tab("/")
+  typed = "T恤 tīxù\n老师/老師 lǎoshī\n1.学生 xuéshēng = student, as in 大学生 dàxuéshēng"
+  type_homework(tab, "Lesson 4", typed)
+  expect tab.count(css(".problems li")) == 0
+  :offers(set) = copied_homework(tab) else panic("the link gives no homework")
+  expect set.words.map(it => "{it.characters} {it.written.numbers()} {it.meaning}")
+    == ["T恤 1–4 ", "老师/老師 3–1 ", "1.学生 2–1 student, as in 大学生 dàxuéshēng"]
+}
