@@ -97,3 +97,39 @@ test "whatever is typed, every line that isn't blank is a word or a problem" (ch
   expect Draft("Lesson 4", typed).words.size + faults(typed).size
     == typed.lines().count(it => not it.is_blank())
 }
+
+// A word's characters and its pinyin, in each way that a tutor may type them.
+const typed_words: List<(Text, Text)> = [
+  ("老师", "lǎoshī"),
+  ("中国", "Zhong1 guo2"),
+  ("绿茶", "ｌｖ４ｃｈａ２"),
+  ("T恤", "tīxù"),
+  ("妈妈", "māma"),
+  ("吗", "ma"),
+  ("饿", "è"),
+  ("饿", "e\u{300}"),
+  ("饿", "E4"),
+  ("饿", "ｅ４"),
+  ("啊", "a5"),
+  ("哦", "ŏ"),
+  ("雨", "ǚ"),
+  ("鱼", "ü2"),
+]
+
+test "however words are typed and parted, a line that has several gives no homework" (
+  picks: List<(u8, u8, Bool)>,
+  last: u8,
+) {
+  partings = ["", " ", "，", ", ", "/", "、", "；", "\t", "\r", "\u{2028}", "(", " 2.", "和"]
+  (characters, spelling) = typed_words[Int(last) % 4]
+  var line = "{characters} {spelling}"
+  expect faults(line).is_empty()
+  for (word, parting, is_spaced) in picks {
+    (earlier, its_spelling) = typed_words[Int(word) % typed_words.size]
+    gap = if is_spaced { " " } else { "" }
+    line = "{earlier}{gap}{its_spelling}{partings[Int(parting) % partings.size]}{line}"
+    draft = Draft("Lesson 4", "{line} = both")
+    expect draft.assignment is none
+    expect draft.problems.map(it => it.text().ends_with("Put one word on each line.")) == [true]
+  }
+}
