@@ -21,6 +21,13 @@ pages are experimental, and it has only been tried in Chromium. It needs Node 22
     stet test --thorough --scripts      # runs the tests, some of them in Chromium
     stet release                        # writes the site to site/dist
 
+## Open questions
+
+Each has what the page does for now.
+
+- **Is `老师，学生 xuéshēng` two words?** It's taken as one, with all of `老师，学生` as its characters,
+  since nothing tells it from `老师/老師 lǎoshī`. So is `啊a，米饭 mǐfàn`, whose one letter has no tone.
+
 ## Decisions
 
 The brief and the tickets left these open, and the owner has settled them.
@@ -103,15 +110,18 @@ The brief and the tickets left these open, and the owner has settled them.
 14. Homework has a title and 1 to 30 words, typed one to a line, as in `老师 lǎoshī = teacher`. The
     characters and the meaning are optional, and the meaning is all that follows the first `=`. A
     title or a meaning has at most 60 characters, as a reader would count them, without the spaces at
-    its ends. Blank lines are skipped, but keep their numbers.
+    its ends. Blank lines are skipped, but keep their numbers. The characters run to the last Chinese
+    one, and may hold one Latin letter with no tone mark or number, as in `T恤`, and no more. A link or
+    a record isn't held to that, since earlier ones have more.
 15. A word is two syllables, each with one tone, as a mark or a number from 1 to 4. `v` means `ü`.
     Syllables are parted by a space, an apostrophe or a tone number, or else the second begins with a
     consonant. A syllable with no tone, or with 5 or 0, is neutral. Tones and spelling are taken as
     typed. Written as one word, it has an apostrophe if the second syllable begins with a vowel. Two
     words are the same if their syllables and tones are, ignoring capitals.
 16. A line that's unreadable, isn't two syllables, has a neutral tone, repeats an earlier word or has
-    too long a meaning is reported by its number, with the reason. There's a link only when nothing
-    is wrong. Setting homework saves nothing, so what's typed lasts until a reload.
+    too long a meaning is reported by its number, with the reason. So is one with more letters among
+    its characters than rule 14 allows, which is told to put one word on each line. There's a link only
+    when nothing is wrong. Setting homework saves nothing, so what's typed lasts until a reload.
 17. A link gives exactly the tutor's homework or none, and changes nothing until the student agrees.
     It shows the title and the words, and warns if they'd replace other homework. Taking it keeps the
     answers and widths, drops any unanswered word, and starts the homework from nothing. A link to
@@ -207,10 +217,10 @@ Nothing is proved of rules 10, 15, 22 and 24.
 
 ### Homework
 
-- **Rule 14.** The limits, and that no word is repeated, are checked whenever homework is made, read
-  from a link or loaded.
+- **Rule 14.** The limits on sizes, and that no word is repeated, are checked whenever homework is made,
+  read from a link or loaded.
 - **Rule 16.** What's typed gives homework just when no problem is reported, and then no line that was
-  found is left out. Finding the lines and their problems is only tested.
+  found is left out. Finding the lines and their problems, such as a second word, is only tested.
 - **Rule 17.** The part of a link after its # reads back as exactly the homework that it was made from.
   Cut short anywhere, it gives no homework, and it's called damaged if any of the homework is left.
   Catching other damage is only tested. Homework can be taken only from the dialog that asks. The

@@ -9,6 +9,7 @@ import ../rules/helpers as rules {
 }
 import ../rules/homework { Homework }
 import ../rules/student { Student }
+import ../rules/voices { Voice }
 import ../sound/helpers as sound { FakeSpeaker }
 import ../sound/speaker { Speaker }
 
@@ -145,4 +146,21 @@ test "a student can practice as usual beside a damaged link, and dismiss it" {
   expect saved_student(tab).words_answered == 3
   tab.click("Dismiss")
   expect not tab.is_visible(role(:alert)) and tab.address() == "/" and tab.is_visible("Next word")
+}
+
+// No tutor can type this word now, but the link may have been sent.
+test "an earlier link with pinyin among its characters still opens, and so does its progress" {
+  sent =
+    "/#homework=gmwtPfZITGVzc29uIDShBf8JjBDoRSV_wJCCJX_AkMBEfMBoTlgY6ICB5biIIGzHjm9zaMSr77yM5a2m55"
+      + "SfQEZzaMSTbmdEeHXDqQ.32121f53"
+  tab = open_tab(sent)
+  expect tab.texts(css(".offer .word span")) == ["老师 lǎoshī，学生", "xuéshēng"]
+  tab.click("Take it")
+  var learner = saved_student(tab)
+  for voice in [Voice.bear, :chick] { answer_word(edit learner, "xuéshēng", voice, 21) }
+  tab.store(:local, "student", json.encode(learner))
+  tab.visit(sent)
+  tab.reload()
+  expect tab.texts(css(".homework .score, .assigned")) == ["1 of 1 passed", "xuéshēng"]
+  expect saved_student(tab) == learner and tab.stored_keys(:local) == ["student"]
 }

@@ -13,6 +13,7 @@ pub data Line { number: Int, text: Text }
 
 pub type Fault =
   | unreadable(Unreadable)
+  | several_words
   | not_two(syllables: Int)
   | neutral
   | repeats(line: Int)
@@ -74,6 +75,7 @@ fn read_word(line: Str) -> Word {
 
   // The characters end at the last Chinese one, since a word such as T恤 has a letter among them.
   (characters, spelling) = unicode.split_suffix_where(head, c => not is_chinese(c))
+  if pinyin.may_be_among(characters) and not spelling.is_blank() { fail Fault.several_words }
   if not unicode.words(characters).all(it => it.char_list().any(is_chinese)) {
     fail Fault.unreadable(:not_pinyin)
   }
@@ -106,6 +108,7 @@ fn Fault.text(self) -> Text {
     :unreadable(:not_pinyin) => "can’t be read. Write it like 老师 lǎoshī = teacher, or lao3shi1."
     :unreadable(:two_tones) =>
       "can’t be read, since a syllable has two tones. Part two with an apostrophe, as in Xī'ān."
+    :several_words => "has pinyin or other letters among its characters. Put one word on each line."
     :not_two(syllables) => "isn’t two syllables. It has {syllables}."
     :neutral => "has a neutral tone. Each syllable needs a tone mark, or a number from 1 to 4."
     :repeats(line) => "repeats line {line}."

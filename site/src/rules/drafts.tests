@@ -50,9 +50,18 @@ test "each bad line is reported by its number, which counts the blank ones" {
 }
 
 test "a line is unreadable if its pinyin is missing or out of place" {
-  line =
-    each("老师", "= teacher", "lǎoshī 老师", "nǐhǎo 老师 lǎoshī", "1. lǎoshī", "lǎoshī: teacher")
+  line = each("老师", "= teacher", "lǎoshī 老师", "1. lǎoshī", "lǎoshī: teacher")
   expect faults(line) == [(1, :unreadable(:not_pinyin))]
+}
+
+test "a word's characters may hold one Latin letter with no tone, and no more" {
+  for characters in ["T恤", "Ｔ恤", "Ü恤", "2.T恤", "3D眼", "老师/老師", "1.学生"] {
+    expect assigned("Lesson 4", "{characters} lǎoshī").words[0].characters == characters
+  }
+
+  for characters in ["AA制", "T恤/T卹", "A4纸", "É恤", "nǐhǎo 老师", "老师 lǎoshī 学生"] {
+    expect faults("{characters} lǎoshī") == [(1, :several_words)]
+  }
 }
 
 expect faults("Xīān") == [(1, :unreadable(:two_tones))]

@@ -89,6 +89,19 @@ fn with_mark(vowels: Str, tone: Tone) -> Text {
   "{vowels[..at + 1]}{accent(tone)}{vowels[at + 1..]}"
 }
 
+// Whether a word's characters have more than one Latin letter, or one with a tone mark or a number.
+// Any accent but ü's dots counts, since ŏ is often typed for ǒ.
+pub fn may_be_among(characters: Str) -> Bool {
+  text = unicode.nfkd(characters).replace(two_dots, "")
+  (_, from_letter) = unicode.split_prefix_where(text, c => not is_latin(c))
+  [_, next, ..] = from_letter.char_list() else return false
+  next.is_digit()
+    or unicode.mark_category(next) is not none
+    or from_letter.char_list().count(is_latin) > 1
+}
+
+fn is_latin(c: Char) -> Bool { unicode.script(c) == :latin }
+
 pub fn begins_with_vowel(text: Str) -> Bool {
   unicode.nfd(text.first_chars(1)).char_list().any(is_vowel)
 }
