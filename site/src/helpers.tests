@@ -1,6 +1,6 @@
 // Steps that the page tests share. As in rules/helpers.tests, 23 is a second tone and then a third.
 import json
-import test_tabs { BrowserTab, css, open_blank_tab, open_tab }
+import test_tabs { BoundingBox, BrowserTab, css, open_blank_tab, open_tab }
 import ./parts/fonts { Fonts }
 import ./rules/assignments { Assignment }
 import ./rules/attempts { Attempt }
@@ -111,4 +111,39 @@ pub fn answer_when_dealt(tab: BrowserTab, spelling: Str, tones: Int, voice: Voic
     answer(tab, tones)
     if tab.texts(css(".remark .spelling")) == [spelling] { return }
   }
+}
+
+// A tab with a touch screen, which knows how tall its window is. Its questions need Chromium.
+pub data Device { tab: BrowserTab, height: F64 }
+
+pub fn Device.new(width: Int, height: Int, learner: Student = Student()) -> Device {
+  tab = open_blank_tab()
+  tab.add_touch_screen()
+  tab.resize(width, height)
+  tab.store(:local, "student", json.encode(learner))
+  tab.visit("/")
+  Device { tab, height: F64(height) }
+}
+
+pub fn Device.boxes(self, selector: Str) -> List<BoundingBox> {
+  if @tab.is_visible(css(selector)) { @tab.bounding_boxes(css(selector)) } else { [] }
+}
+
+// Whether every match is wholly in the window. There has to be one.
+pub fn Device.shows(self, selector: Str) -> Bool {
+  @tab.bounding_boxes(css(selector)).all(box => box.y >= 0.0 and box.y + box.height <= @height)
+}
+
+// Whether any message lies over any match.
+pub fn Device.covers(self, selector: Str) -> Bool {
+  messages = @boxes(".toast, .news > *, [role=alert]")
+  @boxes(selector).any(box => messages.any(message => message.overlaps(box)))
+}
+
+// Turns the wheel just far enough to show the target, and taps it.
+pub fn Device.reach(self, target: Str) {
+  box = @tab.bounding_box(target)
+  below = box.y + box.height - @height
+  if below > 0.0 { @tab.scroll_by(css("html"), 0.0, below.ceil()) }
+  @tab.tap(target)
 }
