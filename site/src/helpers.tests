@@ -134,6 +134,23 @@ pub fn Device.shows(self, selector: Str) -> Bool {
   @tab.bounding_boxes(css(selector)).all(box => box.y >= 0.0 and box.y + box.height <= @height)
 }
 
+// Whether the window shows as many of these as it has room for, in order, and nothing covers them.
+pub fn Device.shows_what_fits(self, selectors: [Str]) -> Bool {
+  for count in 1..=selectors.size {
+    wanted = selectors[..count].join(", ")
+    boxes = @tab.bounding_boxes(css(wanted))
+    top = boxes.map(box => box.y).min() else 0.0
+    bottom = boxes.map(box => box.y + box.height).max() else 0.0
+
+    // The first has to show if it fits at all, and the rest may be kept clear of the edges.
+    spare = if count == 1 { 4.0 } else { 16.0 }
+    if bottom - top + spare > @height { break }
+    if not @shows(wanted) or @covers(wanted) { return false }
+  }
+
+  true
+}
+
 // Whether any message lies over any match.
 pub fn Device.covers(self, selector: Str) -> Bool {
   messages = @boxes(".toast, .news > *, [role=alert]")

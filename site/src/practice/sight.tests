@@ -1,7 +1,9 @@
 // What the drill brings into sight. These need layout, so they run in Chromium.
-import test_tabs { css }
-import ../helpers { Device, FakeFonts }
+import random
+import test_tabs { css, wait }
+import ../helpers { Device, FakeFonts, link_to }
 import ../parts/fonts { Fonts }
+import ../rules/helpers as rules { assigned, taking }
 import ../sound/helpers as sound { FakeSpeaker }
 import ../sound/speaker { Speaker }
 
@@ -50,4 +52,55 @@ test "on a phone that's on its side, both curves are in sight after Check" {
   }
 
   expect phone.shows(".summary")
+}
+
+type Message = only_news | copied | same_homework | not_saved
+
+test "in any window, each press shows what there's room for, and no message covers the drill" {
+  set_time_limit(180s)
+  (width, height) = each(
+    (320, 110),
+    (320, 300),
+    (320, 480),
+    (414, 400),
+    (667, 320),
+    (681, 420),
+    (844, 240),
+    (1040, 300),
+    (1040, 700),
+    (1041, 380),
+    (1366, 625),
+  )
+  var rng = random.new(width * height)
+  lesson = assigned("W".repeat(60), "{"好".repeat(40)} zhuǎngchuǎng = {"W".repeat(60)}")
+  device = Device(width, height, taking(lesson))
+  tab = device.tab
+  tab.press_in("Start listening", "enter")
+  for word in 0..10 {
+    expect device.shows_what_fits([".picker", "#go-on"])
+    message = Message.all[word % Message.all.size]
+    tab.set_storage_full(message == :not_saved)
+    if message == :same_homework { tab.visit(link_to(lesson)) }
+    if message == :copied {
+      for label in ["Your ear", "Copy a note for your tutor", "Practice"] {
+        tab.press_in(label, "space")
+      }
+    }
+
+    // The keys work wherever the page has been scrolled to.
+    tab.scroll_by(css("html"), 0.0, F64(rng.below(1600) - 800))
+    expect not device.covers(uncovered)
+    for _ in 0..2 { tab.press("{rng.below(4) + 1}") }
+    expect device.shows_what_fits([".picker", "#go-on"])
+    tab.press("enter")
+    for _ in 0..2 {
+      expect device.shows_what_fits([".stage .staff", ".mark", "#go-on"])
+      expect not device.covers(uncovered)
+      wait(1s)
+    }
+
+    tab.press("enter")
+  }
+
+  expect device.shows_what_fits([".summary", "#go-on"])
 }
