@@ -160,6 +160,18 @@ The brief and the tickets left these open, and the owner has settled them.
     the drill's word.
 26. Studying a word never changes the student's record or their homework's progress.
 
+### What's in sight
+
+27. After Check, both curves are wholly in sight, in any window from 320 pixels wide that's tall enough
+    for them. Then come the marks, the button that goes on, any news and the remark, as far as there's
+    room. On a phone the remark is below the buttons, for that reason. A new word brings its tone
+    buttons into sight and then Check, and a finished round its score and then the button that goes on.
+    The page scrolls no further than it must, and never away from what a press has just shown.
+28. No message covers the drill's curves, marks or buttons. In one column, no toast shows on Practice,
+    and the news stays in the drill until the student goes on. In two, it's in toasts beside the drill.
+    The drill also says that the record couldn't be saved, until a save works. Its messages are below its
+    buttons, or at its top before a word is dealt.
+
 ## What's proved
 
 What's listed here holds for every input, and goes by the rules' numbers. The proofs are about the
@@ -174,7 +186,7 @@ model of a page. Four things are only tested, whichever rule they belong to:
 - **What counts as the same.** That covers reading pinyin, which words are the same, and whether a link
   is another version of the current homework. The proofs take those answers as given.
 
-Nothing is proved of rules 10, 15, 22 and 24.
+Nothing is proved of rules 10, 15, 22, 24, 27 and 28.
 
 ### The drill
 
@@ -273,6 +285,9 @@ Nothing is proved of rules 10, 15, 22 and 24.
   is traced. One leaves a word open while the drill plays a word with the same tones and one with
   others, and looks for any difference. In Chromium, they measure that a pressed word is in sight in
   windows from 340 pixels wide. test/homework.mjs studies all thirty words in the built page.
+- In Chromium, rounds are answered by touch on four small phones, and by keys in eleven windows from 320
+  by 110 to 1366 by 625, with a long homework word and each kind of message. They measure what's in sight
+  and what's covered. No real phone has been tried.
 - Every character of a link is changed, lost and added to in turn. A link that the first version made
   is kept in a test, and test/homework.mjs sends the largest homework through the built page. That link
   has about 8,200 characters, and one of ten ordinary words has about 450. No chat app has been tried.
@@ -291,7 +306,8 @@ progress/ are the student's three screens, and coach/ has the panels beside the 
 the tutor's screen, a link's dialog, and the homework's panel with its open word. parts/ has what
 they all share.
 
-The page uses Stet's look, icons, tabs, dialog, toasts, shortcuts and extra/data_table. It leaves out
+The page uses Stet's look, icons, tabs, dialog, toasts, shortcuts and extra/data_table. In one column
+the drill's news isn't in toasts, since they float, and there they'd cover the drill. It leaves out
 tooltips, since a phone can't hover, and the shortcuts' palette and help sheet, since its few keys fit
 on one line under the drill. Homework's words are plain lists and not data tables, since they have no
 columns to sort and stay in the tutor's order. An open word isn't a dialog or a `<details>`, since it

@@ -77,12 +77,19 @@ html, body { background: var(--paper); }
 }
 
 @media (max-width: 680px) {
+  /* A heading that wrapped would put one curve below the other. */
+  .syllable h3 { letter-spacing: 0.02em; }
   .actions button { flex: 1 1 auto; padding-inline: 10px; }
 }
 
-/* In one column, news goes at the top, so that it doesn't cover the button to press next. */
+/* What's scrolled into sight is kept clear of the window's edge, but only just if it must be seen. */
+.staff, .picker, .summary { scroll-margin-block: 1px; }
+.syllables, .mark, .remark, .actions button, .messages { scroll-margin-block: 8px; }
+
+/* In one column a toast goes at the top, off the button to press next, and never over the drill. */
 @media (max-width: 1040px) {
   .toasts { --toasts-inset: 8px 16px auto auto; }
+  .on-practice .toasts { display: none; }
 }
 
 /* All four screens' tabs have to show on a phone. */

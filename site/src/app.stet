@@ -78,7 +78,11 @@ fn show(next: Screen) {
 }
 
 view Page() {
-  <div class="page" on.keydown={if @screen == :practice { keys.press(event) }}>
+  <div
+    class="page"
+    class.on-practice={@screen == :practice}
+    on.keydown={if @screen == :practice { keys.press(event) }}
+  >
     <header>
       <h1><img src="/icon.svg" alt="" width="32" height="32"/>"Mandarin Tone Ear"</h1>
       <tabs.Tabs

@@ -1,6 +1,6 @@
 // Steps that the page tests share. As in rules/helpers.tests, 23 is a second tone and then a third.
 import json
-import test_tabs { BoundingBox, BrowserTab, css, open_blank_tab, open_tab }
+import test_tabs { BoundingBox, BrowserTab, css, open_blank_tab, open_tab, wait }
 import ./parts/fonts { Fonts }
 import ./rules/assignments { Assignment }
 import ./rules/attempts { Attempt }
@@ -161,6 +161,11 @@ pub fn Device.covers(self, selector: Str) -> Bool {
 pub fn Device.reach(self, target: Str) {
   box = @tab.bounding_box(target)
   below = box.y + box.height - @height
-  if below > 0.0 { @tab.scroll_by(css("html"), 0.0, below.ceil()) }
+  if below > 0.0 {
+    // That takes a person a moment, or a tap in the same place would be taken for a double one.
+    @tab.scroll_by(css("html"), 0.0, below.ceil())
+    wait(1s)
+  }
+
   @tab.tap(target)
 }

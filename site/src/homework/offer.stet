@@ -1,7 +1,6 @@
 // What a student sees on opening a tutor's link.
 import router
 import widgets/dialog
-import widgets/toasts
 import ../practice/drill
 import ../rules/assignments { Assignment }
 import ../rules/links
@@ -26,9 +25,10 @@ pub view Offer(on.practice) {
   task go_on {
     run while @is_current
 
-    toasts.show("You already have this homework, so go on from where you were.")
+    drill.tell("You already have this homework, so go on from where you were.")
     on.practice()
     put_away()
+    drill.bring_into_sight()
   }
 
   match @link {

@@ -2,6 +2,7 @@
 import random
 import storage
 import widgets/toasts
+import ../parts/sight
 import ../rules/assignments { Assignment }
 import ../rules/hum { Hum }
 import ../rules/news { news }
@@ -17,6 +18,9 @@ pub type Stage = resting | asking(Turn) | marked(Answered) | round_over
 
 pub var stage = Stage.resting
 
+// The news since this word was dealt.
+pub var told: List<Text> = []
+
 pub live voice: Voice? = match @stage {
   :asking(turn) => turn.voice()
   :marked(answered) => answered.question().voice
@@ -24,15 +28,38 @@ pub live voice: Voice? = match @stage {
 }
 
 // If another tab has moved on, this one's word was chosen for a student who's no longer there.
-live saved = storage.slot("student", Student(), on.outside_change: rest())
+live saved = storage.slot("student", Student(), shows_notice: false, on.outside_change: rest())
+pub live is_unsaved = @saved.has_failed
 pub live learner = @saved.value
 pub live assignment = @learner.homework?.assignment
 
 pub fn ask() {
   var rng = random.new(Random.bytes(8).load_le64(0))
   @stage = :asking(Turn(@learner, edit rng))
-  Window.focus("replay")
+  @told = []
+  focus("replay")
   replay()
+}
+
+fn focus(button: Str) {
+  sight.focus(button)
+  bring_into_sight()
+}
+
+pub fn bring_into_sight() { sight.show(wanted_in_sight(@stage)) }
+
+// What a student has to see, beginning with what matters most.
+table wanted_in_sight(now: Stage) -> List<Text> {
+  :resting    => [".messages"]
+  :asking(_)  => [".picker", "#go-on", "#replay", ".messages", ".syllables"]
+  :marked(_)  => [".stage .staff", ".mark", "#go-on", ".messages", "#remark", ".syllables"]
+  :round_over => [".summary", "#go-on", ".messages"]
+}
+
+// The styles show the news in one place or the other, by the window's width.
+pub fn tell(item: Str) {
+  @told.push(item)
+  toasts.show(item)
 }
 
 pub action replay() {
@@ -52,7 +79,7 @@ pub action replay() {
   if edit @stage is :asking(turn) { turn.hear(hum) }
 
   // Both tones may have been picked before the word would play.
-  if @can_check and not could_check { Window.focus("go-on") }
+  if @can_check and not could_check { focus("go-on") }
 }
 
 // Stops the sound, and any word that's still waiting for the loudspeaker.
@@ -69,7 +96,7 @@ pub fn take_back() { change_picks(picks => picks.take_back()) }
 
 fn change_picks(change: fn(edit Picks)) {
   if edit @stage is :asking(turn) { change(edit turn.picks) }
-  if @can_check { Window.focus("go-on") }
+  if @can_check { focus("go-on") }
 }
 
 pub live can_check = @stage is :asking(turn) and turn.can_check()
@@ -78,9 +105,9 @@ pub fn check() {
   :asking(turn) = copy @stage else return
   answered = turn.check() else return
   changes = @saved.change(it => learn(edit it, answered))
-  for change in changes { toasts.show(change) }
+  for change in changes { tell(change) }
   @stage = :marked(answered)
-  Window.focus("go-on")
+  focus("go-on")
   replay()
 }
 
@@ -104,7 +131,8 @@ pub fn go_on() {
   if not @is_round_over { return ask() }
   hush()
   @stage = :round_over
-  Window.focus("go-on")
+  @told = []
+  focus("go-on")
 }
 
 pub fn play_answer() {
@@ -149,7 +177,15 @@ pub fn forget_everything() {
   rest()
 }
 
+// Taking or dropping homework may leave the page scrolled far from that message.
+task show_that_it_is_unsaved {
+  run while @is_unsaved and @stage is :resting
+
+  bring_into_sight()
+}
+
 fn rest() {
   hush()
   @stage = :resting
+  @told = []
 }

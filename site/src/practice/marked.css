@@ -20,4 +20,18 @@ strong { display: flex; align-items: center; gap: 4px; color: var(--mark); font-
   .mark { flex-direction: column; justify-content: center; padding: 6px; text-align: center; }
   .result { font-size: 0.78rem; }
   strong { justify-content: center; }
+
+  /* The remark may be long, so the buttons come before it, in two rows. */
+  .remark { order: 1; min-height: 0; }
+  .actions .primary { flex-basis: 100%; }
+  .speaker { display: none; }
+
+  .actions button:not(.primary) {
+    flex: 1 1 0;
+    min-width: 0;
+    padding: 2px 6px;
+    font-size: 0.85rem;
+    line-height: 1.2;
+    white-space: normal;
+  }
 }

@@ -34,7 +34,9 @@ pub view Marked(question: Question, answer: Pair) {
     for remark in remarks(@attempt) { <p>{remark}</p> }
   </div>
   <div class="actions">
-    <button on.click={drill.replay()}><Icon name={icons.volume_2}/>"Hear it again"</button>
+    <button on.click={drill.replay()}>
+      <Icon class="speaker" name={icons.volume_2}/>"Hear it again"
+    </button>
     if @attempt.syllables().any(syllable => not syllable.is_right) {
       <button on.click={drill.play_answer()}>"Hear your answer"</button>
     }

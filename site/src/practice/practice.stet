@@ -7,6 +7,7 @@ import ../rules/rounds
 import ./asking { Asking }
 import ./drill
 import ./marked { Marked }
+import ./messages { Messages }
 import ./round_bar { RoundBar }
 import ./summary { Summary }
 import ./welcome { Welcome }
@@ -36,5 +37,6 @@ view Stage() {
       :marked(answered) => <Marked question={answered.question()} answer={answered.answer}/>
       :round_over => <Summary round={rounds.latest_round(drill.learner)}/>
     }
+    <Messages/>
   </section>
 }

@@ -1,9 +1,9 @@
 // What the drill brings into sight. These need layout, so they run in Chromium.
 import random
-import test_tabs { css, wait }
-import ../helpers { Device, FakeFonts, link_to }
+import test_tabs { css, role, wait }
+import ../helpers { Device, FakeFonts, answer, link_to }
 import ../parts/fonts { Fonts }
-import ../rules/helpers as rules { assigned, taking }
+import ../rules/helpers as rules { assigned, lesson_4, made_up_lines, taking }
 import ../sound/helpers as sound { FakeSpeaker }
 import ../sound/speaker { Speaker }
 
@@ -29,8 +29,13 @@ test "on a small phone, a round is answered without scrolling, and no message co
     tab.tap("Check")
     expect tab.count(css(".stage .curve")) == 2 and tab.count(css(".mark")) == 2
     expect phone.shows(".stage .staff, .mark, #go-on") and not phone.covers(uncovered)
-    if tab.has_text(css("body"), "are getting mixed up") { mix_ups += 1 }
+    if tab.has_text(css("body"), "are getting mixed up") {
+      mix_ups += 1
+      expect phone.shows(".news p")
+    }
+
     tab.tap(css("#go-on"))
+    expect tab.count(css(".news p")) == 0
   }
 
   expect mix_ups > 0
@@ -52,6 +57,24 @@ test "on a phone that's on its side, both curves are in sight after Check" {
   }
 
   expect phone.shows(".summary")
+}
+
+test "a phone shows the messages that come before any word is dealt" {
+  set_time_limit(120s)
+  phone = Device(320, 568, taking(lesson_4()))
+  tab = phone.tab
+  tab.visit(link_to(lesson_4()))
+  expect tab.has_text(css(".news"), "You already have this homework") and phone.shows(".news")
+
+  tab.visit(link_to(assigned("Lesson 5", made_up_lines(30))))
+  tab.set_storage_full(true)
+  tab.click("Take it")
+  expect tab.texts(css(".messages p")) == ["Your changes couldn't be saved on this device."]
+  expect phone.shows(".messages")
+  tab.set_storage_full(false)
+  tab.click("Start listening")
+  answer(tab, 11)
+  expect not tab.is_visible(role(:alert))
 }
 
 type Message = only_news | copied | same_homework | not_saved

@@ -1,0 +1,13 @@
+// The drill's messages, which take room of their own, since they mustn't cover it.
+import ./drill
+
+pub view Messages() {
+  <div class="messages" class.at-top={drill.stage is :resting}>
+    if drill.is_unsaved {
+      <p class="alert danger" role="alert">"Your changes couldn't be saved on this device."</p>
+    }
+    <div class="news" aria-live="polite">
+      for i, item in drill.told key i { <p>{item}</p> }
+    </div>
+  </div>
+}
