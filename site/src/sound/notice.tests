@@ -2,6 +2,7 @@
 import test_tabs { css, role, wait }
 import ../helpers { Device, FakeFonts }
 import ../parts/fonts { Fonts }
+import ../rules/helpers as rules { answer_word, lesson_4, taking }
 import ./helpers as sound { FakeSpeaker }
 import ./speaker { Speaker }
 
@@ -22,4 +23,79 @@ test "the notice is in sight after each press whose sound fails, and goes once o
 
   device.reach("Second syllable: 3 Dipping")
   expect not tab.is_visible(role(:alert)) and tab.count(css(".column.playing")) == 1
+}
+
+// The notice is wholly in the window, with no toast over it, and what the press showed is below it.
+fn expect_both_in_sight(device: Device, shown: Str) {
+  notice = device.tab.bounding_box(css(".no-sound"))
+  expect device.shows(".no-sound") and not device.boxes(".toast").any(it => it.overlaps(notice))
+  expect device.shows(shown) and not device.covers(shown)
+}
+
+test "whichever press fails, and however late, the notice is in sight with what the press showed" {
+  set_time_limit(180s)
+  (width, height) = each((320, 568), (460, 480), (760, 420), (1366, 625))
+  failure: Speaker.play = each(:unavailable, :timed_out)
+  var learner = taking(lesson_4())
+  for _ in 0..8 { answer_word(edit learner, "lǎoshī", :bear, 14) }
+  device = Device(width, height, learner)
+  tab = device.tab
+
+  // These are the keys or buttons that lead to each one that plays, then that one, and what it
+  // shows.
+  presses: List<(List<Text>, Text, Text)> = [
+    ([], ".sample:first-child", ".sample"),
+    ([], ".actions .primary", ".picker, #replay, #go-on"),
+    ([], "#replay", ".picker, #replay, #go-on"),
+    (["1", "1"], "#go-on", ".stage .staff"),
+    ([], ".actions button:first-child", ".stage .staff"),
+    ([], ".actions button:nth-last-child(2)", ".stage .staff"),
+    ([], ".homework li:last-child .entry", ".open-word .staff"),
+    ([], "#go-on", ".picker, #go-on"),
+    (["1", "1", "enter", "enter"], ".word-tile:first-child", ".word-tile:first-child"),
+    ([], "#go-on", ".picker, #go-on"),
+    (["Compare voices"], ".actions .primary", ".actions .primary"),
+    ([], ".segmented button:last-child", ".segmented"),
+    (
+      ["Your ear", "Copy a note for your tutor"],
+      ".mix-ups li:first-child button:first-child",
+      ":focus",
+    ),
+  ]
+  for (steps, button, shown) in presses {
+    for step in steps {
+      if step is "1" | "enter" { tab.press(step) } else { tab.click(step) }
+    }
+
+    // The button is at the very top of the window, where the notice will come, if it can be.
+    tab.scroll_by(css("html"), 0.0, tab.bounding_box(css(button)).y.floor())
+    Speaker.play.answer_next(failure)
+    tab.press_in(css(button), "enter")
+    if failure == :timed_out { wait(3.1s) }
+    expect_both_in_sight(device, shown)
+
+    // A sound that plays takes the notice away, and the drill's word can then be checked.
+    if button.contains(".entry") or tab.count(css(".syllables")) == 0 {
+      tab.press("enter")
+    } else {
+      tab.press("r")
+    }
+
+    expect not tab.is_visible(role(:alert)) and device.shows(shown)
+  }
+}
+
+test "with the notice already there, Check shows the curves below it, and then the rest" {
+  set_time_limit(120s)
+  (width, height) = each((320, 568), (375, 553), (844, 340), (1366, 625))
+  device = Device(width, height)
+  tab = device.tab
+  tab.click("Start listening")
+  for key in ["1", "1"] { tab.press(key) }
+  for key in ["r", "enter"] {
+    Speaker.play.answer_next(:unavailable)
+    tab.press(key)
+  }
+
+  expect_both_in_sight(device, if height > 500 { ".staff, .mark, #go-on" } else { ".staff" })
 }
