@@ -171,6 +171,9 @@ The brief and the tickets left these open, and the owner has settled them.
     and the news stays in the drill until the student goes on. In two, it's in toasts beside the drill.
     The drill also says that the record couldn't be saved, until a save works. Its messages are below its
     buttons, or at its top before a word is dealt.
+29. After every press whose sound fails, the notice is wholly in sight. It stays at the top of the window
+    until a sound plays, except on Set homework. What the press showed is brought into sight below it:
+    the drill's word as in rule 27, an open word, or else the button itself.
 
 ## What's proved
 
@@ -186,7 +189,7 @@ model of a page. Four things are only tested, whichever rule they belong to:
 - **What counts as the same.** That covers reading pinyin, which words are the same, and whether a link
   is another version of the current homework. The proofs take those answers as given.
 
-Nothing is proved of rules 10, 15, 22, 24, 27 and 28.
+Nothing is proved of rules 10, 15, 22, 24 and 27 to 29.
 
 ### The drill
 
@@ -287,7 +290,7 @@ Nothing is proved of rules 10, 15, 22, 24, 27 and 28.
   windows from 340 pixels wide. test/homework.mjs studies all thirty words in the built page.
 - In Chromium, rounds are answered by touch on four small phones, and by keys in eleven windows from 320
   by 110 to 1366 by 625, with a long homework word and each kind of message. They measure what's in sight
-  and what's covered. No real phone has been tried.
+  and what's covered. So do tests that fail each kind of button's sound, at once and late. No real phone has been tried.
 - Every character of a link is changed, lost and added to in turn. A link that the first version made
   is kept in a test, and test/homework.mjs sends the largest homework through the built page. That link
   has about 8,200 characters, and one of ten ordinary words has about 450. No chat app has been tried.

@@ -86,9 +86,10 @@ html, body { background: var(--paper); }
 .staff, .picker, .summary { scroll-margin-block: 1px; }
 .syllables, .mark, .remark, .actions button, .messages { scroll-margin-block: 8px; }
 
-/* In one column a toast goes at the top, off the button to press next, and never over the drill. */
+/* In one column a toast goes at the top, off the button to press next, unless the notice about sound
+   is there. None may cover the drill. */
 @media (max-width: 1040px) {
-  .toasts { --toasts-inset: 8px 16px auto auto; }
+  .page:not(.silent) .toasts { --toasts-inset: 8px 16px auto auto; }
   .on-practice .toasts { display: none; }
 }
 
@@ -101,6 +102,15 @@ html, body { background: var(--paper); }
 /* A homework's title may be one long word. */
 dialog.confirm, .toast { overflow-wrap: anywhere; }
 
-/* A word may be opened far below the notice about sound, so that comes along and is given room. */
-main:has(.open-word) .no-sound { position: sticky; top: 8px; z-index: 2; }
-html:has(.open-word):has(.no-sound) { scroll-padding-top: 7.5rem; }
+/* Any press may be far below the notice about sound, so that comes along and is given room. */
+.no-sound { position: sticky; top: 8px; z-index: 2; }
+.on-setting .no-sound { position: static; }
+html:has(.no-sound) { scroll-padding-top: 7.75rem; }
+
+@media (min-width: 500px) {
+  html:has(.no-sound) { scroll-padding-top: 5.25rem; }
+}
+
+@media (min-width: 780px) {
+  html:has(.no-sound) { scroll-padding-top: 3.75rem; }
+}

@@ -5,6 +5,7 @@ import ./compare/compare { Compare }
 import ./homework/offer { Offer }
 import ./homework/setting { SetHomework }
 import ./parts/fonts { DeviceFonts, Fonts }
+import ./parts/sight
 import ./practice/drill
 import ./practice/keys
 import ./practice/practice { Practice }
@@ -77,10 +78,24 @@ fn show(next: Screen) {
   @screen = next
 }
 
+// The notice about sound stays at the top of the window, so what a press showed has to move below
+// it.
+task make_room_for_notice {
+  restart on player.failures
+
+  if player.last_tried == :panel {
+    sight.show([".open-word"])
+  } else if @screen == :practice and drill.stage is :asking(_) | :marked(_) {
+    drill.bring_into_sight()
+  } else {
+    sight.show(["button:focus"])
+  }
+}
+
 view Page() {
   <div
-    class="page"
-    class.on-practice={@screen == :practice}
+    class="page on-{@screen.name}"
+    class.silent={player.has_failed}
     on.keydown={if @screen == :practice { keys.press(event) }}
   >
     <header>

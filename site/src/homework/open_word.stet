@@ -10,7 +10,7 @@ pub view OpenWord(word: Word, on.close) {
   // A curve is the same in every voice.
   live hum = studying.hum_for(word, :fox, drill.learner)
 
-  <div class="open-word" id="open-word" role="group" aria-label={word.spelling()}>
+  <div class="open-word" role="group" aria-label={word.spelling()}>
     <p class="tones">{word.written.numbers_as_hummed()}</p>
     <button class="ghost small" on.click={on.close()}>"Close"</button>
     <div class="curves">

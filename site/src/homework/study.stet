@@ -1,4 +1,5 @@
 // Which of the homework's words is open in its panel. None of this is saved.
+import ../parts/sight
 import ../practice/drill
 import ../rules/assignments { Assignment }
 import ../rules/studying
@@ -33,17 +34,7 @@ pub fn press(word: Word) {
   drill.hush()
   player.play(studying.hum_for(word, voices.sample_voice(@presses), drill.learner), from: :panel)
   @presses += 1
-  bring_into_sight()
-}
-
-action bring_into_sight() {
-  restart if running
-
-  Window.scroll_into_view("open-word")
-
-  // The notice about sound pushes the page down as it appears.
-  await until not player.play_in_turn.running
-  if player.has_failed { Window.scroll_into_view("open-word") }
+  sight.show([".open-word"])
 }
 
 pub fn close() {

@@ -12,7 +12,11 @@ var playing: Hum? = none
 pub live voice = @playing?.voice
 var source = Source.stage
 pub var syllable: Position? = none
-pub var has_failed = false
+
+// How many sounds in a row have failed, and where the last one that was tried came from.
+pub var failures: Size = 0
+pub var last_tried = Source.stage
+pub live has_failed = @failures > 0
 
 pub fn play(hum: Hum, from: Source = :stage) { play_in_turn([hum], from: from) }
 
@@ -32,7 +36,7 @@ pub fn begin(hum: Hum, from: Source) -> Bool {
   }
 
   has_begun = await Speaker.play(hum.sound()) is :playing
-  @has_failed = not has_begun
+  (@failures, @last_tried) = (if has_begun { 0 } else { @failures + 1 }, from)
   if has_begun { follow(hum, from) }
   has_begun
 }
