@@ -145,3 +145,24 @@ test "a key that's held down counts once" {
   tab.key_repeat("enter")
   expect tab.is_visible("Next word")
 }
+
+fn answers(tab: BrowserTab) -> List<Text> {
+  saved_student(tab).history.map(it => it.answer.numbers())
+}
+
+fn look_away_and_press_enter(tab: BrowserTab) {
+  for label in ["Your ear", "Practice"] { tab.click(label) }
+  tab.press("enter")
+}
+
+test "after a look at Your ear, Enter checks a whole answer, and then goes on" {
+  tab = start()
+  for key in ["1", "2"] { tab.press(key) }
+  look_away_and_press_enter(tab)
+  expect answers(tab) == ["1–2"] and tab.is_visible("Next word")
+  look_away_and_press_enter(tab)
+  expect tab.is_visible("Round 1 · Word 2 of 10") and tab.is_disabled("Check")
+  tab.press("3")
+  look_away_and_press_enter(tab)
+  expect answers(tab) == ["1–2"] and picked(tab) == ["3"]
+}
