@@ -1,0 +1,102 @@
+import test_tabs { BrowserTab, css, open_tab, role, wait }
+import ../helpers { FakeFonts, entry, open_as, saved_student }
+import ../parts/fonts { Fonts }
+import ../rules/helpers as rules { attempt, lesson_4, taking }
+import ../rules/student { Student }
+import ../sound/helpers as sound { FakeSpeaker, tones_heard }
+import ../sound/speaker { Speaker }
+
+with test_tabs, Speaker = FakeSpeaker {}, Fonts = FakeFonts {}
+
+type Outing = stay | click(Text) | arrow_keys | go_to_the_drill
+
+fn go_out(tab: BrowserTab, outing: Outing) {
+  match outing {
+    :stay => {}
+    :click(screen) => for label in [screen[..], "Practice"] { tab.click(label) }
+    :arrow_keys => {
+      tab.press_in("Practice", "right")
+      for key in ["enter", "left"] { tab.press(key) }
+      expect tab.is_focused("Practice")
+    }
+    :go_to_the_drill => {
+      tab.click("Your ear")
+      tab.click(if tab.is_visible("Go to the drill") { "Go to the drill" } else { "Practice" })
+    }
+  }
+}
+
+// What the drill says and has recorded, and how many sounds one more Enter plays.
+fn after_enter(tab: BrowserTab) -> (List<Text>, List<Text>, Int) {
+  plays = Speaker.play.calls.size
+  tab.press("enter")
+  (
+    tab.texts(css(".round-bar h2, .picker [aria-pressed=true] b, .stage .actions .primary")),
+    saved_student(tab).history.map(it => it.answer.numbers()),
+    Speaker.play.calls.size - plays,
+  )
+}
+
+test "wherever a student is in the drill, and however they come back, Enter does as it would have" {
+  set_time_limit(120s)
+  (answered, is_heard, typed) = each(
+    (0, true, ""),
+    (0, true, "start"),
+    (0, true, "start 1"),
+    (0, true, "start 1 2"),
+    (0, false, "start 1 2"),
+    (0, true, "start 1 2 enter"),
+    (9, true, "start 1 2 enter"),
+    (9, true, "start 1 2 enter enter"),
+  )
+  var learner = Student()
+  for _ in 0..answered { learner.record(attempt(14, :fox, 14), learner.widths()) }
+  outings = [
+    Outing.stay,
+    :click("Compare voices"),
+    :click("Set homework"),
+    :arrow_keys,
+    :go_to_the_drill,
+  ]
+  var outcomes = Set<(List<Text>, List<Text>, Int)>()
+  for outing in outings {
+    tab = open_as(learner)
+    if not is_heard { Speaker.play.answer_next(:unavailable) }
+    for key in typed.words() {
+      if key == "start" { tab.click(css(".actions .primary")) } else { tab.press(key) }
+    }
+
+    go_out(tab, outing)
+    outcomes.add(after_enter(tab))
+    tab.close()
+  }
+
+  expect outcomes.size == 1
+}
+
+test "Enter presses any other button that has the focus, and checks nothing" {
+  tab = open_as(taking(lesson_4()))
+  tab.click("Start listening")
+  for key in ["1", "2"] { tab.press(key) }
+  go_out(tab, :click("Your ear"))
+  tab.click(entry("lǜchá"))
+  expect after_enter(tab) == (["Round 1 · Word 1 of 10", "1", "2", "Check"], [], 1)
+  expect tones_heard() == 42
+
+  tab.press_in("Drop homework", "enter")
+  tab.press_in("Cancel", "enter")
+  tab.press_in("Your ear", "enter")
+  tab.press("enter")
+  expect tab.is_visible("Nothing to show yet") and saved_student(tab).history.is_empty()
+}
+
+test "an Enter that's held on the way back to the drill checks nothing" {
+  tab = open_as(Student())
+  tab.click("Start listening")
+  for key in ["1", "2"] { tab.press(key) }
+  tab.click("Your ear")
+  tab.focus("Go to the drill")
+  tab.key_down("enter")
+  tab.key_repeat("enter")
+  expect tab.is_enabled("Check") and saved_student(tab).history.is_empty()
+}
