@@ -27,6 +27,8 @@ Each has what the page does for now.
 
 - **Is `老师，学生 xuéshēng` two words?** It's taken as one, with all of `老师，学生` as its characters,
   since nothing tells it from `老师/老師 lǎoshī`. So is `啊a，米饭 mǐfàn`, whose one letter has no tone.
+- **After a look at another screen, should Enter repeat a "Hear" button or a panel's word** that was the
+  last thing pressed? It doesn't, since that button no longer shows the focus. It goes on, as the hint says.
 
 ## Decisions
 
@@ -160,7 +162,7 @@ The brief and the tickets left these open, and the owner has settled them.
     the drill's word.
 26. Studying a word never changes the student's record or their homework's progress.
 
-### What's in sight
+### What's in sight, and Enter
 
 27. After Check, both curves are wholly in sight, in any window from 320 pixels wide that's tall enough
     for them. Then come the marks, the button that goes on, any news and the remark, as far as there's
@@ -174,6 +176,9 @@ The brief and the tickets left these open, and the owner has settled them.
 29. After every press whose sound fails, the notice is wholly in sight. It stays at the top of the window
     until a sound plays, except on Set homework. What the press showed is brought into sight below it:
     the drill's word as in rule 27, an open word, or else the button itself.
+30. Enter presses the button that has the focus. On Practice, if that's none or the Practice tab, as after
+    a look at another screen, it does what the drill had made ready. It checks a word that can be checked,
+    replays one that can't, and goes on from the marks or the score. Before a word is dealt it does nothing.
 
 ## What's proved
 
@@ -189,7 +194,7 @@ model of a page. Four things are only tested, whichever rule they belong to:
 - **What counts as the same.** That covers reading pinyin, which words are the same, and whether a link
   is another version of the current homework. The proofs take those answers as given.
 
-Nothing is proved of rules 10, 15, 22, 24 and 27 to 29.
+Nothing is proved of rules 10, 15, 22, 24 and 27 to 30.
 
 ### The drill
 
