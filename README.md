@@ -27,6 +27,8 @@ Each has what the page does for now.
 
 - **Is `老师，学生 xuéshēng` two words?** It's taken as one, with all of `老师，学生` as its characters,
   since nothing tells it from `老师/老師 lǎoshī`. So is `啊a，米饭 mǐfàn`, whose one letter has no tone.
+- **Do the characters of `1.不是 bùshì` begin with 不?** Yes, so it gets a hint. A number or punctuation
+  before them is passed over.
 - **After a look at another screen, should Enter repeat a "Hear" button or a panel's word** that was the
   last thing pressed? It doesn't, since that button no longer shows the focus. It goes on, as the hint says.
 
@@ -179,6 +181,16 @@ The brief and the tickets left these open, and the owner has settled them.
 30. Enter presses the button that has the focus. On Practice, if that's none or the Practice tab, as after
     a look at another screen, it does what the drill had made ready. It checks a word that can be checked,
     replays one that can't, and goes on from the marks or the score. Before a word is dealt it does nothing.
+
+### Hints for the tutor
+
+31. Tones are taken as typed, but the preview has a hint beside a word in just these cases:
+    - Its characters begin with 不, and its pinyin is bù before a fourth tone. The hint suggests bú.
+    - They begin with 一, and its first syllable is yī. The hint suggests yí before a fourth tone and yì
+      before the others, and says that yī is right in numbers and dates.
+
+    So a line without characters gets no hint. A hint gives the whole word as it would be typed. It isn't
+    a problem, so there's still a link, and the student never sees it.
 
 ## What's proved
 
