@@ -278,6 +278,11 @@ Nothing is proved of rules 10, 15, 22, 24 and 27 to 30.
 - **Rule 26.** Neither pressing a word nor closing it ever tries to save the record, which holds the
   homework's progress too.
 
+### Hints for the tutor
+
+- **Rule 31.** A suggested word has a first tone that's heard differently, and the same second syllable.
+  Only the tutor's screen can ask for a hint. Which words get one, and how it's spelled, are only tested.
+
 ### The saved record
 
 - Nothing saves the record but checking an answer, taking or dropping homework, and Start over. So

@@ -5,5 +5,7 @@ limits site
   may connect to self
   // This tells whether a word is the one that's playing, so it's kept from the views that ask.
   only site/src/practice/marked, site/src/practice/welcome, site/src/compare/ may use site/src/sound/player.sounding_ms
+  // A hint is for the tutor, and a student never sees one.
+  only site/src/homework/setting may use site/src/rules/hints.stet
 
 ui site/

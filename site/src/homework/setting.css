@@ -22,6 +22,15 @@ textarea { min-height: 11rem; line-height: 1.6; }
   color: var(--wrong);
 }
 
+.preview .hint {
+  flex: 0 0 100%;
+  margin-top: 6px;
+  padding-inline: 10px;
+  border-inline-start: 3px solid var(--primary-text);
+  font-size: 0.88rem;
+  overflow-wrap: anywhere;
+}
+
 @media (max-width: 820px) {
   .setting { grid-template-columns: minmax(0, 1fr); }
 }

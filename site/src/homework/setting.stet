@@ -4,6 +4,7 @@ import icons { Icon }
 import widgets/toasts
 import ../rules/assignments { max_words }
 import ../rules/drafts { Draft }
+import ../rules/hints
 import ../rules/links
 import ./word_list { WordList }
 
@@ -63,7 +64,11 @@ pub view SetHomework() {
       if @draft.words.is_empty() {
         <p class="muted">"Each word will show here, with its tones."</p>
       } else {
-        <WordList listed={@draft.words}/>
+        <WordList listed={@draft.words}>
+          view note(word) {
+            if hints.hint(word) is some(hint) { <p class="hint">{hint}</p> }
+          }
+        </WordList>
       }
     </section>
   </div>

@@ -1,8 +1,8 @@
 import test_tabs { BrowserTab, css, open_tab }
-import ../helpers { FakeFonts, open_after, type_homework }
+import ../helpers { FakeFonts, entry, open_after, type_homework }
 import ../parts/fonts { Fonts }
 import ../rules/helpers as rules { assigned, attempt, made_up_lines }
-import ../sound/helpers as sound { FakeSpeaker }
+import ../sound/helpers as sound { FakeSpeaker, tones_heard }
 import ../sound/speaker { Speaker }
 
 with test_tabs, Speaker = FakeSpeaker {}, Fonts = FakeFonts {}
@@ -103,4 +103,35 @@ test "one word's characters may have a letter, a variant or a number, and its me
   :offers(set) = copied_homework(tab) else panic("the link gives no homework")
   expect set.words.map(it => "{it.characters} {it.written.numbers()} {it.meaning}")
     == ["T恤 1–4 ", "老师/老師 3–1 ", "1.学生 2–1 student, as in 大学生 dàxuéshēng"]
+}
+
+test "不 and 一 get hints in the preview, but reach the student as typed and with no hint" {
+  Fonts.has_chinese.answer_next(each(true, false))
+  tab = open_tab("/")
+  type_homework(tab, "Lesson 4", "不是 bùshì\n一定 yi1ding4\n老师 lǎoshī\n一起 yīqǐ\n一月 yīyuè")
+  advice = "Here the first syllable usually changes its tone."
+  in_numbers = "But yī is right in numbers and dates."
+  expect [1, 2, 3, 4, 5].map(n => tab.texts(css(".preview li:nth-child({n}) .hint")).join("")) == [
+    "Did you mean búshì? {advice}",
+    "Did you mean yídìng? {advice} {in_numbers}",
+    "",
+    "Did you mean yìqǐ? {advice} {in_numbers}",
+    "Did you mean yíyuè? {advice} {in_numbers}",
+  ]
+  expect tab.count(css(".problems li")) == 0
+
+  student = open_tab("/#{tab.value("The link").cut('#').1 else ""}", browser: "student")
+  expect student.count(css(".offer li")) == 5 and not student.screen().contains("Did you mean")
+  student.click("Take it")
+  for (spelling, tones) in [("bùshì", 44), ("yīdìng", 14), ("yīqǐ", 13), ("yīyuè", 14)] {
+    student.click(entry(spelling))
+    expect tones_heard() == tones and not student.screen().contains("Did you mean")
+  }
+}
+
+test "other words get no hint, and nor does a line without characters" {
+  tab = open_tab("/")
+  typed = "不是 búshì\n不好 bùhǎo\n部队 bùduì\n医生 yīshēng\n第一 dìyī\n一起 yìqǐ\nbùcuò"
+  type_homework(tab, "Lesson 4", typed)
+  expect tab.count(css(".preview li")) == 7 and tab.count(css(".hint")) == 0
 }

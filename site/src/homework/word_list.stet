@@ -2,7 +2,7 @@
 import ../parts/word_line { WordLine }
 import ../rules/words { Word }
 
-pub view WordList(listed: List<Word>) {
+pub view WordList(listed: List<Word>, note: view(Word) = view(_word) {}) {
   <ul class="word-list">
     for i, word in listed key i {
       <li>
@@ -16,6 +16,7 @@ pub view WordList(listed: List<Word>) {
           " "
           <b>{word.written.numbers()}</b>
         </span>
+        note(word)
       </li>
     }
   </ul>

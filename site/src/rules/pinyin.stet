@@ -89,6 +89,10 @@ fn with_mark(vowels: Str, tone: Tone) -> Text {
   "{vowels[..at + 1]}{accent(tone)}{vowels[at + 1..]}"
 }
 
+pub fn with_other_tone(syllable: Str, was: Tone, now: Tone) -> Text {
+  unicode.nfc(unicode.nfd(syllable).replace("{accent(was)}", "{accent(now)}"))
+}
+
 // Whether a word's characters have more than one Latin letter, or one with a tone mark or a number.
 // Any accent but ü's dots counts, since ŏ is often typed for ǒ.
 pub fn may_be_among(characters: Str) -> Bool {
