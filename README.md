@@ -177,7 +177,8 @@ The brief and the tickets left these open, and the owner has settled them.
     buttons, or at its top before a word is dealt.
 29. After every press whose sound fails, the notice is wholly in sight. It stays at the top of the window
     until a sound plays, except on Set homework. What the press showed is brought into sight below it:
-    the drill's word as in rule 27, an open word, or else the button itself.
+    the drill's word as in rule 27, an open word, or else the button itself. The drill's curves shrink if
+    that's what it takes to show both. If the student scrolls by hand, the page passes under the notice.
 30. Enter presses the button that has the focus. On Practice, if that's none or the Practice tab, as after
     a look at another screen, it does what the drill had made ready. It checks a word that can be checked,
     replays one that can't, and goes on from the marks or the score. Before a word is dealt it does nothing.

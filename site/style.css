@@ -105,12 +105,13 @@ dialog.confirm, .toast { overflow-wrap: anywhere; }
 /* Any press may be far below the notice about sound, so that comes along and is given room. */
 .no-sound { position: sticky; top: 8px; z-index: 2; }
 .on-setting .no-sound { position: static; }
-html:has(.no-sound) { scroll-padding-top: 7.75rem; }
+html:has(.no-sound) { --notice-room: 7.75rem; scroll-padding-top: var(--notice-room); }
+.silent .syllable .staff { max-height: calc(100dvh - var(--notice-room) - 4px); }
 
 @media (min-width: 500px) {
-  html:has(.no-sound) { scroll-padding-top: 5.25rem; }
+  html:has(.no-sound) { --notice-room: 5.25rem; }
 }
 
 @media (min-width: 780px) {
-  html:has(.no-sound) { scroll-padding-top: 3.75rem; }
+  html:has(.no-sound) { --notice-room: 3.75rem; }
 }

@@ -87,7 +87,7 @@ test "whichever press fails, and however late, the notice is in sight with what 
 
 test "with the notice already there, Check shows the curves below it, and then the rest" {
   set_time_limit(120s)
-  (width, height) = each((320, 568), (375, 553), (844, 340), (1366, 625))
+  (width, height) = each((320, 568), (375, 553), (844, 340), (915, 280), (1366, 625))
   device = Device(width, height)
   tab = device.tab
   tab.click("Start listening")
