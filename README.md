@@ -313,7 +313,10 @@ Nothing is proved of rules 10, 15, 22, 24 and 27 to 30.
   windows from 340 pixels wide. test/homework.mjs studies all thirty words in the built page.
 - In Chromium, rounds are answered by touch on four small phones, and by keys in eleven windows from 320
   by 110 to 1366 by 625, with a long homework word and each kind of message. They measure what's in sight
-  and what's covered. So do tests that fail each kind of button's sound, at once and late. No real phone has been tried.
+  and what's covered. So do tests that fail each kind of button's sound, at once and late. No real
+  phone has been tried.
+- Lines of several words are drawn at random, with each way of typing and parting them. Enter is tried
+  at each point of the drill, after each way of coming back, and compared with not having left.
 - Every character of a link is changed, lost and added to in turn. A link that the first version made
   is kept in a test, and test/homework.mjs sends the largest homework through the built page. That link
   has about 8,200 characters, and one of ten ordinary words has about 450. No chat app has been tried.

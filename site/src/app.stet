@@ -78,12 +78,13 @@ fn show(next: Screen) {
   @screen = next
 }
 
-// The notice about sound stays at the top of the window, so what a press showed has to move below
-// it.
+// The notice about sound stays at the window's top, so what a press showed has to move below it.
 task make_room_for_notice {
   restart on player.failures
 
-  if player.last_tried == :panel {
+  // A sound may take seconds to fail, and the student may have gone back to the drill meanwhile.
+  is_in_drill = Window.find(".stage button", "").any(((_, has_focus)) => has_focus)
+  if player.last_tried == :panel and not is_in_drill {
     sight.show([".open-word"])
   } else if @screen == :practice and drill.stage is :asking(_) | :marked(_) {
     drill.bring_into_sight()

@@ -1,6 +1,6 @@
 // Where the notice about sound is. These need layout, so they run in Chromium.
 import test_tabs { css, role, wait }
-import ../helpers { Device, FakeFonts }
+import ../helpers { Device, FakeFonts, answer, entry, pick }
 import ../parts/fonts { Fonts }
 import ../rules/helpers as rules { answer_word, lesson_4, taking }
 import ./helpers as sound { FakeSpeaker }
@@ -98,4 +98,17 @@ test "with the notice already there, Check shows the curves below it, and then t
   }
 
   expect_both_in_sight(device, if height > 500 { ".staff, .mark, #go-on" } else { ".staff" })
+}
+
+test "a panel's word that fails late doesn't scroll away from the drill that's been gone back to" {
+  set_time_limit(120s)
+  phone = Device(320, 568, taking(lesson_4()))
+  tab = phone.tab
+  tab.click("Start listening")
+  Speaker.play.answer_next(:timed_out)
+  tab.click(entry("lǜchá"))
+  is_checked = each(false, true)
+  if is_checked { answer(tab, 11) } else { pick(tab, :first, :level) }
+  wait(3.1s)
+  expect_both_in_sight(phone, if is_checked { ".stage .staff" } else { ".picker" })
 }
