@@ -21,17 +21,6 @@ pages are experimental, and it has only been tried in Chromium. It needs Node 22
     stet test --thorough --scripts      # runs the tests, some of them in Chromium
     stet release                        # writes the site to site/dist
 
-## Open questions
-
-Each has what the page does for now.
-
-- **Is `老师，学生 xuéshēng` two words?** It's taken as one, with all of `老师，学生` as its characters,
-  since nothing tells it from `老师/老師 lǎoshī`. So is `啊a，米饭 mǐfàn`, whose one letter has no tone.
-- **Do the characters of `1.不是 bùshì` begin with 不?** Yes, so it gets a hint. A number or punctuation
-  before them is passed over.
-- **After a look at another screen, should Enter repeat a "Hear" button or a panel's word** that was the
-  last thing pressed? It doesn't, since that button no longer shows the focus. It goes on, as the hint says.
-
 ## Decisions
 
 The brief and the tickets left these open, and the owner has settled them.
@@ -62,6 +51,11 @@ The brief and the tickets left these open, and the owner has settled them.
   homework. The word stays open, as the tutor has now written it.
 - **A word can be studied while the drill is waiting for an answer.** The drill's word stays sealed and
   keeps its picks, and the open word gives no sign of whether it's the same one.
+- **`老师，学生 xuéshēng` is one word,** with all of `老师，学生` as its characters, since nothing tells it
+  from `老师/老師 lǎoshī`. So is `啊a，米饭 mǐfàn`, whose one letter has no tone.
+- **`1.不是 bùshì` gets a hint.** A number or punctuation before the characters is passed over.
+- **After a look at another screen, Enter doesn't repeat a "Hear" button or a panel's word,** since that
+  button no longer shows the focus. It goes on, as the hint says.
 
 ## The rules
 
