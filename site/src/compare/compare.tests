@@ -46,6 +46,26 @@ test "the exaggeration that's chosen is what's played" {
   expect semitones_covered(1).round() == 10.0
 }
 
+// The two tones and the exaggeration that are chosen.
+fn chosen(tab: BrowserTab) -> List<Text> { tab.texts(css(".pair, .segmented [aria-pressed=true]")) }
+
+test "the tones, the voice and the width outlast a look at another screen, but not a reload" {
+  tab = open_compare()
+  expect chosen(tab) == ["Tones 2–4", "Natural"]
+  pick(tab, :second, :level)
+  expect tones_heard() == 21 and last_sound().voice == :panda
+  for label in ["Hear Ox", "Widest", "Your ear", "Compare voices"] { tab.click(label) }
+  expect chosen(tab) == ["Tones 2–1", "Widest"]
+  pick(tab, :first, :falling)
+  expect tones_heard() == 41 and last_sound().voice == :ox
+  expect last_sound().glides.map(it => it.length_ms) == [620, 620]
+
+  expect tab.stored_keys(:local).is_empty() and tab.stored_keys(:session).is_empty()
+  tab.reload()
+  tab.click("Compare voices")
+  expect chosen(tab) == ["Tones 2–4", "Natural"]
+}
+
 test "all six hum in turn, until one is chosen or the screen is left" {
   tab = open_compare()
   tab.click("Hear all six")

@@ -105,6 +105,15 @@ test "one word's characters may have a letter, a variant or a number, and its me
     == ["T恤 1–4 ", "老师/老師 3–1 ", "1.学生 2–1 student, as in 大学生 dàxuéshēng"]
 }
 
+test "two words are taken as one if the first has no pinyin, or just one letter with no tone" {
+  tab = open_tab("/")
+  type_homework(tab, "Lesson 4", "老师，学生 xuéshēng\n啊a，米饭 mǐfàn")
+  expect tab.count(css(".problems li")) == 0
+  :offers(set) = copied_homework(tab) else panic("the link gives no homework")
+  expect set.words.map(it => "{it.characters} {it.written.numbers()}")
+    == ["老师，学生 2–1", "啊a，米饭 3–4"]
+}
+
 test "不 and 一 get hints in the preview, but reach the student as typed and with no hint" {
   Fonts.has_chinese.answer_next(each(true, false))
   tab = open_tab("/")

@@ -90,6 +90,19 @@ test "Enter presses any other button that has the focus, and checks nothing" {
   expect tab.is_visible("Nothing to show yet") and saved_student(tab).history.is_empty()
 }
 
+test "Enter repeats a button that has just hummed, but not after a look at another screen" {
+  tab = open_as(taking(lesson_4()))
+  tab.click("Start listening")
+  for key in ["1", "2"] { tab.press(key) }
+  tab.click(each("Hear it again", entry("lǜchá")))
+  if each(false, true) {
+    go_out(tab, :click("Your ear"))
+    expect after_enter(tab) == (["Round 1 · Word 1 of 10", "Next word"], ["1–2"], 1)
+  } else {
+    expect after_enter(tab) == (["Round 1 · Word 1 of 10", "1", "2", "Check"], [], 1)
+  }
+}
+
 test "an Enter that's held on the way back to the drill checks nothing" {
   tab = open_as(Student())
   tab.click("Start listening")

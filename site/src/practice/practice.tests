@@ -1,8 +1,10 @@
 import random
 import test_tabs { BrowserTab, css, open_tab, wait }
-import ../helpers { FakeFonts, answer, go_on, saved_student, start }
+import ../helpers { FakeFonts, answer, go_on, open_after, saved_student, start }
 import ../parts/fonts { Fonts }
-import ../sound/helpers as sound { FakeSpeaker, last_sound, tones_heard }
+import ../rules/attempts { Attempt }
+import ../rules/helpers as rules { attempt }
+import ../sound/helpers as sound { FakeSpeaker, last_sound, semitones_covered, tones_heard }
 import ../sound/speaker { Speaker }
 
 with test_tabs, Speaker = FakeSpeaker {}, Fonts = FakeFonts {}
@@ -58,6 +60,40 @@ test "a round is ten words, and its summary counts each syllable" {
   tab.click("Start round 2")
   expect tab.texts(css(".round-bar h2")) == ["Round 2 · Word 1 of 10"]
   expect tab.count(css(".pill i")) == 0
+}
+
+// Gets the tenth word right after these nine, and goes on to the summary.
+fn finish_round(nine_words: [Attempt]) -> BrowserTab {
+  tab = open_after(nine_words)
+  tab.click("Go on with round 1")
+  answer(tab, tones_heard())
+  tab.click("Finish the round")
+  tab
+}
+
+test "a summary's heading goes by how many syllables were right" {
+  (right, heading) = each(
+    (20, "Every tone right."),
+    (19, "A sharp ear."),
+    (15, "You’re getting there."),
+    (10, "You’re getting there."),
+    (9, "Tones take time."),
+  )
+  picks = List.filled_by(18, i => if i < 20 - right { 4 } else { 1 })
+  tab = finish_round(List.filled_by(9, i => attempt(11, :fox, picks[i] * 10 + picks[i + 9])))
+  expect tab.texts(css(".summary h2, .total"))
+    == [heading, "Round 1: {right} of 20 syllables right"]
+}
+
+test "a summary replays a word at today's widths, and not at those that it was heard at" {
+  expect open_tab("/").texts(css(".width"))[3] == "Widest"
+  tab = finish_round(
+    List.filled_by(9, i => attempt(32, if i % 2 == 0 { :bear } else { :chick }, 32))
+  )
+  tab.click("Hear word 1, 3–2, with 0 missed")
+  expect tones_heard() == 32 and last_sound().voice == :bear
+  expect last_sound().glides.map(it => it.length_ms) == [400, 400]
+  expect semitones_covered(0).round() == 5.0
 }
 
 test "a reload keeps the round, and doesn't count the word that was left unanswered" {

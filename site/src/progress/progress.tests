@@ -2,7 +2,7 @@ import test_tabs { BrowserTab, css, open_tab }
 import ../helpers { FakeFonts, open_after, saved_student, store_record }
 import ../parts/fonts { Fonts }
 import ../rules/attempts { Attempt }
-import ../rules/helpers as rules { attempt, pair }
+import ../rules/helpers as rules { attempt, pair, times }
 import ../rules/tones { Pair, Tone, all_pairs }
 import ../rules/voices { Voice }
 import ../sound/helpers as sound { FakeSpeaker, tones_heard }
@@ -120,6 +120,40 @@ test "the note for a tutor has the same figures" {
     Tone 2 taken for tone 3, after tone 4: 1 time in 1
     Still exaggerated: Rising and dipping (Widest)
     """
+}
+
+test "the screen has three mix-ups and the note six, by most times and then by fewest chances" {
+  // Each has a word, its wrong answer, and how often it was wrong and right.
+  rows = [
+    (11, 21, 3, 1),
+    (12, 42, 2, 2),
+    (41, 11, 2, 1),
+    (44, 24, 1, 0),
+    (14, 34, 1, 1),
+    (42, 32, 1, 2),
+    (24, 14, 1, 3),
+  ]
+  tab = open_after(rows.flat_map(((word, slip, wrong, right)) => {
+    times(wrong, [attempt(word, :fox, slip)]) + times(right, [attempt(word, :fox, word)])
+  }))
+
+  tab.click("Your ear")
+  expect tab.texts(css(".mix-ups strong, .mix-ups .muted")) == [
+    "Tone 1 taken for tone 2", "3 times in 4, before tone 1",
+    "Tone 4 taken for tone 1", "2 times in 3, before tone 1",
+    "Tone 1 taken for tone 4", "2 times in 4, before tone 2",
+  ]
+  tab.click("Copy a note for your tutor")
+  lines = (tab.copied() else "").lines()
+  expect lines[0] == "Mandarin Tone Ear: my last 21 words"
+  expect lines.filter(it => it.contains("taken for")) == [
+    "Tone 1 taken for tone 2, before tone 1: 3 times in 4",
+    "Tone 4 taken for tone 1, before tone 1: 2 times in 3",
+    "Tone 1 taken for tone 4, before tone 2: 2 times in 4",
+    "Tone 4 taken for tone 2, before tone 4: 1 time in 1",
+    "Tone 1 taken for tone 3, before tone 4: 1 time in 2",
+    "Tone 4 taken for tone 3, before tone 2: 1 time in 3",
+  ]
 }
 
 // Words of 1–1 in all six voices, with one slip, in the first syllable of the sixth.

@@ -25,6 +25,22 @@ test "the notice is in sight after each press whose sound fails, and goes once o
   expect not tab.is_visible(role(:alert)) and tab.count(css(".column.playing")) == 1
 }
 
+test "the notice stays in sight as a screen is scrolled, except on Set homework" {
+  set_time_limit(120s)
+  phone = Device(375, 553)
+  tab = phone.tab
+  Speaker.play.answer_next(:unavailable)
+  phone.reach("Start listening")
+  for (screen, stays) in [("Compare voices", true), ("Set homework", false)] {
+    tab.click(screen)
+    tab.scroll_by(css("html"), 0.0, 5000.0)
+    expect not phone.shows("h1") and phone.shows(".no-sound") == stays
+  }
+
+  notice = tab.bounding_box(css(".no-sound"))
+  expect notice.y + notice.height <= 0.0
+}
+
 // The notice is wholly in the window, with no toast over it, and what the press showed is below it.
 fn expect_both_in_sight(device: Device, shown: Str) {
   notice = device.tab.bounding_box(css(".no-sound"))
