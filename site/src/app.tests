@@ -1,7 +1,9 @@
 import json
-import test_tabs { css, open_blank_tab, open_tab, role, wait }
-import ./helpers { FakeFonts, answer, go_on, open_after, pick, saved_student, skip_to, start }
-import ./rules/helpers as rules { attempt }
+import test_tabs { css, open_tab, role, wait }
+import ./helpers {
+  FakeFonts, answer, go_on, open_as, open_on, pick, saved_student, skip_to, start, store_record,
+}
+import ./rules/helpers as rules { after_answers, attempt }
 import ./sound/helpers as sound { FakeSpeaker, last_sound, tones_heard }
 
 with test_tabs, Speaker = FakeSpeaker {}, Fonts = FakeFonts {}
@@ -174,7 +176,7 @@ test "two tabs add to one record, and a word that's gone stale is put away" {
 
 test "an answer costs a full record only its oldest word" {
   kept = List.filled(299, attempt(44, :fox, 44))
-  tab = open_after([attempt(11, :bear, 11)][..] + kept)
+  tab = open_as(after_answers([attempt(11, :bear, 11)][..] + kept))
   tab.click("Go on with round 31")
   answer(tab, 12)
   learner = saved_student(tab)
@@ -183,9 +185,7 @@ test "an answer costs a full record only its oldest word" {
 }
 
 test "a record that can't be read is set aside, and the drill starts afresh" {
-  tab = open_blank_tab()
-  tab.store(:local, "student", `{"trainings": []}`)
-  tab.visit("/")
+  tab = open_on(`{"trainings": []}`)
   tab.click("Start listening")
   answer(tab, 11)
   expect saved_student(tab).words_answered == 1
@@ -193,9 +193,7 @@ test "a record that can't be read is set aside, and the drill starts afresh" {
 }
 
 test "starting over erases a record that was set aside, once that's agreed to" {
-  tab = open_blank_tab()
-  tab.store(:local, "student", `{"trainings": []}`)
-  tab.visit("/")
+  tab = open_on(`{"trainings": []}`)
   tab.click("Start listening")
   answer(tab, 11)
   for label in ["Your ear", "Start over", "Cancel"] { tab.click(label) }
@@ -208,9 +206,7 @@ test "starting over erases a record that was set aside, once that's agreed to" {
 
 // Each of these is a record that another tab, or another version of the page, may leave behind.
 fn odd_records() -> List<Text> {
-  var learner = Student()
-  learner.record(attempt(14, :bear, 41), learner.widths())
-  saved = json.encode(learner)
+  saved = json.encode(after_answers([attempt(14, :bear, 41)]))
   with_new_field = saved.replace(`"words_answered"`, `"streak":1,"words_answered"`)
   [saved, with_new_field, saved.first_bytes(200), saved.replace("bear", "wolf")]
 }
@@ -222,14 +218,14 @@ test "whatever was saved, and whenever, starting over leaves none of it in the b
   tab.store(:local, "students", "This belongs to another page on the site.")
   for late in odd_records() {
     for earlier in odd_records() {
-      tab.store(:local, "student", earlier)
+      store_record(tab, earlier)
       tab.click(css(".actions .primary"))
       for key in ["1", "1", "enter"] { tab.press(key) }
     }
 
     // This one comes while the question is open, so only erasing it could set it aside.
     for label in ["Your ear", "Start over"] { tab.click(label) }
-    tab.store(:local, "student", late, is_heard: false)
+    store_record(tab, late, is_heard: false)
     tab.set_storage_full(is_full)
     tab.click("Erase")
     expect tab.stored_keys(:local).filter(key => key != "student") == ["students"]

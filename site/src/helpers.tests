@@ -4,7 +4,7 @@ import test_tabs { BoundingBox, BrowserTab, css, open_blank_tab, open_tab, wait 
 import ./parts/fonts { Fonts }
 import ./rules/assignments { Assignment }
 import ./rules/attempts { Attempt }
-import ./rules/helpers { assigned, pair }
+import ./rules/helpers { after_answers, assigned, pair }
 import ./rules/links
 import ./rules/student { Student }
 import ./rules/tones { Position, Tone }
@@ -23,25 +23,37 @@ pub fn start() -> BrowserTab {
   tab
 }
 
-// Opens the page for a student who has already given these answers.
-pub fn open_after(history: [Attempt]) -> BrowserTab {
-  tab = open_blank_tab()
-  store_record(tab, history)
+// Opens the page for a student who has this record. `blank_tab` is one that's been set up.
+pub fn open_as(learner: Student, blank_tab: BrowserTab? = none) -> BrowserTab {
+  open_on(json.encode(learner), blank_tab)
+}
+
+// The same for any text, such as a damaged record or one from an earlier version.
+pub fn open_on(record: Str, blank_tab: BrowserTab? = none) -> BrowserTab {
+  tab = blank_tab else open_blank_tab()
+  store_record(tab, record)
   tab.visit("/")
   tab
 }
 
-// Saves the record of a student who has given these answers, as another tab would.
-pub fn store_record(tab: BrowserTab, history: [Attempt]) { store_after(tab, Student(), history) }
+pub fn saved_record(tab: BrowserTab) -> Text? { tab.stored(:local, "student") }
 
-// Adds answers to the record that's saved, as another tab would.
-pub fn add_answers(tab: BrowserTab, answers: [Attempt]) {
-  store_after(tab, saved_student(tab), answers)
+pub fn saved_student(tab: BrowserTab) -> Student {
+  json.decode<Student>(saved_record(tab) else return Student())
 }
 
-fn store_after(tab: BrowserTab, take learner: Student, answers: [Attempt]) {
-  for attempt in answers { learner.record(attempt, learner.widths()) }
-  tab.store(:local, "student", json.encode(learner))
+// These two save as another tab would. Unless that `is_heard`, the page isn't told of it.
+pub fn store_record(tab: BrowserTab, record: Text?, is_heard: Bool = true) {
+  tab.store(:local, "student", record, is_heard: is_heard)
+}
+
+pub fn store_student(tab: BrowserTab, learner: Student, is_heard: Bool = true) {
+  store_record(tab, json.encode(learner), is_heard: is_heard)
+}
+
+// Adds answers to the record that's saved, as another tab would.
+pub fn add_answers(tab: BrowserTab, history: [Attempt]) {
+  store_student(tab, after_answers(history, saved_student(tab)))
 }
 
 pub fn pick(tab: BrowserTab, position: Position, tone: Tone) {
@@ -67,10 +79,6 @@ pub fn skip_to(tab: BrowserTab, tones: Int) {
   }
 }
 
-pub fn saved_student(tab: BrowserTab) -> Student {
-  json.decode<Student>(tab.stored(:local, "student") else return Student())
-}
-
 pub fn type_homework(tab: BrowserTab, title: Str, lines: Str) {
   tab.click("Set homework")
   tab.type("Title", title)
@@ -83,19 +91,11 @@ pub fn link_to(assignment: Assignment) -> Text { "/#{links.fragment_for(assignme
 // The button for one of the homework's words, in its panel.
 pub fn entry(spelling: Str) -> Text { css(".homework .entry", showing: spelling) }
 
-// Opens the page for a student who has this record.
-pub fn open_as(learner: Student) -> BrowserTab {
-  tab = open_blank_tab()
-  tab.store(:local, "student", json.encode(learner))
-  tab.visit("/")
-  tab
-}
-
 // Puts the saved record back to `record`, as another tab would, and has a new word dealt from it.
 // That's much quicker than a reload.
 pub fn deal_again(tab: BrowserTab, record: Text?) {
-  tab.store(:local, "student", none)
-  tab.store(:local, "student", record)
+  store_record(tab, none)
+  store_record(tab, record)
   tab.click(css(".stage .actions .primary"))
 }
 
@@ -103,7 +103,7 @@ pub fn deal_again(tab: BrowserTab, record: Text?) {
 // dealt before it leave no trace in the record.
 pub fn answer_when_dealt(tab: BrowserTab, spelling: Str, tones: Int, voice: Voice? = none) {
   wanted = assigned("Any", spelling).words[0].written.spoken()
-  record = tab.stored(:local, "student")
+  record = saved_record(tab)
   loop {
     deal_again(tab, record)
     if pair(sound.tones_heard()) != wanted { continue }
@@ -120,9 +120,7 @@ pub fn Device.new(width: Int, height: Int, learner: Student = Student()) -> Devi
   tab = open_blank_tab()
   tab.add_touch_screen()
   tab.resize(width, height)
-  tab.store(:local, "student", json.encode(learner))
-  tab.visit("/")
-  Device { tab, height: F64(height) }
+  Device { tab: open_as(learner, tab), height: F64(height) }
 }
 
 pub fn Device.boxes(self, selector: Str) -> List<BoundingBox> {

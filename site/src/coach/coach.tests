@@ -1,8 +1,10 @@
 import json
-import test_tabs { BrowserTab, css, open_blank_tab }
-import ../helpers { FakeFonts, add_answers, answer, go_on, open_after, saved_student, start }
+import test_tabs { BrowserTab, css }
+import ../helpers {
+  FakeFonts, add_answers, answer, go_on, open_as, open_on, saved_student, start, store_record,
+}
 import ../parts/fonts { Fonts }
-import ../rules/helpers as rules { attempt, times }
+import ../rules/helpers as rules { after_answers, attempt, times }
 import ../rules/voices { Voice }
 import ../sound/helpers as sound { FakeSpeaker, last_sound, semitones_covered, tones_heard }
 import ../sound/speaker { Speaker }
@@ -35,12 +37,12 @@ test "a student who goes by height is told so, and gets low and high voices in t
 }
 
 test "the verdict shows its evidence" {
-  tab = open_after([
+  tab = open_as(after_answers([
     attempt(14, :bear, 34), attempt(24, :ox, 33), attempt(31, :bear, 21),
     attempt(11, :fox, 33),
     attempt(41, :chick, 41), attempt(31, :rabbit, 11), attempt(33, :chick, 33),
     attempt(44, :rabbit, 44),
-  ])
+  ]))
   expect tab.texts(css(".finding")) == ["Still finding the shapes"]
   expect tab.texts(css(".score-bar .figure")) == ["2 of 6", "7 of 8"]
   expect tab.count(css(".fill[style*='33%']")) == 1 and tab.count(css(".fill[style*='88%']")) == 1
@@ -49,12 +51,12 @@ test "the verdict shows its evidence" {
 }
 
 test "taking every third tone for a second, in any voice, isn't called going by height" {
-  tab = open_after([
+  tab = open_as(after_answers([
     attempt(14, :bear, 14), attempt(32, :chick, 22), attempt(31, :ox, 21),
     attempt(34, :rabbit, 24), attempt(42, :bear, 42), attempt(13, :chick, 12),
     attempt(21, :ox, 21), attempt(43, :rabbit, 42), attempt(11, :bear, 11),
     attempt(31, :chick, 21),
-  ])
+  ]))
   expect tab.texts(css(".score-bar .figure")) == ["9 of 10", "5 of 10"]
   expect tab.texts(css(".leanings"))
     == ["In your last 10 words, 5 slips leaned toward the voice’s height, and 1 away."]
@@ -69,7 +71,7 @@ test "taking every third tone for a second, in any voice, isn't called going by 
 }
 
 test "slips in four contrasts are put down to height at once, and a low voice comes next" {
-  tab = open_after(times(3, [attempt(24, :bear, 33), attempt(24, :chick, 11)]))
+  tab = open_as(after_answers(times(3, [attempt(24, :bear, 33), attempt(24, :chick, 11)])))
   expect tab.texts(css(".finding")) == ["Going by height"]
   tab.click("Go on with round 1")
   expect last_sound().voice.height == :low
@@ -80,18 +82,18 @@ test "going by height takes three slips beyond the contrast that has the most" {
     attempt(22, :bear, 33), attempt(44, :chick, 11), attempt(21, :ox, 31),
     attempt(12, :rabbit, 12), attempt(14, :bear, 14), attempt(21, :chick, 21),
   ]
-  before = open_after(two_left)
+  before = open_as(after_answers(two_left))
   expect before.texts(css(".finding")) == ["Still finding the shapes"]
   expect not before.is_visible("Low and high voices are taking turns")
-  after = open_after(two_left[..] + [attempt(14, :ox, 34)])
+  after = open_as(after_answers(two_left[..] + [attempt(14, :ox, 34)]))
   expect after.texts(css(".finding")) == ["Going by height"]
   expect after.is_visible("Low and high voices are taking turns")
 }
 
 test "a record that was saved alternating over one contrast gets today's verdict, and alternates" {
-  tab = open_after(times(3, [attempt(12, :bear, 42), attempt(42, :chick, 12)]))
+  tab = open_as(after_answers(times(3, [attempt(12, :bear, 42), attempt(42, :chick, 12)])))
   saved = json.encode(saved_student(tab))
-  tab.store(:local, "student", saved.replace(`"is_alternating":false`, `"is_alternating":true`))
+  store_record(tab, saved.replace(`"is_alternating":false`, `"is_alternating":true`))
   tab.reload()
   expect tab.texts(css(".finding")) == ["Still finding the shapes"]
   expect tab.is_visible("Low and high voices are taking turns")
@@ -107,10 +109,10 @@ fn sentence(tab: BrowserTab) -> Text {
 
 test "praise is held back for as long as three mix-ups of a contrast are in the last 20 words" {
   reserved = "You get most tones in low and high voices, but rising and dipping still get mixed up."
-  tab = open_after([
+  tab = open_as(after_answers([
     attempt(14, :bear, 14), attempt(41, :chick, 41), attempt(21, :ox, 31),
     attempt(34, :rabbit, 24), attempt(11, :bear, 11), attempt(44, :chick, 44),
-  ])
+  ]))
   expect sentence(tab) == praise
   add_answers(tab, [attempt(42, :panda, 43)])
   expect sentence(tab) == reserved
@@ -122,7 +124,7 @@ test "praise is held back for as long as three mix-ups of a contrast are in the 
 
 test "the contrast with the most mix-ups is named, or in a tie the first in the panel" {
   voices = [Voice.bear, :chick, :ox, :rabbit, :bear, :chick]
-  tab = open_after(voices[..].map(voice => attempt(11, voice, 11)))
+  tab = open_as(after_answers(voices[..].map(voice => attempt(11, voice, 11))))
   add_answers(tab, [
     attempt(32, :panda, 23), attempt(21, :fox, 31), attempt(14, :panda, 41), attempt(41, :fox, 11),
   ])
@@ -132,7 +134,9 @@ test "the contrast with the most mix-ups is named, or in a tie the first in the 
 }
 
 test "each contrast shows its width, and the voices that it has been right in" {
-  tab = open_after([attempt(14, :bear, 41), attempt(32, :fox, 32), attempt(21, :ox, 21)])
+  tab = open_as(after_answers([
+    attempt(14, :bear, 41), attempt(32, :fox, 32), attempt(21, :ox, 21),
+  ]))
   expect tab.texts(css(".contrast"))[2..4] == ["Level and falling", "Rising and dipping"]
   expect tab.texts(css(".width"))
     == ["Natural", "Natural", "Widest", "Widest", "Natural", "Natural"]
@@ -170,9 +174,9 @@ fn rising_and_dipping(tab: BrowserTab) -> List<Text> {
 }
 
 test "Bear and Ox fill one seat, and the two tones can get their second from different kinds" {
-  tab = open_after([
+  tab = open_as(after_answers([
     attempt(24, :bear, 24), attempt(21, :ox, 21), attempt(31, :bear, 31), attempt(34, :ox, 34),
-  ])
+  ]))
   expect tab.has_text(css(".contrasts"), "Get each right in two kinds of voice")
   expect rising_and_dipping(tab) == ["Widest", "Bear", "Bear"]
   add_answers(tab, [attempt(21, :panda, 21)])
@@ -182,7 +186,7 @@ test "Bear and Ox fill one seat, and the two tones can get their second from dif
 }
 
 test "neither the two middle voices nor the two high ones narrow a contrast" {
-  tab = open_after([attempt(32, :panda, 32), attempt(32, :fox, 32)])
+  tab = open_as(after_answers([attempt(32, :panda, 32), attempt(32, :fox, 32)]))
   expect rising_and_dipping(tab) == ["Widest", "Panda", "Panda"]
   add_answers(tab, [attempt(32, :rabbit, 32)])
   expect rising_and_dipping(tab) == ["Wide", "no voice yet", "no voice yet"]
@@ -191,7 +195,9 @@ test "neither the two middle voices nor the two high ones narrow a contrast" {
 }
 
 test "a third kind of voice gets no seat, and isn't read out" {
-  tab = open_after([attempt(21, :chick, 21), attempt(21, :ox, 21), attempt(21, :fox, 21)])
+  tab = open_as(after_answers([
+    attempt(21, :chick, 21), attempt(21, :ox, 21), attempt(21, :fox, 21),
+  ]))
   expect rising_and_dipping(tab) == ["Widest", "Chick, Ox", "no voice yet"]
 }
 
@@ -214,9 +220,7 @@ const saved_with_two_low_voices = """
   """
 
 test "an older record opens as it was, and its two voices of one kind count as one" {
-  tab = open_blank_tab()
-  tab.store(:local, "student", saved_with_two_low_voices)
-  tab.visit("/")
+  tab = open_on(saved_with_two_low_voices)
   expect saved_student(tab).history
     == [attempt(24, :bear, 24), attempt(21, :ox, 21), attempt(31, :bear, 31)]
   expect tab.has_text(css(".leanings"), "In your last 3 words")
@@ -228,7 +232,9 @@ test "an older record opens as it was, and its two voices of one kind count as o
 }
 
 test "a contrast says when another one is keeping its tone wide" {
-  tab = open_after([attempt(24, :bear, 42), attempt(32, :fox, 32), attempt(32, :ox, 32)])
+  tab = open_as(after_answers([
+    attempt(24, :bear, 42), attempt(32, :fox, 32), attempt(32, :ox, 32),
+  ]))
   expect tab.texts(css(".width"))[3..5] == ["Wide", "Widest"]
   expect tab.texts(css(".waiting")) == ["2 is still wider"]
   expect tab.count(css("li:nth-child(4) .reached")) == 1
@@ -236,7 +242,9 @@ test "a contrast says when another one is keeping its tone wide" {
 }
 
 test "a tone that's being kept wide earns nothing for the narrower contrast" {
-  tab = open_after([attempt(24, :bear, 42), attempt(32, :fox, 32), attempt(32, :ox, 32)])
+  tab = open_as(after_answers([
+    attempt(24, :bear, 42), attempt(32, :fox, 32), attempt(32, :ox, 32),
+  ]))
   tab.click("Go on with round 1")
   while not [12, 21, 22, 24, 32, 42].has(tones_heard()) {
     answer(tab, tones_heard())

@@ -1,6 +1,8 @@
 import json
 import test_tabs { BrowserTab, css, open_tab }
-import ../helpers { FakeFonts, link_to, open_as, saved_student }
+import ../helpers {
+  FakeFonts, link_to, open_as, saved_record, saved_student, store_record, store_student,
+}
 import ../parts/fonts { Fonts }
 import ../rules/helpers as rules { answer_word, assigned, lesson_4, taking }
 import ../rules/student { Student }
@@ -69,15 +71,15 @@ test "starting over leaves no homework in the browser, even before the first ans
   tab = open_tab(link_to(assigned("Lesson 5", "xuéshēng")))
 
   // This record can't be read, so taking the link sets it aside, with its homework.
-  tab.store(:local, "student", json.encode(after_ten_words()).replace("bear", "wolf"))
+  store_record(tab, json.encode(after_ten_words()).replace("bear", "wolf"))
   tab.click("Take it")
   expect (tab.stored(:local, "student.unread") else "").contains("Lesson 4")
-  if each(true, false) { tab.store(:local, "student", json.encode(after_ten_words())) }
+  if each(true, false) { store_student(tab, after_ten_words()) }
   for label in ["Your ear", "Start over"] { tab.click(label) }
   expect tab.has_text(css("dialog"), "It erases your homework too.")
   tab.click("Erase")
   expect tab.stored_keys(:local) == ["student"] and tab.stored_keys(:session).is_empty()
-  expect tab.stored(:local, "student") == json.encode(Student())
+  expect saved_record(tab) == json.encode(Student())
   tab.reload()
   expect not tab.is_visible(css(".homework, .offer")) and saved_student(tab).homework is none
 }

@@ -1,11 +1,11 @@
-import json
 import test_tabs { BrowserTab, css, open_tab, role }
 import ../helpers {
-  FakeFonts, answer, link_to, open_after, open_as, saved_student, start, type_homework,
+  FakeFonts, answer, link_to, open_as, saved_record, saved_student, start, store_student,
+  type_homework,
 }
 import ../parts/fonts { Fonts }
 import ../rules/helpers as rules {
-  answer_word, assigned, attempt, lesson_4, made_up_lines, taking, times,
+  after_answers, answer_word, assigned, attempt, lesson_4, made_up_lines, taking, times,
 }
 import ../rules/homework { Homework }
 import ../rules/student { Student }
@@ -50,15 +50,17 @@ test "thirty words with meanings of 60 characters give a link that works" {
 }
 
 test "declining changes nothing, and taking keeps the answers and the widths" {
-  tab = open_after(
-    [attempt(31, :bear, 31), attempt(31, :chick, 31)][..] + times(23, [attempt(14, :fox, 41)])
+  tab = open_as(
+    after_answers(
+      [attempt(31, :bear, 31), attempt(31, :chick, 31)][..] + times(23, [attempt(14, :fox, 41)])
+    )
   )
-  (record, was) = (tab.stored(:local, "student"), saved_student(tab))
+  (record, was) = (saved_record(tab), saved_student(tab))
   expect not (record else "").contains("homework")
   tab.visit(link_to(lesson_4()))
   if each(true, false) { tab.click("Not now") } else { tab.press("escape") }
   expect not tab.is_visible("Take it") and tab.address() == "/"
-  expect tab.stored(:local, "student") == record
+  expect saved_record(tab) == record
 
   tab.visit(link_to(lesson_4()))
   tab.click("Take it")
@@ -117,7 +119,7 @@ test "a correction is asked about, and keeps the progress" {
 test "homework that another tab has taken meanwhile isn't replaced without a warning" {
   tab = open_tab(link_to(assigned("Lesson 5", "xuéshēng")))
   is_heard = each(true, false)
-  tab.store(:local, "student", json.encode(with_one_passed()), is_heard: is_heard)
+  store_student(tab, with_one_passed(), is_heard: is_heard)
   if not is_heard { tab.click("Take it") }
   expect tab.has_text(css(".effect"), "This replaces “Lesson 4”")
   expect saved_student(tab) == with_one_passed()
@@ -158,7 +160,7 @@ test "an earlier link with pinyin among its characters still opens, and so does 
   tab.click("Take it")
   var learner = saved_student(tab)
   for voice in [Voice.bear, :chick] { answer_word(edit learner, "xuéshēng", voice, 21) }
-  tab.store(:local, "student", json.encode(learner))
+  store_student(tab, learner)
   tab.visit(sent)
   tab.reload()
   expect tab.texts(css(".homework .score, .assigned")) == ["1 of 1 passed", "xuéshēng"]

@@ -1,8 +1,9 @@
-import json
 import test_tabs { BrowserTab, css }
-import ../helpers { FakeFonts, answer_when_dealt, link_to, open_after, open_as, saved_student }
+import ../helpers { FakeFonts, answer_when_dealt, link_to, open_as, saved_student, store_student }
 import ../parts/fonts { Fonts }
-import ../rules/helpers as rules { answer_word, assigned, attempt, lesson_4, taking, times }
+import ../rules/helpers as rules {
+  after_answers, answer_word, assigned, attempt, lesson_4, taking, times,
+}
 import ../sound/helpers as sound { FakeSpeaker }
 import ../sound/speaker { Speaker }
 
@@ -17,8 +18,10 @@ fn standings(tab: BrowserTab) -> List<Text> {
 }
 
 test "homework begins with empty seats, whatever was answered before, and its link keeps progress" {
-  tab = open_after(
-    times(23, [attempt(44, :fox, 44)]) + [attempt(31, :bear, 31), attempt(31, :chick, 31)]
+  tab = open_as(
+    after_answers(
+      times(23, [attempt(44, :fox, 44)]) + [attempt(31, :bear, 31), attempt(31, :chick, 31)]
+    )
   )
   expect not tab.is_visible(css(".homework"))
   tab.visit(link_to(lesson_4()))
@@ -87,7 +90,7 @@ test "agreeing to drop one homework doesn't drop another that a second tab has j
   tab = open_as(taking(lesson_4()))
   tab.click("Drop homework")
   other = taking(assigned("Lesson 5", "xuéshēng"))
-  tab.store(:local, "student", json.encode(other), is_heard: each(true, false))
+  store_student(tab, other, is_heard: each(true, false))
   tab.click("Drop it")
   expect saved_student(tab) == other and tab.is_visible("Lesson 5")
 }

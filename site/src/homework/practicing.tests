@@ -1,5 +1,7 @@
 import test_tabs { css }
-import ../helpers { FakeFonts, answer, answer_when_dealt, deal_again, open_as, saved_student }
+import ../helpers {
+  FakeFonts, answer, answer_when_dealt, deal_again, open_as, saved_record, saved_student,
+}
 import ../parts/fonts { Fonts }
 import ../rules/helpers as rules { answer_word, assigned, lesson_4, taking }
 import ../rules/voices { Voice }
@@ -38,7 +40,7 @@ test "one of the page's own words counts and is labeled just if it's in the home
 test "until Check, the page looks the same whichever word is playing, homework or not" {
   set_time_limit(120s)
   tab = open_as(taking(assigned("Lesson 4", "jiùshì = just\nXī'ān\nxuéshēng\nlǎoshī")))
-  record = tab.stored(:local, "student")
+  record = saved_record(tab)
   var screens = Set<Text>(), labeled = Set<Text>(), unlabeled = Set<Text>()
   while labeled.size < 3 or unlabeled.size < 3 {
     deal_again(tab, record)

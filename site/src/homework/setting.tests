@@ -1,7 +1,7 @@
 import test_tabs { BrowserTab, css, open_tab }
-import ../helpers { FakeFonts, entry, open_after, type_homework }
+import ../helpers { FakeFonts, entry, open_as, saved_record, type_homework }
 import ../parts/fonts { Fonts }
-import ../rules/helpers as rules { assigned, attempt, made_up_lines }
+import ../rules/helpers as rules { after_answers, assigned, attempt, made_up_lines }
 import ../sound/helpers as sound { FakeSpeaker, tones_heard }
 import ../sound/speaker { Speaker }
 
@@ -18,8 +18,8 @@ fn has_no_link(tab: BrowserTab) -> Bool {
 }
 
 test "the words are previewed and give a link, and the tutor's own record is as it was" {
-  tab = open_after([attempt(31, :bear, 31)])
-  record = tab.stored(:local, "student")
+  tab = open_as(after_answers([attempt(31, :bear, 31)]))
+  record = saved_record(tab)
   typed =
     "老师 lǎoshī = teacher\nni3 hao3 = hello\nlv4cha2\nXī’ān\nfǎngǎn\nfāng'àn\nliu2xue2\nGui4 zhou1"
   type_homework(tab, "Lesson 4", typed)
@@ -33,7 +33,7 @@ test "the words are previewed and give a link, and the tutor's own record is as 
   ]
   expect tab.count(css(".problems li")) == 0
   expect copied_homework(tab) == :offers(assigned("Lesson 4", typed))
-  expect tab.stored(:local, "student") == record and tab.stored_keys(:local) == ["student"]
+  expect saved_record(tab) == record and tab.stored_keys(:local) == ["student"]
 }
 
 test "each bad line is reported by its number and its reason, and there's no link" {

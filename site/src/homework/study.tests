@@ -2,7 +2,7 @@ import json
 import test_tabs { BrowserTab, css, open_tab, role, wait }
 import ../helpers {
   FakeFonts, answer, answer_when_dealt, deal_again, entry, go_on, link_to, open_as, pick,
-  saved_student,
+  saved_record, saved_student, store_record, store_student,
 }
 import ../parts/fonts { Fonts }
 import ../rules/helpers as rules { answer_word, assigned, lesson_4, taking }
@@ -59,7 +59,7 @@ test "a word is hummed at the student's widths, and opens with its meaning, tone
 
 test "every press takes the next voice and cuts off the last, and none changes the record" {
   tab = take_lesson()
-  record = tab.stored(:local, "student")
+  record = saved_record(tab)
 
   // The four tones on the first screen take their own turns.
   tab.click("Hear tone 1")
@@ -79,7 +79,7 @@ test "every press takes the next voice and cuts off the last, and none changes t
   expect Speaker.hush.calls.size == hushes + 1
   expect last_sound().voice == :rabbit and tones_heard() == 42 and shown(tab) == "4–2/lǜchá"
 
-  expect tab.stored(:local, "student") == record and tab.stored_keys(:local) == ["student"]
+  expect saved_record(tab) == record and tab.stored_keys(:local) == ["student"]
   expect tab.count(css(".homework .seat")) == 6
   for label in ["Your ear", "Copy a note for your tutor"] { tab.click(label) }
   expect (tab.copied() else "").contains("0 of 3 passed, in 0 words since I took it")
@@ -127,7 +127,7 @@ test "an open word is redrawn when the widths change, and outlasts answers and o
   tab = open_as(taking(lesson_4()))
   tab.click(entry("lǎoshī"))
   expect curve_ends(tab)[0] == "15.9 to -19.3"
-  tab.store(:local, "student", json.encode(natural_student()))
+  store_student(tab, natural_student())
   expect curve_ends(tab)[0] == "24.0 to 2.0"
   tab.click("Go on with round 3")
   answer(tab, 11)
@@ -163,8 +163,8 @@ test "a word closes for good when its homework goes, even if the next has that w
   match each(Ending.all) {
     :dropped => for label in ["Drop homework", "Drop it"] { tab.click(label) }
     :erased => for label in ["Your ear", "Start over", "Erase", "Practice"] { tab.click(label) }
-    :dropped_elsewhere => tab.store(:local, "student", json.encode(Student()))
-    :replaced_elsewhere => tab.store(:local, "student", json.encode(taking(lesson_5)))
+    :dropped_elsewhere => store_student(tab, Student())
+    :replaced_elsewhere => store_student(tab, taking(lesson_5))
     :replaced => {
       tab.visit(link_to(lesson_5))
       tab.click("Take it")
@@ -230,7 +230,7 @@ test "an open word gives no sign of the drill's word, even one with its tones an
   for is_alike in [true, false] {
     loop {
       // `deal_again` would drop the homework for a moment, and so close the word.
-      for record in records { tab.store(:local, "student", record) }
+      for record in records { store_record(tab, record) }
       tab.click("Start listening")
       if last_sound().voice == :fox and (tones_heard() == 31) == is_alike { break }
     }
@@ -289,7 +289,7 @@ test "a checked word and the open one are each traced only by their own sound" {
 // A fake can't begin late, so the drill's word times out, which is reported only if it's awaited.
 test "a drill's word that's still waiting is called off, and isn't heard by studying in any voice" {
   tab = open_as(taking(assigned("Lesson 4", "lǎoshī")))
-  record = tab.stored(:local, "student")
+  record = saved_record(tab)
   loop {
     Speaker.play.answer_next(:timed_out)
     deal_again(tab, record)

@@ -1,7 +1,7 @@
-import test_tabs { BrowserTab, css, open_tab, role, wait }
+import test_tabs { BrowserTab, css }
 import ../helpers { FakeFonts, entry, open_as, saved_student }
 import ../parts/fonts { Fonts }
-import ../rules/helpers as rules { attempt, lesson_4, taking }
+import ../rules/helpers as rules { after_answers, attempt, lesson_4, taking, times }
 import ../rules/student { Student }
 import ../sound/helpers as sound { FakeSpeaker, tones_heard }
 import ../sound/speaker { Speaker }
@@ -49,8 +49,7 @@ test "wherever a student is in the drill, and however they come back, Enter does
     (9, true, "start 1 2 enter"),
     (9, true, "start 1 2 enter enter"),
   )
-  var learner = Student()
-  for _ in 0..answered { learner.record(attempt(14, :fox, 14), learner.widths()) }
+  learner = after_answers(times(answered, [attempt(14, :fox, 14)]))
   outings = [
     Outing.stay,
     :click("Compare voices"),

@@ -1,9 +1,9 @@
 import random
 import test_tabs { BrowserTab, css, open_tab, wait }
-import ../helpers { FakeFonts, answer, go_on, open_after, saved_student, start }
+import ../helpers { FakeFonts, answer, go_on, open_as, saved_student, start }
 import ../parts/fonts { Fonts }
 import ../rules/attempts { Attempt }
-import ../rules/helpers as rules { attempt }
+import ../rules/helpers as rules { after_answers, attempt }
 import ../sound/helpers as sound { FakeSpeaker, last_sound, semitones_covered, tones_heard }
 import ../sound/speaker { Speaker }
 
@@ -64,7 +64,7 @@ test "a round is ten words, and its summary counts each syllable" {
 
 // Gets the tenth word right after these nine, and goes on to the summary.
 fn finish_round(nine_words: [Attempt]) -> BrowserTab {
-  tab = open_after(nine_words)
+  tab = open_as(after_answers(nine_words))
   tab.click("Go on with round 1")
   answer(tab, tones_heard())
   tab.click("Finish the round")

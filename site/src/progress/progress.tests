@@ -1,8 +1,8 @@
 import test_tabs { BrowserTab, css, open_tab }
-import ../helpers { FakeFonts, open_after, saved_student, store_record }
+import ../helpers { FakeFonts, open_as, saved_student, store_student }
 import ../parts/fonts { Fonts }
 import ../rules/attempts { Attempt }
-import ../rules/helpers as rules { attempt, pair, times }
+import ../rules/helpers as rules { after_answers, attempt, pair, times }
 import ../rules/tones { Pair, Tone, all_pairs }
 import ../rules/voices { Voice }
 import ../sound/helpers as sound { FakeSpeaker, tones_heard }
@@ -11,14 +11,14 @@ import ../sound/speaker { Speaker }
 with test_tabs, Speaker = FakeSpeaker {}, Fonts = FakeFonts {}
 
 fn open_sample() -> BrowserTab {
-  tab = open_after([
+  tab = open_as(after_answers([
     attempt(42, :panda, 43),
     attempt(21, :bear, 31),
     attempt(21, :fox, 31),
     attempt(21, :ox, 21),
     attempt(24, :chick, 24),
     attempt(33, :ox, 33),
-  ])
+  ]))
   tab.click("Your ear")
   tab
 }
@@ -82,7 +82,7 @@ test "each version of any mix-up draws the tones that it hums" {
         second: Tone.all[(Int(written.second) + shift) % 4],
       }
 
-      store_record(tab, [Attempt { written, voice: :fox, answer }])
+      store_student(tab, after_answers([Attempt { written, voice: :fox, answer }]))
       expect tab.count(css(".mix-ups li")) > 0
       for card in 1..=tab.count(css(".mix-ups li")) {
         for version in 1..=2 {
@@ -98,7 +98,7 @@ test "each version of any mix-up draws the tones that it hums" {
 }
 
 test "a pick that makes 3–3 is drawn as it's hummed, and says why" {
-  tab = open_after([attempt(13, :fox, 33)])
+  tab = open_as(after_answers([attempt(13, :fox, 33)]))
   tab.click("Your ear")
   picked = ".versions button:last-child"
   tab.click(css(picked))
@@ -133,9 +133,9 @@ test "the screen has three mix-ups and the note six, by most times and then by f
     (42, 32, 1, 2),
     (24, 14, 1, 3),
   ]
-  tab = open_after(rows.flat_map(((word, slip, wrong, right)) => {
+  tab = open_as(after_answers(rows.flat_map(((word, slip, wrong, right)) => {
     times(wrong, [attempt(word, :fox, slip)]) + times(right, [attempt(word, :fox, word)])
-  }))
+  })))
 
   tab.click("Your ear")
   expect tab.texts(css(".mix-ups strong, .mix-ups .muted")) == [
@@ -158,8 +158,10 @@ test "the screen has three mix-ups and the note six, by most times and then by f
 
 // Words of 1–1 in all six voices, with one slip, in the first syllable of the sixth.
 fn open_with_one_slip(words: Int) -> BrowserTab {
-  tab = open_after(
-    List.filled_by(words, i => attempt(11, Voice.all[i % 6], if i == 5 { 41 } else { 11 }))
+  tab = open_as(
+    after_answers(
+      List.filled_by(words, i => attempt(11, Voice.all[i % 6], if i == 5 { 41 } else { 11 }))
+    )
   )
   tab.click("Your ear")
   tab

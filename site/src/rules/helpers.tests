@@ -19,6 +19,12 @@ pub fn times(count: Int, words: [Attempt]) -> List<Attempt> {
   List.filled_by(count * words.size, i => words[i % words.size])
 }
 
+// The student who has gone on to give these answers, each at the widths that they had by then.
+pub fn after_answers(history: [Attempt], take learner: Student = Student()) -> Student {
+  for answered in history { learner.record(answered, learner.widths()) }
+  learner
+}
+
 // The homework that a tutor gets by typing these lines.
 pub fn assigned(title: Str, lines: Str) -> Assignment {
   Draft(title, lines).assignment else panic("the draft has a problem")
