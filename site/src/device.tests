@@ -1,67 +1,71 @@
-// These run in Chromium, with the page's own loudspeaker and fonts in place of the fakes.
-import test_tabs { BrowserTab, becomes_true, css, open_tab, role, wait }
-import ./helpers { link_to, pick, type_homework }
-import ./rules/helpers as rules { assigned, lesson_4, made_up_lines }
+// The page in a window of a known size, for the tests of what's in sight. Those run in Chromium.
+import test_tabs { BoundingBox, BrowserTab, css, open_blank_tab, wait }
+import ./helpers { open_as }
+import ./rules/student { Student }
 
-with test_tabs
+pub data Device { tab: BrowserTab, height: F64 }
 
-fn fits(tab: BrowserTab) -> Bool {
-  not tab.overflows_horizontally(css("html, .sheet, [role=tablist]"))
+pub fn Device.new(
+  width: Int,
+  height: Int,
+  learner: Student = Student(),
+  has_touch: Bool = true,
+) -> Device {
+  tab = open_blank_tab()
+  if has_touch { tab.add_touch_screen() }
+  tab.resize(width, height)
+  Device { tab: open_as(learner, tab), height: F64(height) }
 }
 
-test "a word can be played and answered, and every screen fits the window" {
-  set_time_limit(120s)
-  tab = open_tab("/")
-  tab.resize(each(340, 700, 1100), 760)
-  expect fits(tab)
-  tab.click("Start listening")
-  pick(tab, :first, :dipping)
-  pick(tab, :second, :dipping)
-  expect becomes_true(2s, () => tab.is_enabled("Check"))
-  expect fits(tab) and not tab.is_visible(role(:alert))
-  for label in ["Check", "Compare voices", "Your ear", "Set homework"] {
+pub fn Device.boxes(self, selector: Str) -> List<BoundingBox> {
+  if @tab.is_visible(css(selector)) { @tab.bounding_boxes(css(selector)) } else { [] }
+}
+
+// Whether every match is wholly in the window, and no higher than `top`. There has to be one.
+pub fn Device.shows(self, selector: Str, top: F64 = 0.0) -> Bool {
+  @tab.bounding_boxes(css(selector)).all(box => box.y >= top and box.y + box.height <= @height)
+}
+
+// Whether the window shows as many of these as it has room for, in order, and nothing covers them.
+pub fn Device.shows_what_fits(self, selectors: [Str]) -> Bool {
+  for count in 1..=selectors.size {
+    wanted = selectors[..count].join(", ")
+    boxes = @tab.bounding_boxes(css(wanted))
+    top = boxes.map(box => box.y).min() else 0.0
+    bottom = boxes.map(box => box.y + box.height).max() else 0.0
+
+    // The first has to show if it fits at all, and the rest may be kept clear of the edges.
+    spare = if count == 1 { 4.0 } else { 16.0 }
+    if bottom - top + spare > @height { break }
+    if not @shows(wanted) or @covers(wanted) { return false }
+  }
+
+  true
+}
+
+// The homework's word with this number is open, with its button and both of its curves in sight.
+// Nothing is too wide.
+pub fn Device.expect_open_word(self, number: Int, top: F64 = 0.0) {
+  parts = ".homework li:nth-child({number}) :is(.entry, .staff)"
+  expect @boxes(parts).size == 3 and @shows(parts, top: top)
+  expect not @tab.overflows_horizontally(css("html, .sheet, .open-word"))
+}
+
+// Whether any message lies over any match.
+pub fn Device.covers(self, selector: Str) -> Bool {
+  messages = @boxes(".toast, .news > *, [role=alert]")
+  @boxes(selector).any(box => messages.any(message => message.overlaps(box)))
+}
+
+// Turns the wheel just far enough to show the target, and taps it.
+pub fn Device.reach(self, target: Str) {
+  box = @tab.bounding_box(target)
+  below = box.y + box.height - @height
+  if below > 0.0 {
+    // That takes a person a moment, or a tap in the same place would be taken for a double one.
+    @tab.scroll_by(css("html"), 0.0, below.ceil())
     wait(1s)
-    tab.click(label)
-    expect fits(tab)
-  }
-}
-
-test "the largest homework fits the window, with the warning and the buttons in sight" {
-  set_time_limit(120s)
-  (title, lines) = ("W".repeat(60), made_up_lines(30, meaning: "W".repeat(60)))
-  tab = open_tab(link_to(assigned("M".repeat(60), "lǎoshī")))
-  tab.resize(each(340, 1100), 640)
-  tab.click("Take it")
-  type_homework(tab, title, lines)
-  expect fits(tab) and tab.is_enabled("Copy the link")
-
-  tab.visit(link_to(assigned(title, lines)))
-  wait(1s)
-  expect not tab.overflows_horizontally(css(".offer, .listing"))
-  for box in tab.bounding_boxes(css(".effect, .offer button")) {
-    expect box.y >= 0.0 and box.y + box.height <= 640.0
   }
 
-  tab.click("Take it")
-  expect fits(tab) and tab.is_visible("0 of 30 passed")
-  tab.click("Drop homework")
-  expect not tab.overflows_horizontally(css("dialog"))
-}
-
-test "a link's words have the focus, and room inside its frame" {
-  set_time_limit(120s)
-  tab = open_tab(link_to(lesson_4()))
-  wait(1s)
-  expect tab.is_focused(css(".listing"))
-  (frame, words) = (tab.bounding_box(css(".listing")), tab.bounding_box(css(".listing ul")))
-  expect words.x - frame.x >= 12.0 and frame.width - words.width >= 24.0
-}
-
-test "random clicks and keys never break the page" {
-  set_time_limit(120s)
-  has_homework = each(false, true)
-  tab = open_tab(if has_homework { link_to(lesson_4()) } else { "/" })
-  if has_homework { tab.click("Take it") }
-  tab.click("Start listening")
-  tab.run_random_steps(80)
+  @tab.tap(target)
 }

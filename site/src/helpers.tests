@@ -1,6 +1,6 @@
 // Steps that the page tests share. As in rules/helpers.tests, 23 is a second tone and then a third.
 import json
-import test_tabs { BoundingBox, BrowserTab, css, open_blank_tab, open_tab, wait }
+import test_tabs { BrowserTab, css, open_blank_tab, open_tab }
 import ./parts/fonts { Fonts }
 import ./rules/assignments { Assignment }
 import ./rules/attempts { Attempt }
@@ -91,6 +91,8 @@ pub fn link_to(assignment: Assignment) -> Text { "/#{links.fragment_for(assignme
 // The button for one of the homework's words, in its panel.
 pub fn entry(spelling: Str) -> Text { css(".homework .entry", showing: spelling) }
 
+pub fn nth_entry(number: Int) -> Text { css(".homework li:nth-child({number}) .entry") }
+
 // Puts the saved record back to `record`, as another tab would, and has a new word dealt from it.
 // That's much quicker than a reload.
 pub fn deal_again(tab: BrowserTab, record: Text?) {
@@ -111,59 +113,4 @@ pub fn answer_when_dealt(tab: BrowserTab, spelling: Str, tones: Int, voice: Voic
     answer(tab, tones)
     if tab.texts(css(".remark .spelling")) == [spelling] { return }
   }
-}
-
-// A tab with a touch screen, which knows how tall its window is. Its questions need Chromium.
-pub data Device { tab: BrowserTab, height: F64 }
-
-pub fn Device.new(width: Int, height: Int, learner: Student = Student()) -> Device {
-  tab = open_blank_tab()
-  tab.add_touch_screen()
-  tab.resize(width, height)
-  Device { tab: open_as(learner, tab), height: F64(height) }
-}
-
-pub fn Device.boxes(self, selector: Str) -> List<BoundingBox> {
-  if @tab.is_visible(css(selector)) { @tab.bounding_boxes(css(selector)) } else { [] }
-}
-
-// Whether every match is wholly in the window. There has to be one.
-pub fn Device.shows(self, selector: Str) -> Bool {
-  @tab.bounding_boxes(css(selector)).all(box => box.y >= 0.0 and box.y + box.height <= @height)
-}
-
-// Whether the window shows as many of these as it has room for, in order, and nothing covers them.
-pub fn Device.shows_what_fits(self, selectors: [Str]) -> Bool {
-  for count in 1..=selectors.size {
-    wanted = selectors[..count].join(", ")
-    boxes = @tab.bounding_boxes(css(wanted))
-    top = boxes.map(box => box.y).min() else 0.0
-    bottom = boxes.map(box => box.y + box.height).max() else 0.0
-
-    // The first has to show if it fits at all, and the rest may be kept clear of the edges.
-    spare = if count == 1 { 4.0 } else { 16.0 }
-    if bottom - top + spare > @height { break }
-    if not @shows(wanted) or @covers(wanted) { return false }
-  }
-
-  true
-}
-
-// Whether any message lies over any match.
-pub fn Device.covers(self, selector: Str) -> Bool {
-  messages = @boxes(".toast, .news > *, [role=alert]")
-  @boxes(selector).any(box => messages.any(message => message.overlaps(box)))
-}
-
-// Turns the wheel just far enough to show the target, and taps it.
-pub fn Device.reach(self, target: Str) {
-  box = @tab.bounding_box(target)
-  below = box.y + box.height - @height
-  if below > 0.0 {
-    // That takes a person a moment, or a tap in the same place would be taken for a double one.
-    @tab.scroll_by(css("html"), 0.0, below.ceil())
-    wait(1s)
-  }
-
-  @tab.tap(target)
 }

@@ -1,6 +1,7 @@
 // These need layout, so they run in Chromium.
-import test_tabs { BrowserTab, css, open_blank_tab, role, wait }
-import ../helpers { FakeFonts, entry, link_to, open_as }
+import test_tabs { css, role, wait }
+import ../device { Device }
+import ../helpers { FakeFonts, entry, link_to, nth_entry }
 import ../parts/fonts { Fonts }
 import ../rules/assignments { Assignment }
 import ../rules/helpers as rules { assigned, lesson_4, made_up_lines, taking }
@@ -9,37 +10,25 @@ import ../sound/speaker { Speaker }
 
 with test_tabs, Speaker = FakeSpeaker {}, Fonts = FakeFonts {}
 
-const height = 640
-
 fn largest() -> Assignment {
   assigned("Lesson 4", made_up_lines(30, meaning: "W".repeat(60)))
 }
 
-fn nth_entry(number: Int) -> Text { css(".homework li:nth-child({number}) .entry") }
-
-// Its button and both of its curves are in the window and below `top`, and nothing is too wide.
-fn expect_in_sight(tab: BrowserTab, number: Int, top: F64 = 0.0) {
-  boxes = tab.bounding_boxes(css(".homework li:nth-child({number}) :is(.entry, .staff)"))
-  expect boxes.size == 3
-  for box in boxes { expect box.y >= top and box.y + box.height <= F64(height) }
-  expect not tab.overflows_horizontally(css("html, .sheet, .open-word"))
-}
-
 test "any of thirty words comes into sight when it's pressed, and fits the window" {
   set_time_limit(120s)
-  tab = open_as(taking(largest()))
-  tab.resize(each(340, 700, 1100), height)
+  device = Device(each(340, 700, 1100), 640, taking(largest()), has_touch: false)
+  tab = device.tab
   tab.click(nth_entry(1))
-  expect_in_sight(tab, 1)
+  device.expect_open_word(1)
 
   // "Close" is on the way.
   for _ in 0..30 { tab.press("tab") }
   expect tab.is_focused(nth_entry(30))
   tab.press("enter")
-  expect_in_sight(tab, 30)
+  device.expect_open_word(30)
   for number in [15, 2, 29] {
     tab.press_in(nth_entry(number), "enter")
-    expect_in_sight(tab, number)
+    device.expect_open_word(number)
   }
 
   tab.click(nth_entry(30))
@@ -50,36 +39,34 @@ test "any of thirty words comes into sight when it's pressed, and fits the windo
 
 test "the curves are in sight even if the word's characters are taller than the window" {
   set_time_limit(120s)
-  tab = open_as(taking(assigned("Lesson 4", "{"好".repeat(600)} zhuàngchuàng = {"W".repeat(60)}")))
-  tab.resize(340, height)
-  tab.click(nth_entry(1))
-  expect tab.bounding_box(css(".open-word")).height > F64(height)
-  expect_in_sight(tab, 1)
+  lesson = assigned("Lesson 4", "{"好".repeat(600)} zhuàngchuàng = {"W".repeat(60)}")
+  device = Device(340, 640, taking(lesson), has_touch: false)
+  device.tab.click(nth_entry(1))
+  expect device.tab.bounding_box(css(".open-word")).height > device.height
+  device.expect_open_word(1)
 }
 
 test "if the sound fails, the notice and the word are both in sight" {
   set_time_limit(120s)
-  tab = open_as(taking(largest()))
-  tab.resize(each(340, 1100), height)
+  device = Device(each(340, 1100), 640, taking(largest()), has_touch: false)
+  tab = device.tab
   for number in [8, 30, 1] {
     Speaker.play.answer_next(:unavailable)
     tab.press_in(nth_entry(number), "enter")
     notice = tab.bounding_box(role(:alert))
     expect notice.y >= 0.0
-    expect_in_sight(tab, number, top: notice.y + notice.height)
+    device.expect_open_word(number, top: notice.y + notice.height)
   }
 
   tab.press("enter")
   expect not tab.is_visible(role(:alert))
-  expect_in_sight(tab, 1)
+  device.expect_open_word(1)
 }
 
 test "a tapped word stays under the finger as it opens, to be tapped again" {
   set_time_limit(120s)
   (spelling, tones) = each(("lǎoshī", 31), ("nǐhǎo", 23))
-  tab = open_blank_tab()
-  tab.add_touch_screen()
-  tab.resize(390, 1400)
+  tab = Device(390, 1400).tab
   tab.visit(link_to(lesson_4()))
   tab.click("Take it")
   wait(1s)

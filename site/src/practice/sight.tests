@@ -1,7 +1,8 @@
 // What the drill brings into sight. These need layout, so they run in Chromium.
 import random
 import test_tabs { css, role, wait }
-import ../helpers { Device, FakeFonts, answer, link_to }
+import ../device { Device }
+import ../helpers { FakeFonts, answer, link_to }
 import ../parts/fonts { Fonts }
 import ../rules/helpers as rules { assigned, lesson_4, made_up_lines, taking }
 import ../sound/helpers as sound { FakeSpeaker }

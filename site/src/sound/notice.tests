@@ -1,6 +1,7 @@
 // Where the notice about sound is. These need layout, so they run in Chromium.
 import test_tabs { css, role, wait }
-import ../helpers { Device, FakeFonts, answer, entry, pick }
+import ../device { Device }
+import ../helpers { FakeFonts, answer, entry, pick }
 import ../parts/fonts { Fonts }
 import ../rules/helpers as rules { answer_word, lesson_4, taking }
 import ./helpers as sound { FakeSpeaker }
