@@ -1,7 +1,8 @@
 import json
 import test_tabs { css, open_tab, role, wait }
 import ./helpers {
-  FakeFonts, answer, go_on, open_as, open_on, pick, saved_student, skip_to, start, store_record,
+  FakeFonts, answer, answers, go_on, open_as, open_on, pick, saved_student, skip_to, start,
+  store_record,
 }
 import ./rules/helpers as rules { after_answers, attempt }
 import ./sound/helpers as sound { FakeSpeaker, last_sound, tones_heard }
@@ -171,7 +172,7 @@ test "two tabs add to one record, and a word that's gone stale is put away" {
   expect not first.is_visible("Check")
   first.click("Go on with round 1")
   answer(first, 22)
-  expect saved_student(second).history.map(it => it.answer.numbers()) == ["1–1", "2–2"]
+  expect answers(second) == ["1–1", "2–2"]
 }
 
 test "an answer costs a full record only its oldest word" {

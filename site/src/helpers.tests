@@ -42,6 +42,11 @@ pub fn saved_student(tab: BrowserTab) -> Student {
   json.decode<Student>(saved_record(tab) else return Student())
 }
 
+// The answers in the saved record, such as "3–1".
+pub fn answers(tab: BrowserTab) -> List<Text> {
+  saved_student(tab).history.map(it => it.answer.numbers())
+}
+
 // These two save as another tab would. Unless that `is_heard`, the page isn't told of it.
 pub fn store_record(tab: BrowserTab, record: Text?, is_heard: Bool = true) {
   tab.store(:local, "student", record, is_heard: is_heard)
@@ -60,6 +65,9 @@ pub fn pick(tab: BrowserTab, position: Position, tone: Tone) {
   tab.click("{position.label}: {tone.number} {tone.label}")
 }
 
+// The numbers of the tones that are picked.
+pub fn picked(tab: BrowserTab) -> List<Text> { tab.texts(css(".picker [aria-pressed=true] b")) }
+
 pub fn answer(tab: BrowserTab, tones: Int) {
   for position in Position.all { pick(tab, position, pair(tones).at(position)) }
   tab.click("Check")
@@ -77,6 +85,12 @@ pub fn skip_to(tab: BrowserTab, tones: Int) {
     answer(tab, sound.tones_heard())
     go_on(tab)
   }
+}
+
+// Goes to Your ear, and copies the note for the tutor.
+pub fn note(tab: BrowserTab) -> Text {
+  for label in ["Your ear", "Copy a note for your tutor"] { tab.click(label) }
+  tab.copied() else ""
 }
 
 pub fn type_homework(tab: BrowserTab, title: Str, lines: Str) {

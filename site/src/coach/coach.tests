@@ -1,7 +1,7 @@
 import json
 import test_tabs { BrowserTab, css }
 import ../helpers {
-  FakeFonts, add_answers, answer, go_on, open_as, open_on, saved_student, start, store_record,
+  FakeFonts, add_answers, answer, go_on, note, open_as, open_on, saved_student, start, store_record,
 }
 import ../parts/fonts { Fonts }
 import ../rules/helpers as rules { after_answers, attempt, times }
@@ -65,9 +65,7 @@ test "taking every third tone for a second, in any voice, isn't called going by 
   expect not saved_student(tab).is_alternating
   tab.click("Your ear")
   expect tab.texts(css(".overview h2")) == ["Still finding the shapes"]
-  tab.click("Copy a note for your tutor")
-  expect tab.copied()?.lines().get(1)
-    == "Shape or height, in my last 10 words: Still finding the shapes"
+  expect note(tab).lines()[1] == "Shape or height, in my last 10 words: Still finding the shapes"
 }
 
 test "slips in four contrasts are put down to height at once, and a low voice comes next" {

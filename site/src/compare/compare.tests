@@ -1,5 +1,5 @@
 import test_tabs { BrowserTab, css, open_tab, wait }
-import ../helpers { FakeFonts, pick, start }
+import ../helpers { FakeFonts, pick, picked, start }
 import ../parts/fonts { Fonts }
 import ../sound/helpers as sound { FakeSpeaker, last_sound, semitones_covered, tones_heard }
 import ../sound/speaker { Speaker }
@@ -90,7 +90,7 @@ test "a half-made answer waits while another screen is open, and ignores its key
   tab.press("1")
   tab.click("Hear Ox")
   tab.click("Practice")
-  expect tab.texts(css(".picker [aria-pressed=true] b")) == ["4"]
+  expect picked(tab) == ["4"]
   tab.click("Hear it again")
   expect last_sound() == heard
 }

@@ -1,7 +1,7 @@
 import json
-import test_tabs { BrowserTab, css, open_tab }
+import test_tabs { css, open_tab }
 import ../helpers {
-  FakeFonts, link_to, open_as, saved_record, saved_student, store_record, store_student,
+  FakeFonts, link_to, note, open_as, saved_record, saved_student, store_record, store_student,
 }
 import ../parts/fonts { Fonts }
 import ../rules/helpers as rules { answer_word, assigned, lesson_4, taking }
@@ -21,11 +21,6 @@ fn after_ten_words() -> Student {
   var learner = taking(lesson_4())
   for (spelling, voice, answer) in answers { answer_word(edit learner, spelling, voice, answer) }
   learner
-}
-
-fn note(tab: BrowserTab) -> Text {
-  for label in ["Your ear", "Copy a note for your tutor"] { tab.click(label) }
-  tab.copied() else ""
 }
 
 test "the note ends with each word of the homework, also after a reload and 300 more words" {

@@ -1,6 +1,6 @@
 import test_tabs { BrowserTab, css, open_tab, role }
 import ../helpers {
-  FakeFonts, answer, link_to, open_as, saved_record, saved_student, start, store_student,
+  FakeFonts, answer, link_to, open_as, picked, saved_record, saved_student, start, store_student,
   type_homework,
 }
 import ../parts/fonts { Fonts }
@@ -76,7 +76,7 @@ test "an unanswered word is dropped by taking homework, and not by declining or 
   tab.visit(link_to(lesson_4()))
   for key in ["1", "1", "enter"] { tab.press(key) }
   tab.click("Not now")
-  expect tab.is_visible("Check") and tab.count(css(".picker [aria-pressed=true]")) == 0
+  expect tab.is_visible("Check") and picked(tab).is_empty()
   expect tab.stored_keys(:local).is_empty()
 
   tab.click("Compare voices")

@@ -1,7 +1,7 @@
 import json
 import test_tabs { BrowserTab, css, open_tab, role, wait }
 import ../helpers {
-  FakeFonts, answer, answer_when_dealt, deal_again, entry, go_on, link_to, open_as, pick,
+  FakeFonts, answer, answer_when_dealt, deal_again, entry, go_on, link_to, note, open_as, pick,
   saved_record, saved_student, store_record, store_student,
 }
 import ../parts/fonts { Fonts }
@@ -81,8 +81,7 @@ test "every press takes the next voice and cuts off the last, and none changes t
 
   expect saved_record(tab) == record and tab.stored_keys(:local) == ["student"]
   expect tab.count(css(".homework .seat")) == 6
-  for label in ["Your ear", "Copy a note for your tutor"] { tab.click(label) }
-  expect (tab.copied() else "").contains("0 of 3 passed, in 0 words since I took it")
+  expect note(tab).contains("0 of 3 passed, in 0 words since I took it")
   tab.reload()
   expect shown(tab) == ""
   tab.click(entry("nǐhǎo"))

@@ -1,5 +1,5 @@
 import test_tabs { BrowserTab, css }
-import ../helpers { FakeFonts, entry, open_as, saved_student }
+import ../helpers { FakeFonts, answers, entry, open_as, picked, saved_student }
 import ../parts/fonts { Fonts }
 import ../rules/helpers as rules { after_answers, attempt, lesson_4, taking, times }
 import ../rules/student { Student }
@@ -26,13 +26,17 @@ fn go_out(tab: BrowserTab, outing: Outing) {
   }
 }
 
-// What the drill says and has recorded, and how many sounds one more Enter plays.
-fn after_enter(tab: BrowserTab) -> (List<Text>, List<Text>, Int) {
+// After one more Enter: what the drill says, what's picked and recorded, and how many sounds
+// played.
+type Outcome = (List<Text>, List<Text>, List<Text>, Int)
+
+fn after_enter(tab: BrowserTab) -> Outcome {
   plays = Speaker.play.calls.size
   tab.press("enter")
   (
-    tab.texts(css(".round-bar h2, .picker [aria-pressed=true] b, .stage .actions .primary")),
-    saved_student(tab).history.map(it => it.answer.numbers()),
+    tab.texts(css(".round-bar h2, .stage .actions .primary")),
+    picked(tab),
+    answers(tab),
     Speaker.play.calls.size - plays,
   )
 }
@@ -57,7 +61,7 @@ test "wherever a student is in the drill, and however they come back, Enter does
     :arrow_keys,
     :go_to_the_drill,
   ]
-  var outcomes = Set<(List<Text>, List<Text>, Int)>()
+  var outcomes = Set<Outcome>()
   for outing in outings {
     tab = open_as(learner)
     if not is_heard { Speaker.play.answer_next(:unavailable) }
@@ -79,7 +83,7 @@ test "Enter presses any other button that has the focus, and checks nothing" {
   for key in ["1", "2"] { tab.press(key) }
   go_out(tab, :click("Your ear"))
   tab.click(entry("lǜchá"))
-  expect after_enter(tab) == (["Round 1 · Word 1 of 10", "1", "2", "Check"], [], 1)
+  expect after_enter(tab) == (["Round 1 · Word 1 of 10", "Check"], ["1", "2"], [], 1)
   expect tones_heard() == 42
 
   tab.press_in("Drop homework", "enter")
@@ -96,9 +100,9 @@ test "Enter repeats a button that has just hummed, but not after a look at anoth
   tab.click(each("Hear it again", entry("lǜchá")))
   if each(false, true) {
     go_out(tab, :click("Your ear"))
-    expect after_enter(tab) == (["Round 1 · Word 1 of 10", "Next word"], ["1–2"], 1)
+    expect after_enter(tab) == (["Round 1 · Word 1 of 10", "Next word"], [], ["1–2"], 1)
   } else {
-    expect after_enter(tab) == (["Round 1 · Word 1 of 10", "1", "2", "Check"], [], 1)
+    expect after_enter(tab) == (["Round 1 · Word 1 of 10", "Check"], ["1", "2"], [], 1)
   }
 }
 

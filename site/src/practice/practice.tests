@@ -1,6 +1,6 @@
 import random
 import test_tabs { BrowserTab, css, open_tab, wait }
-import ../helpers { FakeFonts, answer, go_on, open_as, saved_student, start }
+import ../helpers { FakeFonts, answer, answers, go_on, open_as, picked, start }
 import ../parts/fonts { Fonts }
 import ../rules/attempts { Attempt }
 import ../rules/helpers as rules { after_answers, attempt }
@@ -108,8 +108,6 @@ test "a reload keeps the round, and doesn't count the word that was left unanswe
   expect last_sound().voice != voice
 }
 
-fn picked(tab: BrowserTab) -> List<Text> { tab.texts(css(".picker [aria-pressed=true] b")) }
-
 test "a whole round can be done from the keyboard" {
   tab = start()
   for _ in 0..10 {
@@ -128,7 +126,7 @@ test "typed tones can be taken back or begun again, but not once they're marked"
   tab.press("3")
   expect picked(tab) == ["3"] and tab.is_disabled("Check")
   for key in ["2", "enter", "backspace", "1", "1"] { tab.press(key) }
-  expect saved_student(tab).history.map(it => it.answer.numbers()) == ["3–2"]
+  expect answers(tab) == ["3–2"]
   plays = Speaker.play.calls.size
   tab.press("r")
   expect Speaker.play.calls.size == plays + 1
@@ -139,7 +137,7 @@ test "Enter checks an answer that was typed before the word could be played" {
   Speaker.play.answer_next(:unavailable)
   tab.click("Start listening")
   for key in ["1", "2", "r", "enter"] { tab.press(key) }
-  expect saved_student(tab).history.map(it => it.answer.numbers()) == ["1–2"]
+  expect answers(tab) == ["1–2"]
 }
 
 test "hearing a word once more leaves the focus where it is" {
@@ -180,10 +178,6 @@ test "a key that's held down counts once" {
   tab.key_down("enter")
   tab.key_repeat("enter")
   expect tab.is_visible("Next word")
-}
-
-fn answers(tab: BrowserTab) -> List<Text> {
-  saved_student(tab).history.map(it => it.answer.numbers())
 }
 
 fn look_away_and_press_enter(tab: BrowserTab) {

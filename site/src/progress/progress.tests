@@ -1,5 +1,5 @@
 import test_tabs { BrowserTab, css, open_tab }
-import ../helpers { FakeFonts, open_as, saved_student, store_student }
+import ../helpers { FakeFonts, note, open_as, saved_student, store_student }
 import ../parts/fonts { Fonts }
 import ../rules/attempts { Attempt }
 import ../rules/helpers as rules { after_answers, attempt, pair, times }
@@ -109,9 +109,7 @@ test "a pick that makes 3–3 is drawn as it's hummed, and says why" {
 }
 
 test "the note for a tutor has the same figures" {
-  tab = open_sample()
-  tab.click("Copy a note for your tutor")
-  expect tab.copied() == """
+  expect note(open_sample()) == """
     Mandarin Tone Ear: my last 6 words
     Shape or height, in my last 6 words: Too early to tell
     First syllable: 4 of 6 right
@@ -143,8 +141,7 @@ test "the screen has three mix-ups and the note six, by most times and then by f
     "Tone 4 taken for tone 1", "2 times in 3, before tone 1",
     "Tone 1 taken for tone 4", "2 times in 4, before tone 2",
   ]
-  tab.click("Copy a note for your tutor")
-  lines = (tab.copied() else "").lines()
+  lines = note(tab).lines()
   expect lines[0] == "Mandarin Tone Ear: my last 21 words"
   expect lines.filter(it => it.contains("taken for")) == [
     "Tone 1 taken for tone 2, before tone 1: 3 times in 4",
@@ -179,8 +176,7 @@ test "the verdict says how many words it's from, apart from the totals" {
     "This verdict is from your last {judged}.",
     "{right} syllables right, in your last {all}.",
   ]
-  tab.click("Copy a note for your tutor")
-  expect (tab.copied() else "").lines()[..2]
+  expect note(tab).lines()[..2]
     == ["Mandarin Tone Ear: my last {all}", "Shape or height, in my last {judged}: {verdict}"]
 }
 
