@@ -1,22 +1,17 @@
 // These need layout, so they run in Chromium.
-import test_tabs { css, role, wait }
+import test_tabs { css, wait }
 import ../device { Device }
 import ../helpers { FakeFonts, entry, link_to, nth_entry }
 import ../parts/fonts { Fonts }
-import ../rules/assignments { Assignment }
-import ../rules/helpers as rules { assigned, lesson_4, made_up_lines, taking }
+import ../rules/helpers as rules { assigned, lesson_4, long_lesson, taking }
 import ../sound/helpers as sound { FakeSpeaker, tones_heard }
 import ../sound/speaker { Speaker }
 
 with test_tabs, Speaker = FakeSpeaker {}, Fonts = FakeFonts {}
 
-fn largest() -> Assignment {
-  assigned("Lesson 4", made_up_lines(30, meaning: "W".repeat(60)))
-}
-
 test "any of thirty words comes into sight when it's pressed, and fits the window" {
   set_time_limit(120s)
-  device = Device(each(340, 700, 1100), 640, taking(largest()), has_touch: false)
+  device = Device(each(340, 700, 1100), 640, taking(long_lesson()), has_touch: false)
   tab = device.tab
   tab.click(nth_entry(1))
   device.expect_open_word(1)
@@ -32,7 +27,7 @@ test "any of thirty words comes into sight when it's pressed, and fits the windo
   }
 
   tab.click(nth_entry(30))
-  tab.visit(link_to(assigned("Lesson 5", largest().words[29].spelling())))
+  tab.visit(link_to(assigned("Lesson 5", long_lesson().words[29].spelling())))
   tab.click("Take it")
   expect tab.count(css(".entry")) == 1 and tab.count(css(".open-word")) == 0
 }
@@ -43,23 +38,6 @@ test "the curves are in sight even if the word's characters are taller than the 
   device = Device(340, 640, taking(lesson), has_touch: false)
   device.tab.click(nth_entry(1))
   expect device.tab.bounding_box(css(".open-word")).height > device.height
-  device.expect_open_word(1)
-}
-
-test "if the sound fails, the notice and the word are both in sight" {
-  set_time_limit(120s)
-  device = Device(each(340, 1100), 640, taking(largest()), has_touch: false)
-  tab = device.tab
-  for number in [8, 30, 1] {
-    Speaker.play.answer_next(:unavailable)
-    tab.press_in(nth_entry(number), "enter")
-    notice = tab.bounding_box(role(:alert))
-    expect notice.y >= 0.0
-    device.expect_open_word(number, top: notice.y + notice.height)
-  }
-
-  tab.press("enter")
-  expect not tab.is_visible(role(:alert))
   device.expect_open_word(1)
 }
 

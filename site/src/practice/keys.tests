@@ -1,5 +1,6 @@
-import test_tabs { BrowserTab, css }
-import ../helpers { FakeFonts, answers, entry, open_as, picked, saved_student }
+import random
+import test_tabs { BrowserTab, css, open_tab }
+import ../helpers { FakeFonts, answers, entry, open_as, picked, saved_student, start }
 import ../parts/fonts { Fonts }
 import ../rules/helpers as rules { after_answers, attempt, lesson_4, taking, times }
 import ../rules/student { Student }
@@ -7,6 +8,78 @@ import ../sound/helpers as sound { FakeSpeaker, tones_heard }
 import ../sound/speaker { Speaker }
 
 with test_tabs, Speaker = FakeSpeaker {}, Fonts = FakeFonts {}
+
+test "a whole round can be done from the keyboard" {
+  tab = start()
+  for _ in 0..10 {
+    for key in ["{tones_heard() / 10}", "{tones_heard() % 10}", "enter", "enter"] { tab.press(key) }
+  }
+
+  expect tab.texts(css(".total")) == ["Round 1: 20 of 20 syllables right"]
+  tab.press("enter")
+  expect tab.is_visible("Round 2 · Word 1 of 10")
+}
+
+test "typed tones can be taken back or begun again, but not once they're marked" {
+  tab = start()
+  for key in ["1", "2", "backspace", "4"] { tab.press(key) }
+  expect picked(tab) == ["1", "4"]
+  tab.press("3")
+  expect picked(tab) == ["3"] and tab.is_disabled("Check")
+  for key in ["2", "enter", "backspace", "1", "1"] { tab.press(key) }
+  expect answers(tab) == ["3–2"]
+  plays = Speaker.play.calls.size
+  tab.press("r")
+  expect Speaker.play.calls.size == plays + 1
+}
+
+test "Enter checks an answer that was typed before the word could be played" {
+  tab = open_tab("/")
+  Speaker.play.answer_next(:unavailable)
+  tab.click("Start listening")
+  for key in ["1", "2", "r", "enter"] { tab.press(key) }
+  expect answers(tab) == ["1–2"]
+}
+
+test "hearing a word once more leaves the focus where it is" {
+  tab = start()
+  for key in ["1", "2"] { tab.press(key) }
+  tab.press_in("Hear it again", "enter")
+  expect Speaker.play.calls.size == 2 and tab.is_focused("Hear it again")
+}
+
+type Keystroke = tone | take_back | replay | failed_replay
+
+test "whatever is typed, and whenever the word plays, Enter is ready to check" {
+  set_time_limit(120s)
+  var rng = random.new(each(0..20))
+  tab = open_tab("/")
+  if each(true, false) { Speaker.play.answer_next(:unavailable) }
+  tab.click("Start listening")
+  for _ in 0..8 {
+    stroke = [Keystroke.tone, :tone, :take_back, :replay, :failed_replay][rng.below(5)]
+    if stroke == :failed_replay { Speaker.play.answer_next(:unavailable) }
+    tab.press(match stroke {
+      :tone => "1"
+      :take_back => "backspace"
+      :replay | :failed_replay => "r"
+    })
+
+    expect tab.is_disabled("Check") or tab.is_focused("Check")
+  }
+}
+
+test "a key that's held down counts once" {
+  tab = start()
+  tab.key_down("2")
+  tab.key_repeat("2")
+  tab.key_up("2")
+  expect picked(tab) == ["2"]
+  tab.press("1")
+  tab.key_down("enter")
+  tab.key_repeat("enter")
+  expect tab.is_visible("Next word")
+}
 
 type Outing = stay | click(Text) | arrow_keys | go_to_the_drill
 
@@ -24,6 +97,23 @@ fn go_out(tab: BrowserTab, outing: Outing) {
       tab.click(if tab.is_visible("Go to the drill") { "Go to the drill" } else { "Practice" })
     }
   }
+}
+
+fn look_away_and_press_enter(tab: BrowserTab) {
+  go_out(tab, :click("Your ear"))
+  tab.press("enter")
+}
+
+test "after a look at Your ear, Enter checks a whole answer, and then goes on" {
+  tab = start()
+  for key in ["1", "2"] { tab.press(key) }
+  look_away_and_press_enter(tab)
+  expect answers(tab) == ["1–2"] and tab.is_visible("Next word")
+  look_away_and_press_enter(tab)
+  expect tab.is_visible("Round 1 · Word 2 of 10") and tab.is_disabled("Check")
+  tab.press("3")
+  look_away_and_press_enter(tab)
+  expect answers(tab) == ["1–2"] and picked(tab) == ["3"]
 }
 
 // After one more Enter: what the drill says, what's picked and recorded, and how many sounds

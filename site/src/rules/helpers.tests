@@ -40,6 +40,11 @@ pub fn lesson_4() -> Assignment {
   assigned("Lesson 4", "老師 lǎoshī = tutor\nni3 hao3\nlv4cha2")
 }
 
+// As many words as there can be, each with the longest meaning.
+pub fn long_lesson() -> Assignment {
+  assigned("Lesson 4", made_up_lines(30, meaning: "W".repeat(60)))
+}
+
 pub fn taking(assignment: Assignment) -> Student {
   var learner = Student()
   learner.take_homework(assignment)

@@ -1,9 +1,9 @@
 // Where the notice about sound is. These need layout, so they run in Chromium.
 import test_tabs { css, role, wait }
 import ../device { Device }
-import ../helpers { FakeFonts, answer, entry, pick }
+import ../helpers { FakeFonts, answer, entry, nth_entry, pick }
 import ../parts/fonts { Fonts }
-import ../rules/helpers as rules { answer_word, lesson_4, taking }
+import ../rules/helpers as rules { answer_word, lesson_4, long_lesson, taking }
 import ./helpers as sound { FakeSpeaker }
 import ./speaker { Speaker }
 
@@ -115,6 +115,23 @@ test "with the notice already there, Check shows the curves below it, and then t
   }
 
   expect_both_in_sight(device, if height > 500 { ".staff, .mark, #go-on" } else { ".staff" })
+}
+
+test "if a panel's word fails, the notice and the word are both in sight" {
+  set_time_limit(120s)
+  device = Device(each(340, 1100), 640, taking(long_lesson()), has_touch: false)
+  tab = device.tab
+  for number in [8, 30, 1] {
+    Speaker.play.answer_next(:unavailable)
+    tab.press_in(nth_entry(number), "enter")
+    notice = tab.bounding_box(role(:alert))
+    expect notice.y >= 0.0
+    device.expect_open_word(number, top: notice.y + notice.height)
+  }
+
+  tab.press("enter")
+  expect not tab.is_visible(role(:alert))
+  device.expect_open_word(1)
 }
 
 test "a panel's word that fails late doesn't scroll away from the drill that's been gone back to" {
