@@ -30,6 +30,20 @@ function addHelpers() {
       await pause();
     }
   };
+  // Has the page play into a recording. Returns a function that gives the samples, if any were made.
+  window.recordSound = (seconds, rate) => {
+    let recorder;
+    window.AudioContext = class extends OfflineAudioContext {
+      constructor() {
+        super(1, seconds * rate, rate);
+        recorder = this;
+      }
+      get state() {
+        return "running";
+      }
+    };
+    return async () => [...((await recorder?.startRendering())?.getChannelData(0) ?? [])];
+  };
   // Types homework as a tutor would, and returns its link.
   window.setHomework = async (title, text) => {
     await press("Set homework");

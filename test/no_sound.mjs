@@ -36,17 +36,7 @@ async function answerWithoutAudio() {
 // This runs in the page. It plays a word whose `nth` call of Web Audio throws, and tries again. It
 // returns null if a word doesn't take that many calls.
 async function throwAtCall(nth) {
-  let recorder;
-  window.AudioContext = class extends OfflineAudioContext {
-    constructor() {
-      super(1, 12000, 8000);
-      recorder = this;
-    }
-    get state() {
-      return "running";
-    }
-  };
-
+  const recording = recordSound(1.5, 8000);
   let calls = 0;
   const counted = (run) => (...args) => {
     if (++calls === nth) throw new DOMException("No audio", "NotSupportedError");
@@ -66,7 +56,7 @@ async function throwAtCall(nth) {
   if (calls < nth) return null;
   await until(() => alerts().length > 0);
   const failed = alerts();
-  const samples = (await recorder?.startRendering())?.getChannelData(0) ?? [];
+  const samples = await recording();
   await press("Hear Bear");
   await until(() => document.querySelector(".column.playing"));
   return { failed, isSilent: samples.every((it) => it === 0), retried: alerts() };

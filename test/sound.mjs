@@ -28,19 +28,9 @@ const cases = [
 
 // This runs in the page. Every click plays a word, and each should silence the one before it.
 async function record(labels, rate) {
-  let recorder;
-  window.AudioContext = class extends OfflineAudioContext {
-    constructor() {
-      super(1, rate * 1.2, rate);
-      recorder = this;
-    }
-    get state() {
-      return "running";
-    }
-  };
-
+  const recording = recordSound(1.2, rate);
   await press(...labels);
-  return [...(await recorder.startRendering()).getChannelData(0)];
+  return recording();
 }
 
 // Finds the period at which the sound best repeats itself, within a fifth or so of the voice.
