@@ -8,13 +8,13 @@ pub data Device { tab: BrowserTab, height: F64 }
 pub fn Device.new(
   width: Int,
   height: Int,
-  learner: Student = Student(),
+  student: Student = Student(),
   has_touch: Bool = true,
 ) -> Device {
   tab = open_blank_tab()
   if has_touch { tab.add_touch_screen() }
   tab.resize(width, height)
-  Device { tab: open_as(learner, tab), height: F64(height) }
+  Device { tab: open_as(student, tab), height: F64(height) }
 }
 
 pub fn Device.boxes(self, selector: Str) -> List<BoundingBox> {

@@ -24,8 +24,8 @@ pub fn start() -> BrowserTab {
 }
 
 // Opens the page for a student who has this record. `blank_tab` is one that's been set up.
-pub fn open_as(learner: Student, blank_tab: BrowserTab? = none) -> BrowserTab {
-  open_on(json.encode(learner), blank_tab)
+pub fn open_as(student: Student, blank_tab: BrowserTab? = none) -> BrowserTab {
+  open_on(json.encode(student), blank_tab)
 }
 
 // The same for any text, such as a damaged record or one from an earlier version.
@@ -52,8 +52,8 @@ pub fn store_record(tab: BrowserTab, record: Text?, is_heard: Bool = true) {
   tab.store(:local, "student", record, is_heard: is_heard)
 }
 
-pub fn store_student(tab: BrowserTab, learner: Student, is_heard: Bool = true) {
-  store_record(tab, json.encode(learner), is_heard: is_heard)
+pub fn store_student(tab: BrowserTab, student: Student, is_heard: Bool = true) {
+  store_record(tab, json.encode(student), is_heard: is_heard)
 }
 
 // Adds answers to the record that's saved, as another tab would.

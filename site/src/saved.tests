@@ -26,9 +26,9 @@ test "an answer costs a full record only its oldest word" {
   tab = open_as(after_answers([attempt(11, :bear, 11)][..] + kept))
   tab.click("Go on with round 31")
   answer(tab, 12)
-  learner = saved_student(tab)
-  expect learner.words_answered == 301 and learner.history.size == 300
-  expect learner.history[..299] == kept and learner.history[299].answer.numbers() == "1–2"
+  student = saved_student(tab)
+  expect student.words_answered == 301 and student.history.size == 300
+  expect student.history[..299] == kept and student.history[299].answer.numbers() == "1–2"
 }
 
 test "a record that can't be read is set aside, and the drill starts afresh" {

@@ -6,7 +6,7 @@ import ../rules/pitch { Width }
 import ../rules/student { Student }
 import ../rules/tones { Tone }
 
-pub view ContrastList(learner: Student) {
+pub view ContrastList(student: Student) {
   <section class="sheet contrasts">
     <h2 class="eyebrow">"Contrasts"</h2>
     <p class="muted">
@@ -14,7 +14,7 @@ pub view ContrastList(learner: Student) {
       "Get each right in two kinds of voice (low, middle or high), and they narrow a step."
     </p>
     <ul>
-      for training in learner.trainings key training.contrast {
+      for training in student.trainings key training.contrast {
         <li class.exaggerated={training.width != :natural}>
           <span class="glyphs">
             <Glyph tone={training.contrast.one}/>
@@ -26,7 +26,7 @@ pub view ContrastList(learner: Student) {
             <Funnel width={training.width}/>
             <span class="credits">
               for tone in [training.contrast.one, training.contrast.other] {
-                if learner.widths().of(tone) == training.width {
+                if student.widths().of(tone) == training.width {
                   <Credits training={training} tone={tone}/>
                 } else {
                   <span class="seats waiting">"{tone.number} is still wider"</span>

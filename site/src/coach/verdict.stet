@@ -4,24 +4,24 @@ import ../rules/explanation { explanation }
 import ../rules/listening { Score }
 import ../rules/student { Student }
 
-pub view VerdictCard(learner: Student) {
-  live evidence = listening.evidence(learner.history)
+pub view VerdictCard(student: Student) {
+  live evidence = listening.evidence(student.history)
   live verdict = @evidence.verdict()
 
   <section class="sheet verdict">
     <h2 class="eyebrow">"Shape or height?"</h2>
     <p class="finding">{@verdict.label}</p>
-    <p class="muted">{explanation(learner.history)}</p>
-    if learner.is_alternating {
+    <p class="muted">{explanation(student.history)}</p>
+    if student.is_alternating {
       <p class="alternating">
         <Icon name={icons.arrow_up_down}/>"Low and high voices are taking turns"
       </p>
     }
     <ScoreBar label="Low voices" score={@evidence.low}/>
     <ScoreBar label="High voices" score={@evidence.high}/>
-    if not learner.history.is_empty() {
+    if not student.history.is_empty() {
       <p class="leanings muted">
-        "In your last {listening.words_judged(learner.history).with_noun("word", "words")}, "
+        "In your last {listening.words_judged(student.history).with_noun("word", "words")}, "
         "{@evidence.toward_voice.with_noun("slip", "slips")} leaned toward the voice’s height, "
         "and {@evidence.away_from_voice} away."
       </p>

@@ -18,15 +18,15 @@ fn after_ten_words() -> Student {
     ("lǎoshī", :chick, 31), ("lǎoshī", :panda, 31), ("lǎoshī", :fox, 34),
     ("nǐhǎo", :bear, 23), ("píngguǒ", :rabbit, 23), ("nǐhǎo", :chick, 33),
   ]
-  var learner = taking(lesson_4())
-  for (spelling, voice, answer) in answers { answer_word(edit learner, spelling, voice, answer) }
-  learner
+  var student = taking(lesson_4())
+  for (spelling, voice, answer) in answers { answer_word(edit student, spelling, voice, answer) }
+  student
 }
 
 test "the note ends with each word of the homework, also after a reload and 300 more words" {
   (more, since) = each((0, "10 words"), (300, "310 words"))
-  var learner = after_ten_words()
-  for i in 0..more { answer_word(edit learner, "zàijiàn", Voice.all[i % 6], 44) }
+  var student = after_ten_words()
+  for i in 0..more { answer_word(edit student, "zàijiàn", Voice.all[i % 6], 44) }
   ending = """
 
     Homework "Lesson 4": 2 of 3 passed, in {since} since I took it
@@ -34,7 +34,7 @@ test "the note ends with each word of the homework, also after a reload and 300 
     nǐhǎo 3–3: passed, right 2 of 2
     lǜchá 4–2: not yet, right 0 of 0
     """
-  tab = open_as(learner)
+  tab = open_as(student)
   with_homework = note(tab)
   tab.reload()
   expect note(tab) == with_homework
@@ -52,10 +52,10 @@ test "the tables count a 3–3 homework word as 2–3" {
 }
 
 test "the note can be copied before the first answer, and has the tutor's spelling" {
-  var learner = taking(assigned("A&B \"2\"", "fang1an4\nXi1an1"))
+  var student = taking(assigned("A&B \"2\"", "fang1an4\nXi1an1"))
   (is_answered, since, right) = each((false, "0 words", "0 of 0"), (true, "1 word", "1 of 1"))
-  if is_answered { answer_word(edit learner, "xī'ān", :bear, 11) }
-  expect note(open_as(learner)).ends_with("""
+  if is_answered { answer_word(edit student, "xī'ān", :bear, 11) }
+  expect note(open_as(student)).ends_with("""
     Homework "A&B "2"": 0 of 2 passed, in {since} since I took it
     fāng'àn 1–4: not yet, right 0 of 0
     Xī'ān 1–1: not yet, right {right}

@@ -16,10 +16,10 @@ import ../sound/speaker { Speaker }
 with test_tabs, Speaker = FakeSpeaker {}, Fonts = FakeFonts {}
 
 fn with_one_passed() -> Student {
-  var learner = taking(lesson_4())
-  answer_word(edit learner, "lǎoshī", :bear, 31)
-  answer_word(edit learner, "lǎoshī", :chick, 31)
-  learner
+  var student = taking(lesson_4())
+  answer_word(edit student, "lǎoshī", :bear, 31)
+  answer_word(edit student, "lǎoshī", :chick, 31)
+  student
 }
 
 // The tutor sets it in a browser of their own, and the student opens what they copied.
@@ -158,11 +158,11 @@ test "an earlier link with pinyin among its characters still opens, and so does 
   tab = open_tab(sent)
   expect tab.texts(css(".offer .word span")) == ["老师 lǎoshī，学生", "xuéshēng"]
   tab.click("Take it")
-  var learner = saved_student(tab)
-  for voice in [Voice.bear, :chick] { answer_word(edit learner, "xuéshēng", voice, 21) }
-  store_student(tab, learner)
+  var student = saved_student(tab)
+  for voice in [Voice.bear, :chick] { answer_word(edit student, "xuéshēng", voice, 21) }
+  store_student(tab, student)
   tab.visit(sent)
   tab.reload()
   expect tab.texts(css(".homework .score, .assigned")) == ["1 of 1 passed", "xuéshēng"]
-  expect saved_student(tab) == learner and tab.stored_keys(:local) == ["student"]
+  expect saved_student(tab) == student and tab.stored_keys(:local) == ["student"]
 }

@@ -8,7 +8,7 @@ import ../sound/player
 
 pub view OpenWord(word: Word, on.close) {
   // A curve is the same in every voice.
-  live hum = studying.hum_for(word, :fox, drill.learner)
+  live hum = studying.hum_for(word, :fox, drill.student)
 
   <div class="open-word" role="group" aria-label={word.spelling()}>
     <p class="tones">{word.written.numbers_as_hummed()}</p>

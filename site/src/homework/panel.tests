@@ -57,12 +57,12 @@ test "a word's seat has its first voice, is emptied by a miss, and goes when it'
 }
 
 test "the page announces when the last word is passed" {
-  var learner = taking(assigned("Lesson 5", "jiùshì\nXī'ān"))
+  var student = taking(assigned("Lesson 5", "jiùshì\nXī'ān"))
   for spelling in ["jiùshì", "Xī'ān"] {
-    answer_word(edit learner, spelling, :bear, if spelling == "jiùshì" { 44 } else { 11 })
+    answer_word(edit student, spelling, :bear, if spelling == "jiùshì" { 44 } else { 11 })
   }
 
-  tab = open_as(learner)
+  tab = open_as(student)
   news = "You’ve passed the last word of “Lesson 5”."
   answer_when_dealt(tab, "jiùshì", 44, voice: :chick)
   expect not tab.has_text(css("body"), news)
@@ -73,16 +73,16 @@ test "the page announces when the last word is passed" {
 }
 
 test "dropping homework asks first, and keeps the answers and the widths" {
-  var learner = taking(lesson_4())
-  for _ in 0..2 { answer_word(edit learner, "lǎoshī", :bear, 34) }
-  tab = open_as(learner)
+  var student = taking(lesson_4())
+  for _ in 0..2 { answer_word(edit student, "lǎoshī", :bear, 34) }
+  tab = open_as(student)
   for label in ["Go on with round 1", "Drop homework", "Cancel"] { tab.click(label) }
-  expect saved_student(tab) == learner and tab.is_visible("Check") and tab.is_visible("Lesson 4")
+  expect saved_student(tab) == student and tab.is_visible("Check") and tab.is_visible("Lesson 4")
   for label in ["Drop homework", "Drop it"] { tab.click(label) }
   now = saved_student(tab)
   expect now.homework is none
-    and now.history == learner.history
-    and now.trainings == learner.trainings
+    and now.history == student.history
+    and now.trainings == student.trainings
   expect not tab.is_visible(css(".homework")) and tab.is_visible("Go on with round 1")
 }
 

@@ -28,9 +28,9 @@ test "one of the page's own words counts and is labeled just if it's in the home
     each(("lǎoshī", "Homework/老師/lǎoshī/“tutor”", 3), ("huǒchē", "火车/huǒchē/“train”", 2))
 
   // Once it's passed, lǎoshī can only come from the page's own list.
-  var learner = taking(lesson_4())
-  for voice in [Voice.bear, :chick] { answer_word(edit learner, "lǎoshī", voice, 31) }
-  tab = open_as(learner)
+  var student = taking(lesson_4())
+  for voice in [Voice.bear, :chick] { answer_word(edit student, "lǎoshī", voice, 31) }
+  tab = open_as(student)
   answer_when_dealt(tab, spelling, 31)
   expect tab.texts(css(".homework-label, .remark .word span")).join("/") == shown
   homework = saved_student(tab).homework else panic("there's none")

@@ -129,12 +129,13 @@ test "不 and 一 get hints in the preview, but reach the student as typed and w
   ]
   expect tab.count(css(".problems li")) == 0
 
-  student = open_tab("/#{tab.value("The link").cut('#').1 else ""}", browser: "student")
-  expect student.count(css(".offer li")) == 5 and not student.screen().contains("Did you mean")
-  student.click("Take it")
+  students_tab = open_tab("/#{tab.value("The link").cut('#').1 else ""}", browser: "student")
+  expect students_tab.count(css(".offer li")) == 5
+    and not students_tab.screen().contains("Did you mean")
+  students_tab.click("Take it")
   for (spelling, tones) in [("bùshì", 44), ("yīdìng", 14), ("yīqǐ", 13), ("yīyuè", 14)] {
-    student.click(entry(spelling))
-    expect tones_heard() == tones and not student.screen().contains("Did you mean")
+    students_tab.click(entry(spelling))
+    expect tones_heard() == tones and not students_tab.screen().contains("Did you mean")
   }
 }
 

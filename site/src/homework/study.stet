@@ -32,7 +32,7 @@ pub fn press(word: Word) {
 
   @opened = Opened { assignment: drill.assignment else return, word }
   drill.hush()
-  player.play(studying.hum_for(word, voices.sample_voice(@presses), drill.learner), from: :panel)
+  player.play(studying.hum_for(word, voices.sample_voice(@presses), drill.student), from: :panel)
   @presses += 1
   sight.show([".open-word"])
 }

@@ -90,18 +90,18 @@ test "every press takes the next voice and cuts off the last, and none changes t
 
 // After 29 words, they've narrowed every contrast and passed lǎoshī.
 fn natural_student() -> Student {
-  var learner = taking(lesson_4())
+  var student = taking(lesson_4())
   for i in 0..29 {
     (spelling, tones) = if i < 2 { ("lǎoshī", 31) } else { ("Chángchéng", 22) }
     voice = if i % 2 == 0 { Voice.bear } else { :chick }
     if i % 4 < 2 {
-      answer_word(edit learner, spelling, voice, tones)
+      answer_word(edit student, spelling, voice, tones)
     } else {
-      answer_word(edit learner, "huǒchē", voice, 31)
+      answer_word(edit student, "huǒchē", voice, 31)
     }
   }
 
-  learner
+  student
 }
 
 test "a passed word can be studied beside the tenth word's marks, and stays open until Close" {

@@ -30,12 +30,12 @@ pub live voice: Voice? = match @stage {
 // If another tab has moved on, this one's word was chosen for a student who's no longer there.
 live saved = storage.slot("student", Student(), shows_notice: false, on.outside_change: rest())
 pub live is_unsaved = @saved.has_failed
-pub live learner = @saved.value
-pub live assignment = @learner.homework?.assignment
+pub live student = @saved.value
+pub live assignment = @student.homework?.assignment
 
 pub fn ask() {
   var rng = random.new(Random.bytes(8).load_le64(0))
-  @stage = :asking(Turn(@learner, edit rng))
+  @stage = :asking(Turn(@student, edit rng))
   @told = []
   focus("replay")
   replay()
@@ -112,20 +112,20 @@ pub fn check() {
 }
 
 // Returns the news of what the answer changed.
-fn learn(edit learning: Student, answered: Answered) -> List<Text> {
+fn learn(edit student: Student, answered: Answered) -> List<Text> {
   // An answer joins the record once, and costs it no word but the oldest of 300.
-  spec earlier = old learning.history
-  claim learning.history == earlier[if earlier.size < 300 { 0 } else { 1 }..] + [answered.attempt()]
-  claim learning.words_answered == old learning.words_answered + 1
-  claim homework_follows(old learning, learning, answered.question().word, answered.attempt())
+  spec earlier = old student.history
+  claim student.history == earlier[if earlier.size < 300 { 0 } else { 1 }..] + [answered.attempt()]
+  claim student.words_answered == old student.words_answered + 1
+  claim homework_follows(old student, student, answered.question().word, answered.attempt())
 
-  was = copy learning
-  learning.record(answered.attempt(), answered.question().widths)
-  learning.count_for_homework(answered.question().word, answered.attempt())
-  news(was, learning)
+  was = copy student
+  student.record(answered.attempt(), answered.question().widths)
+  student.count_for_homework(answered.question().word, answered.attempt())
+  news(was, student)
 }
 
-pub live is_round_over = rounds.latest_round(@learner).is_over()
+pub live is_round_over = rounds.latest_round(@student).is_over()
 
 pub fn go_on() {
   if not @is_round_over { return ask() }

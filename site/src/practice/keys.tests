@@ -143,7 +143,7 @@ test "wherever a student is in the drill, and however they come back, Enter does
     (9, true, "start 1 2 enter"),
     (9, true, "start 1 2 enter enter"),
   )
-  learner = after_answers(times(answered, [attempt(14, :fox, 14)]))
+  student = after_answers(times(answered, [attempt(14, :fox, 14)]))
   outings = [
     Outing.stay,
     :click("Compare voices"),
@@ -153,7 +153,7 @@ test "wherever a student is in the drill, and however they come back, Enter does
   ]
   var outcomes = Set<Outcome>()
   for outing in outings {
-    tab = open_as(learner)
+    tab = open_as(student)
     if not is_heard { Speaker.play.answer_next(:unavailable) }
     for key in typed.words() {
       if key == "start" { tab.click(css(".actions .primary")) } else { tab.press(key) }

@@ -16,9 +16,9 @@ pub view Practice() {
   <div class="two-columns">
     <Stage/>
     <aside aria-label="What the drill has learned">
-      if drill.learner.homework is some(homework) { <HomeworkPanel homework={homework}/> }
-      <VerdictCard learner={drill.learner}/>
-      <ContrastList learner={drill.learner}/>
+      if drill.student.homework is some(homework) { <HomeworkPanel homework={homework}/> }
+      <VerdictCard student={drill.student}/>
+      <ContrastList student={drill.student}/>
     </aside>
   </div>
 }
@@ -26,8 +26,8 @@ pub view Practice() {
 view Stage() {
   <section class="sheet stage" aria-label="Drill">
     match drill.stage {
-      :asking(_) => <RoundBar round={rounds.coming_round(drill.learner)} is_asking={true}/>
-      :marked(_) => <RoundBar round={rounds.latest_round(drill.learner)} is_asking={false}/>
+      :asking(_) => <RoundBar round={rounds.coming_round(drill.student)} is_asking={true}/>
+      :marked(_) => <RoundBar round={rounds.latest_round(drill.student)} is_asking={false}/>
       else => {}
     }
     <Choir lead={drill.voice}/>
@@ -35,7 +35,7 @@ view Stage() {
       :resting => <Welcome/>
       :asking(turn) => <Asking picks={turn.picks}/>
       :marked(answered) => <Marked question={answered.question()} answer={answered.answer}/>
-      :round_over => <Summary round={rounds.latest_round(drill.learner)}/>
+      :round_over => <Summary round={rounds.latest_round(drill.student)}/>
     }
     <Messages/>
   </section>

@@ -50,7 +50,7 @@ view WordTile(number: Int, attempt: Attempt) {
   <button
     class="plain word-tile"
     aria-label="Hear word {number}, {attempt.written.spoken().numbers()}, with {@slips} missed"
-    on.click={player.play(Hum(attempt.written, attempt.voice, drill.learner.widths()))}
+    on.click={player.play(Hum(attempt.written, attempt.voice, drill.student.widths()))}
   >
     <Face class="portrait" voice={attempt.voice}/>
     for syllable in attempt.syllables() key syllable.position {

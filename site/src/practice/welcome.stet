@@ -37,10 +37,10 @@ pub view Welcome() {
   <div class="actions">
     <button class="primary" on.click={drill.ask()}>
       <Icon name={icons.play}/>
-      if drill.learner.words_answered == 0 {
+      if drill.student.words_answered == 0 {
         "Start listening"
       } else {
-        "Go on with round {rounds.coming_round(drill.learner).number}"
+        "Go on with round {rounds.coming_round(drill.student).number}"
       }
     </button>
   </div>

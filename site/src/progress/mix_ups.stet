@@ -38,7 +38,7 @@ pub view MixUps(syllables: List<Syllable>) {
 }
 
 view Version(name: Str, tones: Pair) {
-  live hum = Hum(tones, :fox, drill.learner.widths())
+  live hum = Hum(tones, :fox, drill.student.widths())
 
   <button aria-label="{name} {tones.numbers()}" on.click={player.play(@hum)}>
     <Icon name={icons.volume_2}/>

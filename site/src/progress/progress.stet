@@ -15,7 +15,7 @@ import ./tone_grid { NeighborGrid, PickGrid }
 action copy_report() {
   skip if running
 
-  if await Clipboard.write(report(drill.learner)) {
+  if await Clipboard.write(report(drill.student)) {
     toasts.show("Copied. Paste it into a message to your tutor.", kind: :success)
   } else {
     toasts.show("This browser wouldn’t copy the note.", kind: :error)
@@ -33,7 +33,7 @@ action start_over() {
 }
 
 pub view Progress(on.practice) {
-  if drill.learner.history.is_empty() {
+  if drill.student.history.is_empty() {
     <section class="sheet nothing-yet">
       <Face class="portrait" voice={:panda}/>
       <h2>"Nothing to show yet"</h2>
@@ -54,17 +54,17 @@ pub view Progress(on.practice) {
 }
 
 view Findings() {
-  live syllables = attempts.syllables_of(drill.learner.history)
-  live judged = listening.words_judged(drill.learner.history)
+  live syllables = attempts.syllables_of(drill.student.history)
+  live judged = listening.words_judged(drill.student.history)
 
   <div class="findings">
     <section class="sheet overview">
       <div>
-        <h2>{drill.learner.verdict().label}</h2>
+        <h2>{drill.student.verdict().label}</h2>
         <p class="judged">"This verdict is from your last {@judged.with_noun("word", "words")}."</p>
         <p class="muted covers">
           "{listening.score(@syllables).text()} syllables right, "
-          "in your last {drill.learner.history.size.with_noun("word", "words")}."
+          "in your last {drill.student.history.size.with_noun("word", "words")}."
         </p>
       </div>
       <div class="row">

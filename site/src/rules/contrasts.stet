@@ -57,7 +57,7 @@ pub type Training {
 
 pub Training is Json
 
-// Rising against dipping troubles nearly every learner, so it doesn't wait to be found out.
+// Rising against dipping troubles nearly every student, so it doesn't wait to be found out.
 pub fn Training.new(contrast: Contrast) -> Training {
   claim result.contrast == contrast and result.credits.is_empty() and result.unforgiven == 0
   claim result.width

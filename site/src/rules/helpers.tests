@@ -20,9 +20,9 @@ pub fn times(count: Int, words: [Attempt]) -> List<Attempt> {
 }
 
 // The student who has gone on to give these answers, each at the widths that they had by then.
-pub fn after_answers(history: [Attempt], take learner: Student = Student()) -> Student {
-  for answered in history { learner.record(answered, learner.widths()) }
-  learner
+pub fn after_answers(history: [Attempt], take student: Student = Student()) -> Student {
+  for answered in history { student.record(answered, student.widths()) }
+  student
 }
 
 // The homework that a tutor gets by typing these lines.
@@ -46,15 +46,15 @@ pub fn long_lesson() -> Assignment {
 }
 
 pub fn taking(assignment: Assignment) -> Student {
-  var learner = Student()
-  learner.take_homework(assignment)
-  learner
+  var student = Student()
+  student.take_homework(assignment)
+  student
 }
 
 // Records an answer to the word that's spelled so, as the drill would.
-pub fn answer_word(edit learner: Student, spelling: Str, voice: Voice, answer: Int) {
+pub fn answer_word(edit student: Student, spelling: Str, voice: Voice, answer: Int) {
   word = assigned("Any", spelling).words[0]
   answered = Attempt { written: word.written, voice, answer: pair(answer) }
-  learner.record(answered, learner.widths())
-  learner.count_for_homework(word, answered)
+  student.record(answered, student.widths())
+  student.count_for_homework(word, answered)
 }

@@ -3,11 +3,11 @@ import ./helpers { answer_word, assigned, attempt, taking }
 import ./voices { Voice }
 
 fn news_of(history: [Attempt]) -> List<Text> {
-  var learner = Student(), items = List<Text>()
+  var student = Student(), items = List<Text>()
   for answered in history {
-    was = copy learner
-    learner.record(answered, learner.widths())
-    items.append(news(was, learner))
+    was = copy student
+    student.record(answered, student.widths())
+    items.append(news(was, student))
   }
 
   items
@@ -28,10 +28,10 @@ test "each narrowing and widening is announced once, and so is the end of the al
 }
 
 test "finished homework is announced just once" {
-  var learner = taking(assigned("Lesson 5", "jiùshì"))
+  var student = taking(assigned("Lesson 5", "jiùshì"))
   for i, voice in [Voice.bear, :chick, :fox] {
-    was = copy learner
-    answer_word(edit learner, "jiùshì", voice, 44)
-    expect news(was, learner).count(it => it.contains("Lesson 5")) == Int(i == 1)
+    was = copy student
+    answer_word(edit student, "jiùshì", voice, 44)
+    expect news(was, student).count(it => it.contains("Lesson 5")) == Int(i == 1)
   }
 }

@@ -46,9 +46,9 @@ fn Student.practice(edit self, ear: Ear, count: Int, edit rng: Rng) {
 fn of_fifty(ear: Ear, count: Int, is_counted: fn(Student) -> Bool) -> Int {
   var total = 0
   for seed in 0..50 {
-    var rng = random.new(seed), learner = Student()
-    learner.practice(ear, count, edit rng)
-    if is_counted(learner) { total += 1 }
+    var rng = random.new(seed), student = Student()
+    student.practice(ear, count, edit rng)
+    if is_counted(student) { total += 1 }
   }
 
   total
@@ -61,10 +61,10 @@ test "going by height is found out within two rounds" {
 test "mixing up any one contrast is never taken for going by height" {
   contrast = Contrast.all[each(0..6)]
   for seed in 0..50 {
-    var rng = random.new(seed), learner = Student()
+    var rng = random.new(seed), student = Student()
     for _ in 0..100 {
-      learner.practice(:swapping(contrast), 1, edit rng)
-      expect learner.verdict() != :height and not learner.is_alternating
+      student.practice(:swapping(contrast), 1, edit rng)
+      expect student.verdict() != :height and not student.is_alternating
     }
   }
 }
@@ -80,16 +80,16 @@ test "following the shape is recognized, and narrows every contrast to natural" 
 }
 
 test "a student who learns to follow the shape gets the whole choir back" {
-  var rng = random.new(each(0..5)), learner = Student()
-  learner.practice(:by_height, 30, edit rng)
-  heights = learner.history[20..].map(it => it.voice.height)
+  var rng = random.new(each(0..5)), student = Student()
+  student.practice(:by_height, 30, edit rng)
+  heights = student.history[20..].map(it => it.voice.height)
   for i in 1..10 {
     expect heights[i] != :middle and heights[i] != heights[i - 1]
   }
 
-  learner.practice(:by_shape, 150, edit rng)
-  expect not learner.is_alternating
-  expect learner.widths() == Widths.same(:natural)
+  student.practice(:by_shape, 150, edit rng)
+  expect not student.is_alternating
+  expect student.widths() == Widths.same(:natural)
 }
 
 test "a pair that's been missed weighs more than the same tones the other way round" {
@@ -121,10 +121,10 @@ test "a slip in a 3–3 word brings back both words that sound that way" {
 // Missing a rise and a fall once each widens nothing, so only the slips can bring 2–4 back.
 test "a missed pair is dealt more often, until a hundred words have followed it" {
   (later, is_remembered) = each((99, true), (100, false))
-  var learner = Student(), rng = random.new(1), drawn = List<Pair>()
-  learner.record(attempt(24, :bear, 13), learner.widths())
-  for _ in 0..later { learner.record(attempt(11, :fox, 11), learner.widths()) }
-  for _ in 0..1500 { drawn.push(next_question(learner, edit rng).word.written) }
+  var student = Student(), rng = random.new(1), drawn = List<Pair>()
+  student.record(attempt(24, :bear, 13), student.widths())
+  for _ in 0..later { student.record(attempt(11, :fox, 11), student.widths()) }
+  for _ in 0..1500 { drawn.push(next_question(student, edit rng).word.written) }
 
   // The weights are 11.25 and 5.25 while it's remembered, and equal afterward.
   (missed, reversed) = (drawn.count(it => it == pair(24)), drawn.count(it => it == pair(42)))
@@ -134,21 +134,21 @@ test "a missed pair is dealt more often, until a hundred words have followed it"
 // A student with twelve words of homework, all 4–4, of which the last `left` aren't yet passed.
 fn with_words_left(left: Int) -> Student {
   assignment = assigned("Lesson 4", made_up_lines(12, meaning: "set"))
-  var learner = taking(assignment)
+  var student = taking(assignment)
   for word in assignment.words[..12 - left] {
-    for voice in [Voice.bear, :chick] { answer_word(edit learner, word.spelling(), voice, 44) }
+    for voice in [Voice.bear, :chick] { answer_word(edit student, word.spelling(), voice, 44) }
   }
 
-  learner
+  student
 }
 
 // Each margin is about three standard deviations.
 test "each word that's left adds a tenth to the chance of homework, up to a half" {
   (left, wanted, margin) =
     each((12, 1000, 70), (5, 1000, 70), (2, 400, 55), (1, 200, 40), (0, 0, 0))
-  learner = with_words_left(left)
+  student = with_words_left(left)
   var rng = random.new(left), dealt = List<Word>()
-  for _ in 0..2000 { dealt.push(next_question(learner, edit rng).word) }
+  for _ in 0..2000 { dealt.push(next_question(student, edit rng).word) }
   expect Set.of(dealt.map(it => it.written)).size == 16
 
   set = dealt.filter(it => it.meaning == "set")
@@ -160,9 +160,9 @@ test "each word that's left adds a tenth to the chance of homework, up to a half
 }
 
 test "with homework, the voice still changes, and going by height still gets low and high by turns" {
-  var rng = random.new(1), learner = with_words_left(each(12, 5, 2, 1))
-  learner.practice(:by_height, 100, edit rng)
-  voices_heard = attempts.latest(learner.history, 100).map(it => it.voice)
+  var rng = random.new(1), student = with_words_left(each(12, 5, 2, 1))
+  student.practice(:by_height, 100, edit rng)
+  voices_heard = attempts.latest(student.history, 100).map(it => it.voice)
   for i in 1..100 {
     (earlier, later) = (voices_heard[i - 1], voices_heard[i])
     expect later != earlier

@@ -8,12 +8,12 @@ import ./tones { Position }
 
 const mix_ups_listed = 6
 
-pub fn report(learner: Student) -> Text {
-  syllables = attempts.syllables_of(learner.history)
-  judged = listening.words_judged(learner.history).with_noun("word", "words")
+pub fn report(student: Student) -> Text {
+  syllables = attempts.syllables_of(student.history)
+  judged = listening.words_judged(student.history).with_noun("word", "words")
   var lines: List<Text> = [
-    "Mandarin Tone Ear: my last {learner.history.size.with_noun("word", "words")}",
-    "Shape or height, in my last {judged}: {learner.verdict().label}",
+    "Mandarin Tone Ear: my last {student.history.size.with_noun("word", "words")}",
+    "Shape or height, in my last {judged}: {student.verdict().label}",
   ]
   for position in Position.all {
     lines.push("{position.label}: {confusions.score_at(syllables, position).text()} right")
@@ -23,12 +23,12 @@ pub fn report(learner: Student) -> Text {
     lines.push("{mix_up.label()}, {mix_up.setting.label()}: {mix_up.frequency()}")
   }
 
-  for training in learner.trainings {
+  for training in student.trainings {
     if training.width == :natural { continue }
     lines.push("Still exaggerated: {training.contrast.label()} ({training.width.label})")
   }
 
-  if learner.homework is some(homework) { lines.append(homework_lines(homework)) }
+  if student.homework is some(homework) { lines.append(homework_lines(homework)) }
   lines.join("\n")
 }
 

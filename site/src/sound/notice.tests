@@ -53,9 +53,9 @@ test "whichever press fails, and however late, the notice is in sight with what 
   set_time_limit(180s)
   (width, height) = each((320, 568), (460, 480), (760, 420), (1366, 625))
   failure: Speaker.play = each(:unavailable, :timed_out)
-  var learner = taking(lesson_4())
-  for _ in 0..8 { answer_word(edit learner, "lǎoshī", :bear, 14) }
-  device = Device(width, height, learner)
+  var student = taking(lesson_4())
+  for _ in 0..8 { answer_word(edit student, "lǎoshī", :bear, 14) }
+  device = Device(width, height, student)
   tab = device.tab
 
   // These are the keys or buttons that lead to each one that plays, then that one, and what it
