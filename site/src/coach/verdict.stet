@@ -1,7 +1,8 @@
 // Says whether the student follows shape or height, and shows the evidence.
 import icons { Icon }
 import ../rules/explanation { explanation }
-import ../rules/listening { Score }
+import ../rules/listening
+import ../rules/scores { Score }
 import ../rules/student { Student }
 
 pub view VerdictCard(student: Student) {

@@ -3,8 +3,7 @@ import icons { Icon }
 import ../parts/tone_picker { TonePicker }
 import ../parts/word_line { WordLine }
 import ../rules/hum { Hum }
-import ../rules/pitch { Width }
-import ../rules/student { Widths }
+import ../rules/pitch { Width, Widths }
 import ../rules/tones { Pair, Position }
 import ../rules/voices { Voice }
 import ../rules/words

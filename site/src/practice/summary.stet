@@ -5,8 +5,8 @@ import ../parts/faces { Face }
 import ../rules/attempts { Attempt }
 import ../rules/confusions
 import ../rules/hum { Hum }
-import ../rules/listening { Score, score }
 import ../rules/rounds { Round }
+import ../rules/scores { Score, score }
 import ../rules/tones { Position }
 import ../sound/player
 import ./drill

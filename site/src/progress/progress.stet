@@ -8,6 +8,7 @@ import ../rules/attempts
 import ../rules/confusions
 import ../rules/listening
 import ../rules/report { report }
+import ../rules/scores { score }
 import ../rules/tones { Position }
 import ./mix_ups { MixUps }
 import ./tone_grid { NeighborGrid, PickGrid }
@@ -63,7 +64,7 @@ view Findings() {
         <h2>{drill.student.verdict().label}</h2>
         <p class="judged">"This verdict is from your last {@judged.with_noun("word", "words")}."</p>
         <p class="muted covers">
-          "{listening.score(@syllables).text()} syllables right, "
+          "{score(@syllables).text()} syllables right, "
           "in your last {drill.student.history.size.with_noun("word", "words")}."
         </p>
       </div>

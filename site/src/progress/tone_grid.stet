@@ -5,7 +5,7 @@ import extra/data_table
 import ../parts/curves { Glyph }
 import ../rules/attempts { Syllable }
 import ../rules/confusions { Setting }
-import ../rules/listening { percent_of }
+import ../rules/scores { percent_of }
 import ../rules/tones { Position, Tone }
 
 // A cell with no slips is shaded only lightly, so that the slips stand out.

@@ -1,6 +1,6 @@
 // Counts a student's confusions by position and by neighboring tone.
 import ./attempts { Syllable }
-import ./listening { Score, score }
+import ./scores { Score, score }
 import ./tones { Pair, Position, Tone }
 
 // Where a tone was heard: in which syllable, and beside which other tone.

@@ -1,6 +1,5 @@
 // A word as it's hummed: a pitch glide for each syllable, in one voice.
-import ./pitch
-import ./student { Widths }
+import ./pitch { Widths }
 import ./tones { Pair, Position, Tone }
 import ./voices { Voice }
 

@@ -26,6 +26,21 @@ pub fn Width.narrower(self) -> Width {
   }
 }
 
+// How wide each of the four tones is played.
+pub data Widths { by_tone: [Width; 4] }
+
+pub fn Widths.same(width: Width) -> Widths { Widths { by_tone: [width; 4] } }
+
+pub fn Widths.of(self, tone: Tone) -> Width { @by_tone[Int(tone)] }
+
+// Every syllable lasts as long as the widest tone needs, so that its length gives nothing away.
+pub fn Widths.syllable_ms(self) -> Int {
+  claim every tone: Tone { result >= @of(tone).syllable_ms }
+  claim any tone: Tone { result == @of(tone).syllable_ms }
+
+  @by_tone.map(width => width.syllable_ms).max() else Width.natural.syllable_ms
+}
+
 // A tone's average pitch over time, to the nearest five cents from the middle of a voice's range.
 table average(tone: Tone) -> Int {
   :level   => 400

@@ -4,10 +4,11 @@ import ./attempts { Attempt, Syllable }
 import ./confusions { Setting }
 import ./hum { Hum }
 import ./marking
-import ./student { Student, Widths }
+import ./student { Student }
 import ./tones { Pair, Position }
 import ./voices { Voice }
 import ./words { Word }
+import ./pitch { Widths }
 
 const words_considered = 100
 

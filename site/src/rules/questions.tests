@@ -1,6 +1,5 @@
 import ./contrasts { Contrast }
 import ./helpers { answer_word, assigned, attempt, made_up_lines, pair, taking }
-import ./pitch
 import ./tones { Tone }
 
 // A made-up student. One who's `swapping` takes either tone of a contrast for the other half the

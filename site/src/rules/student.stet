@@ -5,7 +5,7 @@ import ./attempts { Attempt }
 import ./contrasts { Contrast, Training, learns }
 import ./homework { Homework }
 import ./listening { Verdict }
-import ./pitch { Width }
+import ./pitch { Width, Widths }
 import ./tones { Height, Tone }
 import ./words { Word }
 
@@ -184,21 +184,6 @@ pub fn Student.count_for_homework(edit self, word: Word, attempt: Attempt) {
 pub spec fn homework_follows(was: Student, now: Student, word: Word, attempt: Attempt) -> Bool {
   earlier = was.homework else return now.homework is none
   now.homework is some(current) and current.follows(earlier, word, attempt)
-}
-
-// How wide each of the four tones is played.
-pub data Widths { by_tone: [Width; 4] }
-
-pub fn Widths.same(width: Width) -> Widths { Widths { by_tone: [width; 4] } }
-
-pub fn Widths.of(self, tone: Tone) -> Width { @by_tone[Int(tone)] }
-
-// Every syllable lasts as long as the widest tone needs, so that its length gives nothing away.
-pub fn Widths.syllable_ms(self) -> Int {
-  claim every tone: Tone { result >= @of(tone).syllable_ms }
-  claim any tone: Tone { result == @of(tone).syllable_ms }
-
-  @by_tone.map(width => width.syllable_ms).max() else Width.natural.syllable_ms
 }
 
 // A tone belongs to three contrasts, and is played as wide as the widest of them.

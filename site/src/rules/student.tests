@@ -1,5 +1,6 @@
 import ./helpers { attempt, times }
-import ./listening { Score }
+import ./listening
+import ./scores { Score }
 import ./voices { Voice }
 
 fn Student.answer(edit self, written: Int, voice: Voice, answer: Int) {

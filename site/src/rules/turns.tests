@@ -1,5 +1,5 @@
 import ./helpers { pair }
-import ./student { Widths }
+import ./pitch { Widths }
 
 fn dealt(seed: u32) -> Turn {
   var rng = random.new(seed)
