@@ -25,7 +25,7 @@ claim never uses Student.drop_homework except [drill.drop_homework]
 
 // A link changes nothing, except through a handler of the dialog that asks whether to take it.
 claim never uses Student.take_homework except [offer.accept]
-claim never uses offer.accept except [offer.Question]
+claim never uses offer.accept except [offer.OfferDialog]
 
 // Nothing else saves, apart from checking an answer.
 claim never uses Storage.set except [

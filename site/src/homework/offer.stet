@@ -32,7 +32,7 @@ pub view Offer(on.practice) {
   }
 
   match @link {
-    :offers(offered) if not @is_current => <Question offered={offered} on.taken={on.practice()}/>
+    :offers(offered) if not @is_current => <OfferDialog offered={offered} on.taken={on.practice()}/>
     :damaged => <div class="alert warning damaged" role="alert">
       <p>
         "This homework link is damaged, so nothing has changed. Ask your tutor to send it again."
@@ -43,7 +43,7 @@ pub view Offer(on.practice) {
   }
 }
 
-pub view Question(offered: Assignment, on.taken) {
+pub view OfferDialog(offered: Assignment, on.taken) {
   <dialog.AlertDialog class="offer" aria-labelledby="offer-question" on.close={put_away()}>
     <div class="heading">
       <p class="eyebrow" id="offer-question">"Take this homework?"</p>

@@ -18,12 +18,12 @@ pub view MixUps(syllables: List<Syllable>) {
     if @found.is_empty() { <p class="muted">"There are none so far."</p> }
     <ul>
       for i, mix_up in @found key i {
-        picked = mix_up.setting.pair_with(mix_up.pick)
+        picked = mix_up.context.pair_with(mix_up.pick)
         <li>
           <strong>{mix_up.label()}</strong>
-          <span class="muted">"{mix_up.frequency()}, {mix_up.setting.label()}"</span>
+          <span class="muted">"{mix_up.frequency()}, {mix_up.context.label()}"</span>
           <div class="versions">
-            <Version name="Hummed" tones={mix_up.setting.pair_with(mix_up.setting.heard)}/>
+            <Version name="Hummed" tones={mix_up.context.pair_with(mix_up.context.heard)}/>
             <Version name="Picked" tones={picked}/>
           </div>
           if picked.spoken() != picked {

@@ -4,7 +4,7 @@ import fields
 import extra/data_table
 import ../parts/curves { Glyph }
 import ../rules/attempts { Syllable }
-import ../rules/confusions { Setting }
+import ../rules/confusions { Context }
 import ../rules/scores { percent_of }
 import ../rules/tones { Position, Tone }
 
@@ -36,14 +36,14 @@ pub view NeighborGrid(syllables: List<Syllable>, position: Position) {
     class="neighbors"
   >
     view square(heard, neighbor) {
-      <Shaded cell={neighbor_cell(syllables, Setting { position, heard, neighbor })}/>
+      <Shaded cell={neighbor_cell(syllables, Context { position, heard, neighbor })}/>
     }
   </Grid>
 }
 
-fn neighbor_cell(syllables: [Syllable], setting: Setting) -> Cell {
-  if setting.heard == :dipping and setting.neighbor == :dipping { return Cell { text: "as 2–3" } }
-  score = confusions.score_in(syllables, setting)
+fn neighbor_cell(syllables: [Syllable], context: Context) -> Cell {
+  if context.heard == :dipping and context.neighbor == :dipping { return Cell { text: "as 2–3" } }
+  score = confusions.score_in(syllables, context)
   if score.total == 0 { return Cell {} }
   missed = score.total - score.right
   share = if missed == 0 { clean_share } else { percent_of(missed, score.total) }

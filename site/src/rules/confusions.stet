@@ -4,16 +4,16 @@ import ./scores { Score, score }
 import ./tones { Pair, Position, Tone }
 
 // Where a tone was heard: in which syllable, and beside which other tone.
-pub data Setting { position: Position, heard: Tone, neighbor: Tone }
+pub data Context { position: Position, heard: Tone, neighbor: Tone }
 
-pub fn setting_of(syllable: Syllable) -> Setting {
-  Setting { position: syllable.position, heard: syllable.heard, neighbor: syllable.neighbor }
+pub fn context_of(syllable: Syllable) -> Context {
+  Context { position: syllable.position, heard: syllable.heard, neighbor: syllable.neighbor }
 }
 
-pub fn Setting.label(self) -> Text { "{@position.preposition} tone {@neighbor.number}" }
+pub fn Context.label(self) -> Text { "{@position.preposition} tone {@neighbor.number}" }
 
 // The word that has `tone` in this place, beside the same neighbor.
-pub fn Setting.pair_with(self, tone: Tone) -> Pair {
+pub fn Context.pair_with(self, tone: Tone) -> Pair {
   Pair { first: @neighbor, second: @neighbor }.with_tone(@position, tone)
 }
 
@@ -31,8 +31,8 @@ pub proof fn nothing_is_rounded_away(syllables: [Syllable], position: Position) 
   }
 }
 
-pub fn score_in(syllables: [Syllable], setting: Setting) -> Score {
-  score(syllables.filter(syllable => setting_of(syllable) == setting))
+pub fn score_in(syllables: [Syllable], context: Context) -> Score {
+  score(syllables.filter(syllable => context_of(syllable) == context))
 }
 
 // The tone that a syllable is counted as. An accepted reading is no confusion.
@@ -46,10 +46,10 @@ pub fn times_taken_for(syllables: [Syllable], position: Position, heard: Tone) -
   Tone.all.map(tone => here.count(syllable => taken_for(syllable) == tone))
 }
 
-// The tone in `setting` came up `chances` times, and was taken for `pick` on `times` of them.
-pub data MixUp { setting: Setting, pick: Tone, times: Int, chances: Int }
+// The tone in `context` came up `chances` times, and was taken for `pick` on `times` of them.
+pub data MixUp { context: Context, pick: Tone, times: Int, chances: Int }
 
-pub fn MixUp.label(self) -> Text { "Tone {@setting.heard.number} taken for tone {@pick.number}" }
+pub fn MixUp.label(self) -> Text { "Tone {@context.heard.number} taken for tone {@pick.number}" }
 
 pub fn MixUp.frequency(self) -> Text { "{@times.with_noun("time", "times")} in {@chances}" }
 
@@ -61,16 +61,16 @@ pub fn most_frequent(syllables: [Syllable], count: Size) -> List<MixUp> {
 
 // Every kind of slip that was made, with the most frequent first.
 fn mix_ups(syllables: [Syllable]) -> List<MixUp> {
-  var counts = Map<(Setting, Tone), Int>()
+  var counts = Map<(Context, Tone), Int>()
   for syllable in syllables {
     if not syllable.is_right {
-      counts.get_or_insert((setting_of(syllable), syllable.pick), 0) += 1
+      counts.get_or_insert((context_of(syllable), syllable.pick), 0) += 1
     }
   }
 
   var found = List<MixUp>()
-  for (setting, pick), times in counts {
-    found.push(MixUp { setting, pick, times, chances: score_in(syllables, setting).total })
+  for (context, pick), times in counts {
+    found.push(MixUp { context, pick, times, chances: score_in(syllables, context).total })
   }
 
   found.sorted_by(mix_up => (-mix_up.times, mix_up.chances))

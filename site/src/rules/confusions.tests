@@ -20,7 +20,7 @@ test "confusions are counted for each position" {
 
 test "a tone is scored beside each neighbor" {
   scores = Tone.all.map(neighbor => {
-    score_in(sample(), Setting { position: :first, heard: :rising, neighbor })
+    score_in(sample(), Context { position: :first, heard: :rising, neighbor })
   })
 
   expect scores.map(it => (it.right, it.total)) == [(1, 3), (0, 0), (1, 1), (1, 1)]
@@ -28,7 +28,7 @@ test "a tone is scored beside each neighbor" {
 
 test "the most frequent mix-up comes first" {
   found = mix_ups(sample()).map(it => {
-    "{it.setting.heard.number} as {it.pick.number} {it.setting.label()}, {it.times} of {it.chances}"
+    "{it.context.heard.number} as {it.pick.number} {it.context.label()}, {it.times} of {it.chances}"
   })
 
   expect found == ["2 as 3 before tone 1, 2 of 3", "2 as 3 after tone 4, 1 of 1"]

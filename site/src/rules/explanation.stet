@@ -44,7 +44,7 @@ fn still_mixed_up(history: [Attempt]) -> Contrast? {
     }
   }
 
-  syllables = syllables_of(attempts.latest(history, listening.words_considered))
+  syllables = syllables_of(attempts.latest(history, listening.words_in_verdict))
   prove identical(syllables, last_twenty(history))
   worst = try Contrast.all.max_by(contrast => mix_ups(syllables, contrast))
   if mix_ups(syllables, worst) >= fewest_mix_ups { worst } else { none }

@@ -8,7 +8,7 @@ import ./contrasts { Contrast }
 import ./scores { Score, score }
 import ./tones { Height }
 
-pub const words_considered = 20
+pub const words_in_verdict = 20
 
 // Nothing is said until this many syllables have come in low voices, and as many in high ones.
 const fewest_syllables = 6
@@ -45,7 +45,7 @@ pub fn evidence(history: [Attempt]) -> Evidence {
   claim every contrast: Contrast { result.beyond_one_contrast <= left_without(contrast, recent) }
   claim any contrast: Contrast { result.beyond_one_contrast == left_without(contrast, recent) }
 
-  syllables = syllables_of(attempts.latest(history, words_considered))
+  syllables = syllables_of(attempts.latest(history, words_in_verdict))
   prove identical(syllables, recent)
   Evidence {
     low: score(syllables.filter(syllable => syllable.voice.height == :low)),
@@ -61,7 +61,7 @@ pub fn evidence(history: [Attempt]) -> Evidence {
 pub fn words_judged(history: [Attempt]) -> Int {
   claim 2 * result == last_twenty(history).size
 
-  min(history.size, words_considered)
+  min(history.size, words_in_verdict)
 }
 
 // Both syllables of each of the last 20 words. The claims don't share the code that picks them out.

@@ -1,7 +1,7 @@
 // Chooses the next word, its voice, and how wide its tones are played.
 import random { Rng }
 import ./attempts { Attempt, Syllable }
-import ./confusions { Setting }
+import ./confusions { Context }
 import ./hum { Hum }
 import ./marking
 import ./student { Student }
@@ -10,7 +10,8 @@ import ./voices { Voice }
 import ./words { Word }
 import ./pitch { Widths }
 
-const words_considered = 100
+// A slip makes its pair come up more often for this many words.
+const words_weighed = 100
 
 // Every pair has some weight, so that a student can't tell a word by what the drill is working on.
 const base_weight = 3.0
@@ -67,7 +68,7 @@ fn own_word(student: Student, edit rng: Rng) -> Word {
 }
 
 fn next_pair(student: Student, edit rng: Rng) -> Pair {
-  syllables = attempts.syllables_of(attempts.latest(student.history, words_considered))
+  syllables = attempts.syllables_of(attempts.latest(student.history, words_weighed))
   widths = student.widths()
   weights = tones.all_pairs.map(written => weight(written, syllables, widths))
   tones.all_pairs[rng.weighted(weights) else panic("every pair has some weight")]
@@ -78,7 +79,7 @@ fn weight(written: Pair, syllables: [Syllable], widths: Widths) -> F64 {
   spoken = written.spoken()
   total = base_weight + Position.all.sum(position => {
     (heard, neighbor) = (spoken.at(position), spoken.at(position.other()))
-    score = confusions.score_in(syllables, Setting { position, heard, neighbor })
+    score = confusions.score_in(syllables, Context { position, heard, neighbor })
     slips = F64(score.total - score.right) / F64(score.total + 1)
     weight_per_width * F64(Int(widths.of(heard))) + weight_of_slips * slips
   })

@@ -20,7 +20,7 @@ pub fn report(student: Student) -> Text {
   }
 
   for mix_up in confusions.most_frequent(syllables, mix_ups_listed) {
-    lines.push("{mix_up.label()}, {mix_up.setting.label()}: {mix_up.frequency()}")
+    lines.push("{mix_up.label()}, {mix_up.context.label()}: {mix_up.frequency()}")
   }
 
   for training in student.trainings {

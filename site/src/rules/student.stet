@@ -62,7 +62,7 @@ pub fn Student.record(edit self, attempt: Attempt, played: Widths) {
   }
 
   claim every i in 0..6 {
-    narrows_fairly(old @trainings[i], @trainings[i], attempt, played)
+    word_narrows_fairly(old @trainings[i], @trainings[i], attempt, played)
   }
 
   claim every i in 0..6 {
@@ -84,7 +84,7 @@ pub fn Student.record(edit self, attempt: Attempt, played: Widths) {
 
 fn train(edit training: Training, attempt: Attempt, played: Widths) {
   claim learns_word(old training, training, attempt, played)
-  claim narrows_fairly(old training, training, attempt, played)
+  claim word_narrows_fairly(old training, training, attempt, played)
   claim needs_another_kind(old training, training, attempt)
   claim costs_a_step_a_slip(old training, training, attempt)
 
@@ -105,7 +105,12 @@ spec fn learns_word(was: Training, now: Training, attempt: Attempt, played: Widt
 
 // Rule 8, for a whole word. A contrast narrows only if this word's answers complete two kinds of
 // voice for each of its tones. Then it does narrow, unless the word also mixes them up.
-spec fn narrows_fairly(was: Training, now: Training, attempt: Attempt, played: Widths) -> Bool {
+spec fn word_narrows_fairly(
+  was: Training,
+  now: Training,
+  attempt: Attempt,
+  played: Widths,
+) -> Bool {
   (first, second) = (attempt.syllable(:first), attempt.syllable(:second))
   earned =
     was.earnings(first, played.of(first.heard)) + was.earnings(second, played.of(second.heard))

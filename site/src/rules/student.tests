@@ -1,5 +1,4 @@
 import ./helpers { attempt, times }
-import ./listening
 import ./scores { Score }
 import ./voices { Voice }
 
