@@ -2,11 +2,11 @@
 import icons { Icon }
 import ../parts/tone_picker { TonePicker }
 import ../parts/word_line { WordLine }
+import ../rules/everyday_words
 import ../rules/hum { Hum }
 import ../rules/pitch { Width, Widths }
 import ../rules/tones { Pair, Position }
 import ../rules/voices { Voice }
-import ../rules/words
 import ../sound/player
 import ./voice_column { VoiceColumn }
 
@@ -73,7 +73,9 @@ view Controls() {
     </div>
     <h3 class="eyebrow">"Words with these tones"</h3>
     <div class="examples">
-      for word in words.words_with(@written) key word.characters { <WordLine word={word}/> }
+      for word in everyday_words.with_tones(@written) key word.characters {
+        <WordLine word={word}/>
+      }
     </div>
   </section>
 }

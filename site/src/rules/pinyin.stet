@@ -19,6 +19,10 @@ const two_dots = "\u{308}"
 
 fn tone_marked_by(c: Char) -> Tone? { Tone.all.first_where(tone => accent(tone) == c) }
 
+pub fn marked_tones(text: Str) -> List<Tone> {
+  unicode.nfd(text).char_list().filter_map(tone_marked_by)
+}
+
 fn is_vowel(c: Char) -> Bool { c.lower_ascii() is 'a' | 'e' | 'i' | 'o' | 'u' }
 
 fn is_consonant(c: Char) -> Bool { c.lower_ascii() is 'a'..='z' and not is_vowel(c) }

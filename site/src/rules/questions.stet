@@ -2,13 +2,14 @@
 import random { Rng }
 import ./attempts { Attempt, Syllable }
 import ./confusions { Context }
+import ./everyday_words
 import ./hum { Hum }
 import ./marking
+import ./pitch { Widths }
 import ./student { Student }
 import ./tones { Pair, Position }
 import ./voices { Voice }
 import ./words { Word }
-import ./pitch { Widths }
 
 // A slip makes its pair come up more often for this many words.
 const words_weighed = 100
@@ -33,7 +34,7 @@ pub fn next_question(student: Student, edit rng: Rng) -> Question {
   claim suits(result, student)
 
   // Only homework that isn't passed yet is dealt beside the page's own words.
-  claim words.words_with(result.word.written).has(result.word)
+  claim everyday_words.with_tones(result.word.written).has(result.word)
     or (student.homework is some(homework) and homework.is_left(result.word))
 
   word = homework_word(student, edit rng) else own_word(student, edit rng)
@@ -64,7 +65,7 @@ fn homework_word(student: Student, edit rng: Rng) -> Word? {
 
 fn own_word(student: Student, edit rng: Rng) -> Word {
   written = next_pair(student, edit rng)
-  rng.choice(words.words_with(written)) else panic("every pair has words")
+  rng.choice(everyday_words.with_tones(written)) else panic("every pair has words")
 }
 
 fn next_pair(student: Student, edit rng: Rng) -> Pair {

@@ -1,30 +1,15 @@
 import ./helpers { pair }
 
-test "the list has four words for each pair, in order" {
-  expect words.size == 64
-  for i, listed in words { expect listed.written == tones.all_pairs[i / 4] }
+fn word(first: Str, second: Str, tones: Int) -> Word {
+  Word { characters: "", first, second, meaning: "", written: pair(tones) }
 }
 
-test "a word is written with its dictionary tones" {
-  expect words_with(pair(33)).map(it => it.meaning) == ["hello", "fruit", "umbrella", "tiger"]
-  expect words_with(pair(42)).map(it => it.first) == ["wèn", "dà", "lǜ", "tài"]
-}
-
-test "each listed word reads back from its spelling, and is the same as no other" {
-  for listed in words {
-    found = pinyin.syllables(listed.spelling())
-    expect found.map(it => it.text) == [listed.first, listed.second]
-    expect found.filter_map(it => it.tone) == [listed.written.first, listed.written.second]
-    expect words.count(it => it.is_same(listed)) == 1
-  }
-}
-
-expect word("", "Xī", "ān", "").spelling() == "Xī'ān"
+expect word("Xī", "ān", 11).spelling() == "Xī'ān"
 
 test "words are the same by their syllables and dictionary tones alone" {
-  hello = word("你好", "nǐ", "hǎo", "hello")
-  expect hello.is_same(word("", "Nǐ", "haǒ", "hi"))
-  expect not hello.is_same(word("你好", "ní", "hǎo", "hello"))
-  expect not word("", "fǎn", "gǎn", "").is_same(word("", "fǎng", "ǎn", ""))
-  expect not word("", "lǜ", "chá", "").is_same(word("", "lù", "chá", ""))
+  hello = Word { ..word("nǐ", "hǎo", 33), characters: "你好", meaning: "hello" }
+  expect hello.is_same(Word { ..word("Nǐ", "haǒ", 33), meaning: "hi" })
+  expect not hello.is_same(Word { ..hello, first: "ní", written: pair(23) })
+  expect not word("fǎn", "gǎn", 33).is_same(word("fǎng", "ǎn", 33))
+  expect not word("lǜ", "chá", 42).is_same(word("lù", "chá", 42))
 }
