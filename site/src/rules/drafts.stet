@@ -75,10 +75,15 @@ fn read_word(line: Str) -> Word {
 
   // The characters end at the last Chinese one, since a word such as T恤 has a letter among them.
   (characters, spelling) = unicode.split_suffix_where(head, c => not is_chinese(c))
-  if pinyin.may_be_among(characters) and not spelling.is_blank() { fail Fault.several_words }
-  if not unicode.words(characters).all(it => it.char_list().any(is_chinese)) {
-    fail Fault.unreadable(:not_pinyin)
-  }
+
+  // The pinyin is missing, or comes first as in "lǎoshī 老师", which mustn't be called two words.
+  if spelling.is_blank() { fail Fault.unreadable(:not_pinyin) }
+
+  // An earlier word ends up among the last one's characters, as in "老师 lǎoshī，学生 xuéshēng".
+  if pinyin.has_pinyin_among(characters) { fail Fault.several_words }
+
+  // What's left to refuse isn't a word, such as the "1." of "1. 学生 xuéshēng".
+  if has_stray_part(characters) { fail Fault.unreadable(:not_pinyin) }
 
   found = pinyin.syllables(spelling) catch why { fail Fault.unreadable(why) }
   if found.is_empty() { fail Fault.unreadable(:not_pinyin) }
@@ -89,6 +94,11 @@ fn read_word(line: Str) -> Word {
   }
 
   Word { characters, first: first.text, second: second.text, meaning, written }
+}
+
+// Whether spaces set apart anything that has no Chinese character in it.
+fn has_stray_part(characters: Str) -> Bool {
+  not unicode.words(characters).all(part => part.char_list().any(is_chinese))
 }
 
 fn is_chinese(c: Char) -> Bool { unicode.script(c) == :han }

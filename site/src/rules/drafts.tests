@@ -50,7 +50,7 @@ test "each bad line is reported by its number, which counts the blank ones" {
 }
 
 test "a line is unreadable if its pinyin is missing or out of place" {
-  line = each("老师", "= teacher", "lǎoshī 老师", "1. lǎoshī", "lǎoshī: teacher")
+  line = each("老师", "= teacher", "lǎoshī 老师", "1. lǎoshī", "1. 老师 lǎoshī", "lǎoshī: teacher")
   expect faults(line) == [(1, :unreadable(:not_pinyin))]
 }
 

@@ -14,7 +14,7 @@ test "a suggestion is the whole word, which can be typed back and then gets no h
     ("\u{2f00}定", "yīdìng", "yídìng"),
   )
   retyped = word_of("{characters} {wanted}")
-  expect suggestion(word_of("{characters} {typed}")) == retyped
+  expect suggestion(word_of("{characters} {typed}"))?.word == retyped
   expect retyped.spelling() == wanted and hint(retyped) is none
 }
 
@@ -24,7 +24,7 @@ test "only bù before a fourth tone, and yī, get a hint, and only as 不 and �
     for letters in ["bu", "yi", "yin", "fou"] {
       for tones in 0..16 {
         line = "{characters} {letters}{tones / 4 + 1}ma{tones % 4 + 1}"
-        if suggestion(word_of(line)) is some(said) { hinted.push("{line} {said.spelling()}") }
+        if suggestion(word_of(line))?.word is some(said) { hinted.push("{line} {said.spelling()}") }
       }
     }
   }

@@ -97,9 +97,9 @@ pub fn with_other_tone(syllable: Str, was: Tone, now: Tone) -> Text {
   unicode.nfc(unicode.nfd(syllable).replace("{accent(was)}", "{accent(now)}"))
 }
 
-// Whether a word's characters have more than one Latin letter, or one with a tone mark or a number.
-// Any accent but ü's dots counts, since ŏ is often typed for ǒ.
-pub fn may_be_among(characters: Str) -> Bool {
+// Whether Chinese characters have what may be pinyin among them: more than one Latin letter, or one
+// with a tone mark or a number. Any accent but ü's dots counts, since ŏ is often typed for ǒ.
+pub fn has_pinyin_among(characters: Str) -> Bool {
   text = unicode.nfkd(characters).replace(two_dots, "")
   (_, from_letter) = unicode.split_prefix_where(text, c => not is_latin(c))
   [_, next, ..] = from_letter.char_list() else return false
