@@ -13,15 +13,16 @@ import ./progress/progress { Progress }
 import ./rules/student { Student }
 import ./rules/studying
 import ./rules/turns { Turn }
+import ./saved
 import ./sound/player
 import ./sound/speaker { Speaker, WebSpeaker }
 
 with Speaker = WebSpeaker {}, Fonts = DeviceFonts {}
 
 // A student's record is erased, or their homework dropped, only when they've just agreed to that.
-claim before drill.forget_everything() { dialog.confirm returned true }
-claim before drill.drop_homework(_) { dialog.confirm returned true }
-claim never uses Student.drop_homework except [drill.drop_homework]
+claim before saved.forget_everything() { dialog.confirm returned true }
+claim before saved.drop_homework(_) { dialog.confirm returned true }
+claim never uses Student.drop_homework except [saved.drop_homework]
 
 // A link changes nothing, except through a handler of the dialog that asks whether to take it.
 claim never uses Student.take_homework except [offer.accept]
@@ -29,8 +30,8 @@ claim never uses offer.accept except [offer.OfferDialog]
 
 // Nothing else saves, apart from checking an answer.
 claim never uses Storage.set except [
-  drill.forget_everything,
-  drill.drop_homework,
+  saved.forget_everything,
+  saved.drop_homework,
   offer.accept,
   drill.check,
 ]

@@ -5,7 +5,6 @@ import ./helpers {
 }
 import ./parts/fonts { Fonts }
 import ./rules/helpers as rules { after_answers, attempt }
-import ./rules/student { Student }
 import ./sound/helpers as sound { FakeSpeaker }
 import ./sound/speaker { Speaker }
 
@@ -26,9 +25,9 @@ test "an answer costs a full record only its oldest word" {
   tab = open_as(after_answers([attempt(11, :bear, 11)][..] + kept))
   tab.click("Go on with round 31")
   answer(tab, 12)
-  student = saved_student(tab)
-  expect student.words_answered == 301 and student.history.size == 300
-  expect student.history[..299] == kept and student.history[299].answer.numbers() == "1–2"
+  now = saved_student(tab)
+  expect now.words_answered == 301 and now.history.size == 300
+  expect now.history[..299] == kept and now.history[299].answer.numbers() == "1–2"
 }
 
 test "a record that can't be read is set aside, and the drill starts afresh" {

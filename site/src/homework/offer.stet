@@ -4,10 +4,11 @@ import widgets/dialog
 import ../practice/drill
 import ../rules/assignments { Assignment }
 import ../rules/links
+import ../saved
 import ./word_list { WordList }
 
 live link = links.read(router.fragment())
-live is_current = @link is :offers(offered) and drill.assignment == offered
+live is_current = @link is :offers(offered) and saved.assignment == offered
 
 // A link that stayed in the address would be offered again by a reload.
 fn put_away() {
@@ -16,7 +17,7 @@ fn put_away() {
 
 // Returns whether the homework was taken.
 pub fn accept(offered: Assignment) -> Bool {
-  if not drill.take_homework(offered) { return false }
+  if not saved.take_homework(offered) { return false }
   put_away()
   true
 }
@@ -51,7 +52,7 @@ pub view OfferDialog(offered: Assignment, on.taken) {
       <p class="muted">
         "{offered.words.size.with_noun("word", "words")} will be mixed into your rounds."
       </p>
-      if drill.assignment is some(current) {
+      if saved.assignment is some(current) {
         if offered.is_same(current) {
           <p class="alert effect">
             "This is another version of your homework. Your progress is kept."

@@ -1,14 +1,14 @@
 // The word that's being studied, which opens below its button in the homework's panel.
 import ../parts/curves { Curve, Staff }
 import ../parts/word_line { WordLine }
-import ../practice/drill
 import ../rules/studying
 import ../rules/words { Word }
+import ../saved
 import ../sound/player
 
 pub view OpenWord(word: Word, on.close) {
   // A curve is the same in every voice.
-  live hum = studying.hum_for(word, :fox, drill.student)
+  live hum = studying.hum_for(word, :fox, saved.student)
 
   <div class="open-word" role="group" aria-label={word.spelling()}>
     <p class="tones">{word.written.numbers_as_hummed()}</p>

@@ -3,12 +3,12 @@
 import icons { Icon }
 import widgets/dialog
 import ../parts/seats { Seats }
-import ../practice/drill
 import ../rules/assignments { Assignment }
 import ../rules/homework { Homework }
 import ../rules/tallies { Standing }
 import ../rules/voices { Voice }
 import ../rules/words { Word }
+import ../saved
 import ./open_word { OpenWord }
 import ./study
 
@@ -18,7 +18,7 @@ action ask_to_drop(assignment: Assignment) {
   question = "Drop “{assignment.title}”?"
   detail = "This erases the homework and your progress with it. Your answers are kept."
   if await dialog.confirm(question, detail: detail, accept: "Drop it", is_destructive: true) {
-    drill.drop_homework(assignment)
+    saved.drop_homework(assignment)
   }
 }
 

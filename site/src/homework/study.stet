@@ -5,6 +5,7 @@ import ../rules/assignments { Assignment }
 import ../rules/studying
 import ../rules/voices
 import ../rules/words { Word }
+import ../saved
 import ../sound/player
 
 data Opened { assignment: Assignment, word: Word }
@@ -14,7 +15,7 @@ var opened: Opened? = none
 var presses: Size = 0
 
 // The open word's place in the list, which another version of the same homework may change.
-pub live place: Size? = match (@opened, drill.assignment) {
+pub live place: Size? = match (@opened, saved.assignment) {
   (some(was), some(now)) if now.is_same(was.assignment) => now.place_of(was.word)
   else => none
 }
@@ -30,9 +31,9 @@ pub fn press(word: Word) {
   // Studying never changes the student's record, which holds their homework's progress too.
   claim never uses Storage.set
 
-  @opened = Opened { assignment: drill.assignment else return, word }
+  @opened = Opened { assignment: saved.assignment else return, word }
   drill.hush()
-  player.play(studying.hum_for(word, voices.sample_voice(@presses), drill.student), from: :panel)
+  player.play(studying.hum_for(word, voices.sample_voice(@presses), saved.student), from: :panel)
   @presses += 1
   sight.show([".open-word"])
 }

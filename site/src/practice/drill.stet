@@ -1,17 +1,14 @@
-// The drill's state: the student's saved record, and the word that's in front of them.
+// The drill's state: the word that's in front of the student, and the steps from one to the next.
 import random
-import storage
 import widgets/toasts
 import ../parts/sight
-import ../rules/assignments { Assignment }
 import ../rules/hum { Hum }
-import ../rules/news { news }
 import ../rules/picks { Picks }
 import ../rules/rounds
-import ../rules/student { Student, homework_follows }
 import ../rules/tones { Position, Tone }
 import ../rules/turns { Answered, Turn }
 import ../rules/voices { Voice }
+import ../saved
 import ../sound/player
 
 pub type Stage = resting | asking(Turn) | marked(Answered) | round_over
@@ -27,15 +24,9 @@ pub live voice: Voice? = match @stage {
   else => none
 }
 
-// If another tab has moved on, this one's word was chosen for a student who's no longer there.
-live saved = storage.slot("student", Student(), shows_notice: false, on.outside_change: rest())
-pub live is_unsaved = @saved.has_failed
-pub live student = @saved.value
-pub live assignment = @student.homework?.assignment
-
 pub fn ask() {
   var rng = random.new(Random.bytes(8).load_le64(0))
-  @stage = :asking(Turn(@student, edit rng))
+  @stage = :asking(Turn(saved.student, edit rng))
   @told = []
   focus("replay")
   replay()
@@ -104,28 +95,13 @@ pub live can_check = @stage is :asking(turn) and turn.can_check()
 pub fn check() {
   :asking(turn) = copy @stage else return
   answered = turn.check() else return
-  changes = @saved.change(it => learn(edit it, answered))
-  for change in changes { tell(change) }
+  for item in saved.add_answer(answered) { tell(item) }
   @stage = :marked(answered)
   focus("go-on")
   replay()
 }
 
-// Returns the news of what the answer changed.
-fn learn(edit student: Student, answered: Answered) -> List<Text> {
-  // An answer joins the record once, and costs it no word but the oldest of 300.
-  spec earlier = old student.history
-  claim student.history == earlier[if earlier.size < 300 { 0 } else { 1 }..] + [answered.attempt()]
-  claim student.words_answered == old student.words_answered + 1
-  claim homework_follows(old student, student, answered.question().word, answered.attempt())
-
-  was = copy student
-  student.record(answered.attempt(), answered.question().widths)
-  student.count_for_homework(answered.question().word, answered.attempt())
-  news(was, student)
-}
-
-pub live is_round_over = rounds.latest_round(@student).is_over()
+pub live is_round_over = rounds.latest_round(saved.student).is_over()
 
 pub fn go_on() {
   if not @is_round_over { return ask() }
@@ -147,44 +123,15 @@ pub fn play_in_distant_voice() {
   player.play(Hum(asked.word.written, asked.voice.distant(), asked.widths))
 }
 
-// Returns false if it would replace homework that this tab hadn't heard of, and so didn't warn of.
-pub fn take_homework(offered: Assignment) -> Bool {
-  shown = copy @assignment
-  is_taken = @saved.change(it => {
-    is_as_shown = it.homework?.assignment == shown
-    if is_as_shown { it.take_homework(offered) }
-    is_as_shown
-  })
-
-  if is_taken { rest() }
-  is_taken
-}
-
-// Any other homework, which another tab has taken since the student was asked, stays.
-pub fn drop_homework(agreed: Assignment) {
-  @saved.change(it => if it.homework?.assignment == agreed { it.drop_homework() })
-  rest()
-}
-
-pub fn forget_everything() {
-  // A slot sets aside what it can't read, under keys such as "student.unread". The record goes too,
-  // or the save below could set it aside, or fail and leave it.
-  for key in Storage.keys(:local) {
-    if key == "student" or key.starts_with("student.") { _ = Storage.set(:local, key, none) }
-  }
-
-  @saved.set(Student())
-  rest()
-}
-
 // Taking or dropping homework may leave the page scrolled far from that message.
 task show_that_it_is_unsaved {
-  run while @is_unsaved and @stage is :resting
+  run while saved.has_failed and @stage is :resting
 
   bring_into_sight()
 }
 
-fn rest() {
+// Puts away any word, answered or not, and goes back to the first screen.
+pub fn rest() {
   hush()
   @stage = :resting
   @told = []

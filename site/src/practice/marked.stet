@@ -8,6 +8,7 @@ import ../rules/questions { Question }
 import ../rules/remarks { remarks }
 import ../rules/tones { Pair, Position }
 import ../rules/words { Word }
+import ../saved
 import ../sound/player
 import ./drill
 
@@ -15,7 +16,7 @@ pub view Marked(question: Question, answer: Pair) {
   live attempt = question.attempt(answer)
 
   // One of the page's own words is homework too, if the tutor set it.
-  live assigned = drill.assignment?.version_of(question.word)
+  live assigned = saved.assignment?.version_of(question.word)
   live word = @assigned else question.word
 
   <div class="syllables">

@@ -1,9 +1,10 @@
 // The drill's messages, which take room of their own, since they mustn't cover it.
+import ../saved
 import ./drill
 
 pub view Messages() {
   <div class="messages" class.at-top={drill.stage is :resting}>
-    if drill.is_unsaved {
+    if saved.has_failed {
       <p class="alert danger" role="alert">"Your changes couldn't be saved on this device."</p>
     }
     <div class="news" aria-live="polite">

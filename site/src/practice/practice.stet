@@ -4,6 +4,7 @@ import ../coach/verdict { VerdictCard }
 import ../homework/panel { HomeworkPanel }
 import ../parts/choir { Choir }
 import ../rules/rounds
+import ../saved
 import ./asking { Asking }
 import ./drill
 import ./marked { Marked }
@@ -16,9 +17,9 @@ pub view Practice() {
   <div class="two-columns">
     <Stage/>
     <aside aria-label="What the drill has learned">
-      if drill.student.homework is some(homework) { <HomeworkPanel homework={homework}/> }
-      <VerdictCard student={drill.student}/>
-      <ContrastList student={drill.student}/>
+      if saved.student.homework is some(homework) { <HomeworkPanel homework={homework}/> }
+      <VerdictCard student={saved.student}/>
+      <ContrastList student={saved.student}/>
     </aside>
   </div>
 }
@@ -26,8 +27,8 @@ pub view Practice() {
 view Stage() {
   <section class="sheet stage" aria-label="Drill">
     match drill.stage {
-      :asking(_) => <RoundBar round={rounds.coming_round(drill.student)} is_asking={true}/>
-      :marked(_) => <RoundBar round={rounds.latest_round(drill.student)} is_asking={false}/>
+      :asking(_) => <RoundBar round={rounds.coming_round(saved.student)} is_asking={true}/>
+      :marked(_) => <RoundBar round={rounds.latest_round(saved.student)} is_asking={false}/>
       else => {}
     }
     <Choir lead={drill.voice}/>
@@ -35,7 +36,7 @@ view Stage() {
       :resting => <Welcome/>
       :asking(turn) => <Asking picks={turn.picks}/>
       :marked(answered) => <Marked question={answered.question()} answer={answered.answer}/>
-      :round_over => <Summary round={rounds.latest_round(drill.student)}/>
+      :round_over => <Summary round={rounds.latest_round(saved.student)}/>
     }
     <Messages/>
   </section>

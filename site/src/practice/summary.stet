@@ -8,6 +8,7 @@ import ../rules/hum { Hum }
 import ../rules/rounds { Round }
 import ../rules/scores { Score, score }
 import ../rules/tones { Position }
+import ../saved
 import ../sound/player
 import ./drill
 
@@ -50,7 +51,7 @@ view WordTile(number: Int, attempt: Attempt) {
   <button
     class="plain word-tile"
     aria-label="Hear word {number}, {attempt.written.spoken().numbers()}, with {@slips} missed"
-    on.click={player.play(Hum(attempt.written, attempt.voice, drill.student.widths()))}
+    on.click={player.play(Hum(attempt.written, attempt.voice, saved.student.widths()))}
   >
     <Face class="portrait" voice={attempt.voice}/>
     for syllable in attempt.syllables() key syllable.position {

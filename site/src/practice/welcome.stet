@@ -5,6 +5,7 @@ import ../rules/hum { Hum }
 import ../rules/rounds
 import ../rules/tones { Tone }
 import ../rules/voices
+import ../saved
 import ../sound/player
 import ./drill
 
@@ -37,10 +38,10 @@ pub view Welcome() {
   <div class="actions">
     <button class="primary" on.click={drill.ask()}>
       <Icon name={icons.play}/>
-      if drill.student.words_answered == 0 {
+      if saved.student.words_answered == 0 {
         "Start listening"
       } else {
-        "Go on with round {rounds.coming_round(drill.student).number}"
+        "Go on with round {rounds.coming_round(saved.student).number}"
       }
     </button>
   </div>

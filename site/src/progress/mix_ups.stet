@@ -1,11 +1,11 @@
 // The slips that a student makes most, each with both versions to hear.
 import icons { Icon }
 import ../parts/curves { Glyph }
-import ../practice/drill
 import ../rules/attempts { Syllable }
 import ../rules/confusions
 import ../rules/hum { Hum }
 import ../rules/tones { Pair }
+import ../saved
 import ../sound/player
 
 const cards_shown = 3
@@ -38,7 +38,7 @@ pub view MixUps(syllables: List<Syllable>) {
 }
 
 view Version(name: Str, tones: Pair) {
-  live hum = Hum(tones, :fox, drill.student.widths())
+  live hum = Hum(tones, :fox, saved.student.widths())
 
   <button aria-label="{name} {tones.numbers()}" on.click={player.play(@hum)}>
     <Icon name={icons.volume_2}/>

@@ -3,20 +3,20 @@ import icons { Icon }
 import widgets/dialog
 import widgets/toasts
 import ../parts/faces { Face }
-import ../practice/drill
 import ../rules/attempts
 import ../rules/confusions
 import ../rules/listening
 import ../rules/report { report }
 import ../rules/scores { score }
 import ../rules/tones { Position }
+import ../saved
 import ./mix_ups { MixUps }
 import ./tone_grid { NeighborGrid, PickGrid }
 
 action copy_report() {
   skip if running
 
-  if await Clipboard.write(report(drill.student)) {
+  if await Clipboard.write(report(saved.student)) {
     toasts.show("Copied. Paste it into a message to your tutor.", kind: :success)
   } else {
     toasts.show("This browser wouldn’t copy the note.", kind: :error)
@@ -27,14 +27,14 @@ action start_over() {
   skip if running
 
   var detail = "This erases your answers, and all that the drill has learned from them."
-  if drill.assignment is not none { detail.add(" It erases your homework too.") }
+  if saved.assignment is not none { detail.add(" It erases your homework too.") }
   if await dialog.confirm("Start over?", detail: detail, accept: "Erase", is_destructive: true) {
-    drill.forget_everything()
+    saved.forget_everything()
   }
 }
 
 pub view Progress(on.practice) {
-  if drill.student.history.is_empty() {
+  if saved.student.history.is_empty() {
     <section class="sheet nothing-yet">
       <Face class="portrait" voice={:panda}/>
       <h2>"Nothing to show yet"</h2>
@@ -42,7 +42,7 @@ pub view Progress(on.practice) {
         "Answer a few words, and you’ll see here which tones you mix up, and where."
       </p>
       <button class="primary" on.click={on.practice()}>"Go to the drill"</button>
-      if drill.assignment is not none {
+      if saved.assignment is not none {
         <div class="row">
           <button class="ghost" on.click={start_over()}>"Start over"</button>
           <button class="ghost" on.click={copy_report()}>"Copy a note for your tutor"</button>
@@ -55,17 +55,17 @@ pub view Progress(on.practice) {
 }
 
 view Findings() {
-  live syllables = attempts.syllables_of(drill.student.history)
-  live judged = listening.words_judged(drill.student.history)
+  live syllables = attempts.syllables_of(saved.student.history)
+  live judged = listening.words_judged(saved.student.history)
 
   <div class="findings">
     <section class="sheet overview">
       <div>
-        <h2>{drill.student.verdict().label}</h2>
+        <h2>{saved.student.verdict().label}</h2>
         <p class="judged">"This verdict is from your last {@judged.with_noun("word", "words")}."</p>
         <p class="muted covers">
           "{score(@syllables).text()} syllables right, "
-          "in your last {drill.student.history.size.with_noun("word", "words")}."
+          "in your last {saved.student.history.size.with_noun("word", "words")}."
         </p>
       </div>
       <div class="row">
