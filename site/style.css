@@ -41,8 +41,18 @@ html, body { background: var(--paper); }
   gap: 16px;
 }
 
+/* All that changes when a window is too narrow for two columns. */
 @media (max-width: 1040px) {
   .two-columns { grid-template-columns: minmax(0, 1fr); }
+  .on-practice .stage { min-height: 0; }
+  .on-practice aside { grid-template-columns: repeat(auto-fit, minmax(min(300px, 100%), 1fr)); }
+
+  /* A toast would cover the drill, so its news is written in it instead. */
+  .on-practice .toasts { display: none; }
+  .on-practice .news { display: block; }
+
+  /* Other toasts go at the top, off the button to press next, unless the sound's notice is there. */
+  .page:not(.silent) .toasts { --toasts-inset: 8px 16px auto auto; }
 }
 
 /* A stage has the choir, a column for each syllable, a remark and a row of buttons. */
@@ -85,13 +95,6 @@ html, body { background: var(--paper); }
 /* What's scrolled into sight is kept clear of the window's edge, but only just if it must be seen. */
 .staff, .picker, .summary { scroll-margin-block: 1px; }
 .syllables, .mark, .remark, .actions button, .messages { scroll-margin-block: 8px; }
-
-/* In one column a toast goes at the top, off the button to press next, unless the notice about sound
-   is there. None may cover the drill. */
-@media (max-width: 1040px) {
-  .page:not(.silent) .toasts { --toasts-inset: 8px 16px auto auto; }
-  .on-practice .toasts { display: none; }
-}
 
 /* All four screens' tabs have to show on a phone. */
 @media (max-width: 440px) {

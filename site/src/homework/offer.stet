@@ -2,6 +2,7 @@
 import router
 import widgets/dialog
 import ../practice/drill
+import ../practice/messages
 import ../rules/assignments { Assignment }
 import ../rules/links
 import ../saved
@@ -26,7 +27,7 @@ pub view Offer(on.practice) {
   task go_on {
     run while @is_current
 
-    drill.tell("You already have this homework, so go on from where you were.")
+    messages.tell("You already have this homework, so go on from where you were.")
     on.practice()
     put_away()
     drill.bring_into_sight()

@@ -1,6 +1,5 @@
 // The drill's state: the word that's in front of the student, and the steps from one to the next.
 import random
-import widgets/toasts
 import ../parts/sight
 import ../rules/hum { Hum }
 import ../rules/picks { Picks }
@@ -10,13 +9,11 @@ import ../rules/turns { Answered, Turn }
 import ../rules/voices { Voice }
 import ../saved
 import ../sound/player
+import ./messages
 
 pub type Stage = resting | asking(Turn) | marked(Answered) | round_over
 
 pub var stage = Stage.resting
-
-// The news since this word was dealt.
-pub var told: List<Text> = []
 
 pub live voice: Voice? = match @stage {
   :asking(turn) => turn.voice()
@@ -27,7 +24,7 @@ pub live voice: Voice? = match @stage {
 pub fn ask() {
   var rng = random.new(Random.bytes(8).load_le64(0))
   @stage = :asking(Turn(saved.student, edit rng))
-  @told = []
+  messages.clear_news()
   focus("replay")
   replay()
 }
@@ -45,12 +42,6 @@ table wanted_in_sight(now: Stage) -> List<Text> {
   :asking(_)  => [".picker", "#go-on", "#replay", ".messages", ".syllables"]
   :marked(_)  => [".stage .staff", ".mark", "#go-on", ".messages", "#remark", ".syllables"]
   :round_over => [".summary", "#go-on", ".messages"]
-}
-
-// The styles show the news in one place or the other, by the window's width.
-pub fn tell(item: Str) {
-  @told.push(item)
-  toasts.show(item)
 }
 
 pub action replay() {
@@ -95,7 +86,7 @@ pub live can_check = @stage is :asking(turn) and turn.can_check()
 pub fn check() {
   :asking(turn) = copy @stage else return
   answered = turn.check() else return
-  for item in saved.add_answer(answered) { tell(item) }
+  for item in saved.add_answer(answered) { messages.tell(item) }
   @stage = :marked(answered)
   focus("go-on")
   replay()
@@ -107,7 +98,7 @@ pub fn go_on() {
   if not @is_round_over { return ask() }
   hush()
   @stage = :round_over
-  @told = []
+  messages.clear_news()
   focus("go-on")
 }
 
@@ -134,5 +125,5 @@ task show_that_it_is_unsaved {
 pub fn rest() {
   hush()
   @stage = :resting
-  @told = []
+  messages.clear_news()
 }

@@ -7,7 +7,5 @@ p { margin-top: 8px; padding: 6px 12px; font-size: 0.88rem; line-height: 1.35; }
 .at-top { order: -1; margin-block: 0 -16px; }
 .at-top p { margin-block: 0 8px; }
 
-/* In two columns the news is in toasts, which are clear of the drill there. */
-@media (width > 1040px) {
-  .news { display: none; }
-}
+/* Toasts have the news, until style.css puts the page in one column. */
+.news { display: none; }

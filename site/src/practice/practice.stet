@@ -38,6 +38,6 @@ view Stage() {
       :marked(answered) => <Marked question={answered.question()} answer={answered.answer}/>
       :round_over => <Summary round={rounds.latest_round(saved.student)}/>
     }
-    <Messages/>
+    <Messages is_at_top={drill.stage is :resting}/>
   </section>
 }
