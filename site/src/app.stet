@@ -5,7 +5,6 @@ import ./compare/compare { Compare }
 import ./homework/offer { Offer }
 import ./homework/setting { SetHomework }
 import ./parts/fonts { DeviceFonts, Fonts }
-import ./parts/sight
 import ./practice/drill
 import ./practice/keys
 import ./practice/practice { Practice }
@@ -14,6 +13,7 @@ import ./rules/student { Student }
 import ./rules/studying
 import ./rules/turns { Turn }
 import ./saved
+import ./screens { Screen }
 import ./sound/player
 import ./sound/speaker { Speaker, WebSpeaker }
 
@@ -65,40 +65,11 @@ claim never uses Turn.hum except [drill.replay]
 // Only the Check button's handler may unseal it, or a view could check a copy with made-up picks.
 claim never uses Turn.check except [drill.check]
 
-table Screen | label: Str {
-  practice   | "Practice"
-  compare    | "Compare voices"
-  progress   | "Your ear"
-  setting    | "Set homework"
-}
-
-var screen = Screen.practice
-
-fn show(next: Screen) {
-  drill.hush()
-  @screen = next
-}
-
-// The notice about sound stays at the window's top, so what a press showed has to move below it.
-task make_room_for_notice {
-  restart on player.failures
-
-  // A sound may take seconds to fail, and the student may have gone back to the drill meanwhile.
-  is_in_drill = Window.find(".stage button", "").any(((_, has_focus)) => has_focus)
-  if player.last_tried == :panel and not is_in_drill {
-    sight.show([".open-word"])
-  } else if @screen == :practice and drill.stage is :asking(_) | :marked(_) {
-    drill.bring_into_sight()
-  } else {
-    sight.show(["button:focus"])
-  }
-}
-
 view Page() {
   <div
-    class="page on-{@screen.name}"
+    class="page on-{screens.current.name}"
     class.silent={player.has_failed}
-    on.keydown={if @screen == :practice { keys.press(event) }}
+    on.keydown={if screens.current == :practice { keys.press(event) }}
   >
     <header>
       <h1><img src="/icon.svg" alt="" width="32" height="32"/>"Mandarin Tone Ear"</h1>
@@ -106,8 +77,8 @@ view Page() {
         id="screens"
         aria-label="Screens"
         items={Screen.all}
-        selected={@screen}
-        on.select={show(value)}
+        selected={screens.current}
+        on.select={screens.open(value)}
       >
         view label(tab) { {tab.label} }
       </tabs.Tabs>
@@ -118,12 +89,12 @@ view Page() {
           "This browser wouldn’t play the sound. Check that it allows sound here, and try again."
         </p>
       }
-      <Offer on.practice={show(:practice)}/>
+      <Offer on.practice={screens.open(:practice)}/>
       <tabs.Panel id="screens">
-        match @screen {
+        match screens.current {
           :practice => <Practice/>
           :compare => <Compare/>
-          :progress => <Progress on.practice={show(:practice)}/>
+          :progress => <Progress on.practice={screens.open(:practice)}/>
           :setting => <SetHomework/>
         }
       </tabs.Panel>

@@ -1,11 +1,11 @@
 // What a student sees on opening a tutor's link.
 import router
 import widgets/dialog
-import ../practice/drill
 import ../practice/messages
 import ../rules/assignments { Assignment }
 import ../rules/links
 import ../saved
+import ../sight
 import ./word_list { WordList }
 
 live link = links.read(router.fragment())
@@ -30,7 +30,7 @@ pub view Offer(on.practice) {
     messages.tell("You already have this homework, so go on from where you were.")
     on.practice()
     put_away()
-    drill.bring_into_sight()
+    sight.show_drill()
   }
 
   match @link {

@@ -1,11 +1,11 @@
 // Which of the homework's words is open in its panel. None of this is saved.
-import ../parts/sight
 import ../practice/drill
 import ../rules/assignments { Assignment }
 import ../rules/studying
 import ../rules/voices
 import ../rules/words { Word }
 import ../saved
+import ../sight
 import ../sound/player
 
 data Opened { assignment: Assignment, word: Word }
@@ -35,7 +35,7 @@ pub fn press(word: Word) {
   drill.hush()
   player.play(studying.hum_for(word, voices.sample_voice(@presses), saved.student), from: :panel)
   @presses += 1
-  sight.show([".open-word"])
+  sight.show_open_word()
 }
 
 pub fn close() {

@@ -25,8 +25,8 @@ fn path(contour: [F64], span: (F64, F64)) -> Text {
 pub fn y_of(cents: F64) -> F64 { 0.0 - cents / cents_per_unit }
 
 // A voice's own range as five lines, with room above and below for an exaggerated tone.
-pub view Staff(label: Str, children: view()) {
-  <svg class="staff" viewBox="0 -92 300 190" role="img" aria-label={label}>
+pub view Staff(label: Str, children: view(), ...svg) {
+  <svg class="staff" viewBox="0 -92 300 190" role="img" aria-label={label} ...>
     for i, cents in levels key i {
       <line x1="14" x2="286" y1={y_of(cents)} y2={y_of(cents)}/>
     }

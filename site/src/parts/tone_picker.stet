@@ -2,8 +2,8 @@
 import ../rules/tones { Position, Tone }
 import ./curves { Glyph }
 
-pub view TonePicker(position: Position, chosen: Tone?, on.pick: Tone) {
-  <div class="picker" role="group" aria-label={position.label}>
+pub view TonePicker(position: Position, chosen: Tone?, on.pick: Tone, ...div) {
+  <div class="picker" role="group" aria-label={position.label} ...>
     for tone in Tone.all {
       <button
         class="plain tone-{tone.name}"

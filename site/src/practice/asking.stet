@@ -4,12 +4,13 @@ import ../parts/curves { Staff }
 import ../parts/tone_picker { TonePicker }
 import ../rules/picks { Picks }
 import ../rules/tones { Position }
+import ../sight { Part }
 import ../sound/player
 import ./drill
 import ./keys { KeyHints }
 
 pub view Asking(picks: Picks) {
-  <div class="syllables">
+  <div class="syllables" data-sight={Part.syllables.name}>
     for position in Position.all {
       <div class="syllable">
         <h3>{position.label}</h3>
@@ -27,6 +28,7 @@ pub view Asking(picks: Picks) {
           position={position}
           chosen={picks.at(position)}
           on.pick={drill.pick(position, value)}
+          data-sight={Part.pickers.name}
         />
       </div>
     }
@@ -36,10 +38,15 @@ pub view Asking(picks: Picks) {
     <KeyHints/>
   </div>
   <div class="actions">
-    <button id="replay" on.click={drill.replay()}>
+    <button id={sight.replay_id} on.click={drill.replay()}>
       <Icon name={icons.volume_2}/>"Hear it again"
     </button>
-    <button class="primary" id="go-on" disabled={not drill.can_check} on.click={drill.check()}>
+    <button
+      class="primary"
+      id={sight.go_on_id}
+      disabled={not drill.can_check}
+      on.click={drill.check()}
+    >
       "Check"
     </button>
   </div>

@@ -1,6 +1,5 @@
 // The drill's state: the word that's in front of the student, and the steps from one to the next.
 import random
-import ../parts/sight
 import ../rules/hum { Hum }
 import ../rules/picks { Picks }
 import ../rules/rounds
@@ -8,6 +7,7 @@ import ../rules/tones { Position, Tone }
 import ../rules/turns { Answered, Turn }
 import ../rules/voices { Voice }
 import ../saved
+import ../sight
 import ../sound/player
 import ./messages
 
@@ -25,23 +25,8 @@ pub fn ask() {
   var rng = random.new(Random.bytes(8).load_le64(0))
   @stage = :asking(Turn(saved.student, edit rng))
   messages.clear_news()
-  focus("replay")
+  sight.ready_to_replay()
   replay()
-}
-
-fn focus(button: Str) {
-  sight.focus(button)
-  bring_into_sight()
-}
-
-pub fn bring_into_sight() { sight.show(wanted_in_sight(@stage)) }
-
-// What a student has to see, beginning with what matters most.
-table wanted_in_sight(now: Stage) -> List<Text> {
-  :resting    => [".messages"]
-  :asking(_)  => [".picker", "#go-on", "#replay", ".messages", ".syllables"]
-  :marked(_)  => [".stage .staff", ".mark", "#go-on", ".messages", "#remark", ".syllables"]
-  :round_over => [".summary", "#go-on", ".messages"]
 }
 
 pub action replay() {
@@ -61,7 +46,7 @@ pub action replay() {
   if edit @stage is :asking(turn) { turn.hear(hum) }
 
   // Both tones may have been picked before the word would play.
-  if @can_check and not could_check { focus("go-on") }
+  if @can_check and not could_check { sight.ready_to_go_on() }
 }
 
 // Stops the sound, and any word that's still waiting for the loudspeaker.
@@ -78,7 +63,7 @@ pub fn take_back() { change_picks(picks => picks.take_back()) }
 
 fn change_picks(change: fn(edit Picks)) {
   if edit @stage is :asking(turn) { change(edit turn.picks) }
-  if @can_check { focus("go-on") }
+  if @can_check { sight.ready_to_go_on() }
 }
 
 pub live can_check = @stage is :asking(turn) and turn.can_check()
@@ -88,7 +73,7 @@ pub fn check() {
   answered = turn.check() else return
   for item in saved.add_answer(answered) { messages.tell(item) }
   @stage = :marked(answered)
-  focus("go-on")
+  sight.ready_to_go_on()
   replay()
 }
 
@@ -99,7 +84,7 @@ pub fn go_on() {
   hush()
   @stage = :round_over
   messages.clear_news()
-  focus("go-on")
+  sight.ready_to_go_on()
 }
 
 pub fn play_answer() {
@@ -112,13 +97,6 @@ pub fn play_in_distant_voice() {
   :marked(answered) = @stage else return
   asked = answered.question()
   player.play(Hum(asked.word.written, asked.voice.distant(), asked.widths))
-}
-
-// Taking or dropping homework may leave the page scrolled far from that message.
-task show_that_it_is_unsaved {
-  run while saved.has_failed and @stage is :resting
-
-  bring_into_sight()
 }
 
 // Puts away any word, answered or not, and goes back to the first screen.

@@ -9,6 +9,7 @@ import ../rules/remarks { remarks }
 import ../rules/tones { Pair, Position }
 import ../rules/words { Word }
 import ../saved
+import ../sight { Part }
 import ../sound/player
 import ./drill
 
@@ -19,7 +20,7 @@ pub view Marked(question: Question, answer: Pair) {
   live assigned = saved.assignment?.version_of(question.word)
   live word = @assigned else question.word
 
-  <div class="syllables">
+  <div class="syllables" data-sight={Part.syllables.name}>
     for position in Position.all {
       syllable = @attempt.syllable(position)
       <div class="syllable">
@@ -29,7 +30,7 @@ pub view Marked(question: Question, answer: Pair) {
       </div>
     }
   </div>
-  <div class="remark" id="remark">
+  <div class="remark" id="remark" data-sight={Part.remark.name}>
     if @assigned is not none { <span class="badge primary homework-label">"Homework"</span> }
     <WordLine word={@word}/>
     for remark in remarks(@attempt) { <p>{remark}</p> }
@@ -47,7 +48,7 @@ pub view Marked(question: Question, answer: Pair) {
     // The focus comes here, so this is where a screen reader learns the marks.
     <button
       class="primary"
-      id="go-on"
+      id={sight.go_on_id}
       aria-describedby="mark-first mark-second remark"
       on.click={drill.go_on()}
     >
@@ -59,7 +60,7 @@ pub view Marked(question: Question, answer: Pair) {
 view Curves(question: Question, syllable: Syllable) {
   live hum = question.hum()
 
-  <Staff label="The curve of a {syllable.heard.name} tone">
+  <Staff label="The curve of a {syllable.heard.name} tone" data-sight={Part.curves.name}>
     if not syllable.is_right {
       <MistakenCurve
         tone={syllable.pick}
@@ -75,7 +76,12 @@ view Curves(question: Question, syllable: Syllable) {
 }
 
 view Mark(word: Word, syllable: Syllable) {
-  <div class="mark" id="mark-{syllable.position.name}" class.wrong={not syllable.is_right}>
+  <div
+    class="mark"
+    id="mark-{syllable.position.name}"
+    class.wrong={not syllable.is_right}
+    data-sight={Part.marks.name}
+  >
     <span class="pinyin tone-{word.written.at(syllable.position).name}" lang="zh-Latn-pinyin">
       {word.pinyin(syllable.position)}
     </span>

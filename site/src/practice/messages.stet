@@ -1,6 +1,7 @@
 // The drill's messages, which take room of their own, since they mustn't cover it.
 import widgets/toasts
 import ../saved
+import ../sight { Part }
 
 // The news since this word was dealt.
 var news: List<Text> = []
@@ -14,7 +15,7 @@ pub fn tell(item: Str) {
 pub fn clear_news() { @news = [] }
 
 pub view Messages(is_at_top: Bool) {
-  <div class="messages" class.at-top={is_at_top}>
+  <div class="messages" class.at-top={is_at_top} data-sight={Part.messages.name}>
     if saved.has_failed {
       <p class="alert danger" role="alert">"Your changes couldn't be saved on this device."</p>
     }

@@ -9,6 +9,7 @@ import ../rules/rounds { Round }
 import ../rules/scores { Score, score }
 import ../rules/tones { Position }
 import ../saved
+import ../sight { Part }
 import ../sound/player
 import ./drill
 
@@ -16,7 +17,7 @@ pub view Summary(round: Round) {
   live syllables = attempts.syllables_of(round.attempts)
   live total = score(@syllables)
 
-  <div class="summary">
+  <div class="summary" data-sight={Part.score.name}>
     <h2>{headline(@total)}</h2>
     <p class="total">"Round {round.number}: {@total.text()} syllables right"</p>
     <p class="by-position muted">
@@ -30,7 +31,7 @@ pub view Summary(round: Round) {
   </div>
   <p class="remark">"Choose any word to hear it again."</p>
   <div class="actions">
-    <button class="primary" id="go-on" on.click={drill.ask()}>
+    <button class="primary" id={sight.go_on_id} on.click={drill.ask()}>
       "Start round {round.number + 1}"
     </button>
   </div>

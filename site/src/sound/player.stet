@@ -13,10 +13,13 @@ pub live voice = @playing?.voice
 var source = Source.stage
 pub var syllable: Position? = none
 
-// How many sounds in a row have failed, and where the last one that was tried came from.
-pub var failures: Size = 0
+// Whether the last sound that was tried has failed, and where it came from.
+pub var has_failed = false
 pub var last_tried = Source.stage
-pub live has_failed = @failures > 0
+
+// This goes up at every failure, and at the sound that ends them. It's only there to restart
+// `make_room_for_notice` in sight.stet, which couldn't tell a second failure from `has_failed`.
+pub var notice_changes: Size = 0
 
 pub fn play(hum: Hum, from: Source = :stage) { play_in_turn([hum], from: from) }
 
@@ -36,7 +39,8 @@ pub fn begin(hum: Hum, from: Source) -> Bool {
   }
 
   has_begun = await Speaker.play(hum.sound()) is :playing
-  (@failures, @last_tried) = (if has_begun { 0 } else { @failures + 1 }, from)
+  if @has_failed or not has_begun { @notice_changes += 1 }
+  (@has_failed, @last_tried) = (not has_begun, from)
   if has_begun { follow(hum, from) }
   has_begun
 }

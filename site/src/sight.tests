@@ -1,12 +1,12 @@
 // What the drill brings into sight. These need layout, so they run in Chromium.
 import random
 import test_tabs { css, role, wait }
-import ../device { Device }
-import ../helpers { FakeFonts, answer, link_to }
-import ../parts/fonts { Fonts }
-import ../rules/helpers as rules { assigned, lesson_4, made_up_lines, taking }
-import ../sound/helpers as sound { FakeSpeaker }
-import ../sound/speaker { Speaker }
+import ./device { Device }
+import ./helpers { FakeFonts, answer, link_to }
+import ./parts/fonts { Fonts }
+import ./rules/helpers as rules { assigned, lesson_4, made_up_lines, taking }
+import ./sound/helpers as sound { FakeSpeaker }
+import ./sound/speaker { Speaker }
 
 with test_tabs, Speaker = FakeSpeaker {}, Fonts = FakeFonts {}
 
