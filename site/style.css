@@ -1,4 +1,5 @@
 @import "stet/look";
+@import "./sight.css";
 
 @palette { color: #b8402e; gray: warm; buttons: ink }
 
@@ -92,10 +93,6 @@ html, body { background: var(--paper); }
   .actions button { flex: 1 1 auto; padding-inline: 10px; }
 }
 
-/* What's scrolled into sight is kept clear of the window's edge, but only just if it must be seen. */
-.staff, .picker, .summary { scroll-margin-block: 1px; }
-.syllables, .mark, .remark, .actions button, .messages { scroll-margin-block: 8px; }
-
 /* All four screens' tabs have to show on a phone. */
 @media (max-width: 440px) {
   .page [role=tablist] { justify-content: space-between; gap: 8px; width: 100%; }
@@ -104,17 +101,3 @@ html, body { background: var(--paper); }
 
 /* A homework's title may be one long word. */
 dialog.confirm, .toast { overflow-wrap: anywhere; }
-
-/* Any press may be far below the notice about sound, so that comes along and is given room. */
-.no-sound { position: sticky; top: 8px; z-index: 2; }
-.on-setting .no-sound { position: static; }
-html:has(.no-sound) { --notice-room: 7.75rem; scroll-padding-top: var(--notice-room); }
-.silent .syllable .staff { max-height: calc(100dvh - var(--notice-room) - 4px); }
-
-@media (min-width: 500px) {
-  html:has(.no-sound) { --notice-room: 5.25rem; }
-}
-
-@media (min-width: 780px) {
-  html:has(.no-sound) { --notice-room: 3.75rem; }
-}

@@ -1,4 +1,5 @@
 // Decides what each press scrolls to, and which of the drill's buttons it gives the focus to.
+// site/sight.css has the margins that are left, and the room for the notice about sound.
 import browser
 import ./practice/drill { Stage }
 import ./saved

@@ -9,8 +9,6 @@
   padding: 4px 10px 10px;
   border: 1px solid var(--rule);
   border-radius: 10px;
-  /* Its button is just above, and stays in sight to be pressed again. */
-  scroll-margin-block: 3rem 12px;
 }
 
 .tones { font-size: 1rem; font-weight: 600; font-variant-numeric: tabular-nums; }
