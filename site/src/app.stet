@@ -38,11 +38,11 @@ claim never uses Storage.set except [
 
 // A word counts as heard only once the loudspeaker has said that it's playing that very sound, and
 // not for the homework's panel.
-claim before Turn.hear(_, hum) { player.begin(hum, :stage) returned true }
+claim before Turn.hear(_, hum) { player.begin(hum, :main_area) returned true }
 
 // What's played for the panel is a studied word, and so sounds as it would if it were dealt.
 claim before player.begin(hum, from) {
-  from == :stage or any studying.hum_for(_) returned studied { hum == studied }
+  from == :main_area or any studying.hum_for(_) returned studied { hum == studied }
 }
 
 // Only a checked turn is recorded, with the voice and the widths that it was heard in.

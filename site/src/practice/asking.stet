@@ -17,7 +17,7 @@ pub view Asking(picks: Picks) {
         <Staff label="Hidden until you answer">
           <text
             class="hidden-tone"
-            class.sounding={player.is_sounding(:stage, position)}
+            class.sounding={player.is_sounding(:main_area, position)}
             x="150"
             y="26"
           >

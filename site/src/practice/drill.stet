@@ -33,7 +33,7 @@ pub action replay() {
   restart if running
 
   // The panel's open word is traced only for the panel's own sound, so this one can't show there.
-  claim before player.begin(_, from) { from == :stage }
+  claim before player.begin(_, from) { from == :main_area }
 
   hum = match @stage {
     :asking(turn) => turn.hum()
@@ -41,7 +41,7 @@ pub action replay() {
     else => return
   }
 
-  if not await player.begin(hum, :stage) { return }
+  if not await player.begin(hum, :main_area) { return }
   could_check = @can_check
   if edit @stage is :asking(turn) { turn.hear(hum) }
 
