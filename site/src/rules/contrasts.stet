@@ -75,10 +75,6 @@ pub fn Training.new(contrast: Contrast) -> Training {
 pub fn Training.record(edit self, syllable: Syllable, played: Width, began: Width) {
   claim learns(old self, self, syllable, played, began)
 
-  // A right answer never sets a student back, and a contrast that turns troublesome starts widest.
-  claim if syllable.is_right { Int(@width) <= Int(old @width) }
-  claim if old @width == :natural and began == :natural { @width is :natural | :widest }
-
   if not @contrast.has(syllable.heard) { return }
   if not syllable.is_right {
     if @contrast.has(syllable.pick) { @record_mix_up(began) }

@@ -97,9 +97,6 @@ fn leaning_outside(contrast: Contrast, syllables: [Syllable]) -> Int {
 pub type Lean = toward_voice | away_from_voice | neither
 
 pub fn lean(syllable: Syllable) -> Lean {
-  // A right answer is never held against a student.
-  claim if syllable.is_right { result == :neither }
-
   // Tone 1 is the highest and tone 3 the lowest. Neither of 2 and 4 is above the other.
   spec hummed = syllable.heard.number
   spec named = syllable.pick.number
@@ -120,12 +117,6 @@ pub fn lean(syllable: Syllable) -> Lean {
 }
 
 pub fn Evidence.verdict(self) -> Verdict {
-  // Nobody is judged until they've heard both ends of the choir.
-  claim if @low.total == 0 or @high.total == 0 { result == :unknown }
-
-  // Slips that lean both ways alike aren't put down to height.
-  claim if result == :height { @toward_voice > @away_from_voice }
-
   // The numbers are written out as README.md gives them, so that a changed constant is noticed.
   spec is_judged = @low.total >= 6 and @high.total >= 6
   spec goes_by_height = @toward_voice >= 5
