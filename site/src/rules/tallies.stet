@@ -35,7 +35,7 @@ pub spec fn counts(was: Tally, now: Tally, attempt: Attempt) -> Bool {
     }
 }
 
-// Rule 19 in terms of the answers alone. A word is passed just when it's been wholly right in two
+// Rule 16 in terms of the answers alone. A word is passed just when it's been wholly right in two
 // kinds of voice, with no miss in between. `stages` has its tally before and after each answer.
 pub proof fn passed_just_when_earned(stages: [Tally], answers: [Attempt]) {
   require stages.size == answers.size + 1 and stages[0] == Tally {}
