@@ -52,7 +52,8 @@ html, body { background: var(--paper); }
   .on-practice .toasts { display: none; }
   .on-practice .news { display: block; }
 
-  /* Other toasts go at the top, off the button to press next, unless the sound's notice is there. */
+  /* Other toasts go at the top, off the next button to press, unless the notice about sound is
+     there. */
   .page:not(.silent) .toasts { --toasts-inset: 8px 16px auto auto; }
 }
 
